@@ -1,0 +1,81 @@
+// One sheet of preprinted paper, and the ink that's added to it. Only `write` adds ink.
+import ./cells { Cell }
+
+// Where a box is on its page, counting from 0.
+pub data Rect { top: Size, left: Size, width: Size, height: Size }
+
+pub type Align = left | right
+pub data TooWide { text: Text, needed: Size, width: Size }
+
+pub type Sheet { preprinted: List<List<Cell>>, ink: List<List<Cell>> }
+
+pub fn Sheet.new(take preprinted: List<List<Cell>>) -> Sheet {
+  claim every row in result.ink {
+    every cell in row { cell is :blank }
+  }
+
+  ink = preprinted.map(row => List.filled(row.size, Cell.blank))
+  Sheet { preprinted, ink }
+}
+
+// Prints the text on one line of a box.
+pub fn Sheet.write(edit self, box: Rect, line: Size, text: Str, align: Align) {
+  require line < box.height
+  claim @preprinted == old @preprinted and @ink.size == old @ink.size
+
+  // Nothing changes outside that line of the box.
+  claim every y in 0..@ink.size {
+    if y != box.top + line { @ink[y] == (old @ink)[y] }
+  }
+
+  claim is_same_outside(@ink[box.top + line], (old @ink)[box.top + line], box)
+
+  glyphs = cells.from_text(text)
+  if not stamp(edit @ink[box.top + line], box, glyphs, align) {
+    fail TooWide { text, needed: glyphs.size, width: box.width }
+  }
+}
+
+spec fn is_same_outside(row: [Cell], before: [Cell], box: Rect) -> Bool {
+  row.size == before.size
+    and every x in 0..row.size { box.left <= x < box.left + box.width or row[x] == before[x] }
+}
+
+// Copies all of the glyphs into the box's part of the row, or returns false and copies none.
+fn stamp(edit row: List<Cell>, box: Rect, glyphs: [Cell], align: Align) -> Bool {
+  require box.left + box.width <= row.size
+  claim result == (glyphs.size <= box.width)
+  claim is_same_outside(row, old row, box)
+  claim if not result {
+    row == old row
+  } else if align is :left {
+    row[box.left..box.left + glyphs.size] == glyphs
+  } else {
+    row[box.left + box.width - glyphs.size..box.left + box.width] == glyphs
+  }
+
+  if glyphs.size > box.width { return false }
+  start = if align is :left { box.left } else { box.left + box.width - glyphs.size }
+  for offset, glyph in glyphs { row[start + offset] = glyph }
+  true
+}
+
+// The page to send to the printer, with only the added characters.
+pub fn Sheet.print(self) -> Text { @ink.map(row => cells.to_text(row) + "\n").join("") }
+
+// The page as it will look once it's printed.
+pub fn Sheet.preview(self) -> Text {
+  var page = ""
+  for y, row in @ink { page.add(cells.to_text(overlay(row, @preprinted[y])) + "\n") }
+  page
+}
+
+fn overlay(ink: [Cell], paper: [Cell]) -> List<Cell> {
+  require ink.size == paper.size
+  claim result.size == ink.size
+  claim every x in 0..ink.size {
+    result[x] == if ink[x] is :blank { paper[x] } else { ink[x] }
+  }
+
+  List.filled_by(ink.size, x => if ink[x] is :blank { paper[x] } else { ink[x] })
+}
