@@ -1,0 +1,186 @@
+// Decides where the pages break.
+import ./wrap { Excerpt, Passage }
+
+// An item or a note, with a passage for each column of the item area.
+pub data Entry { passages: List<Passage> }
+
+// The size of an item area, and of each of its columns.
+pub data Area { rows: Size, widths: List<Size> } where rows >= 1
+
+pub data Areas { first: Area, continuation: Area }
+
+fn Areas.on(self, page: Size) -> read Area {
+  if page == 0 { @first } else { @continuation }
+}
+
+// As much of an entry as goes on one page. Its lines take `height` rows of the item area, from
+// `row`. The row above a resumed part, and the one below a continued part, is kept for a reference.
+pub data Part {
+  entry: Size,
+  page: Size,
+  row: Size,
+  height: Size,
+  excerpts: List<Excerpt>,
+  is_resumed: Bool,
+  is_continued: Bool,
+}
+
+// An entry has to be split, but a continuation sheet has no room for it beside its references.
+pub data NoRoom { entry: Size }
+
+pub fn paginate(entries: [Entry], areas: Areas) -> List<Part> {
+  claim if succeeds {
+    every part in result { is_inside_area(part, areas) }
+  }
+
+  // Every entry is placed, in order, and no part overlaps another.
+  claim if succeeds { runs_through(result, 0, entries.size) }
+
+  // An entry that fits on one sheet is kept together.
+  claim if succeeds {
+    every part in result {
+      part.entry < entries.size
+        and if fits_one_sheet(entries[part.entry], areas) { is_whole(part, entries[part.entry]) }
+    }
+  }
+
+  var parts = List<Part>()
+  for index, entry in entries {
+    (page, row) = if parts.last() is some(last) {
+      (last.page, last.row + last.height)
+    } else {
+      (0, 0)
+    }
+
+    parts.append(place(entry, index, areas, page, row))
+  }
+
+  parts
+}
+
+// Places an entry at the next free row, or else at the top of a new sheet.
+fn place(entry: Entry, index: Size, areas: Areas, page: Size, row: Size) -> List<Part> {
+  claim if succeeds {
+    every part in result { part.entry == index and is_inside_area(part, areas) }
+  }
+
+  claim if succeeds {
+    runs_through(result, index, index + 1) and starts_after(result[0], page, row)
+  }
+
+  claim if fits_one_sheet(entry, areas) {
+    succeeds and result.size == 1 and is_whole(result[0], entry)
+  }
+
+  rows_left = areas.on(page).rows - row
+  starts_here = fits(entry, areas.on(page).widths, rows_left)
+    or (not fits_one_sheet(entry, areas) and rows_left >= min_split_rows)
+
+  if starts_here {
+    pour(entry, index, areas, page, row)
+  } else {
+    pour(entry, index, areas, page + 1, 0)
+  }
+}
+
+// One line of the entry, and the reference to the rest.
+const min_split_rows = 2
+
+// Runs an entry over as many pages as it needs, from the given row.
+fn pour(entry: Entry, index: Size, areas: Areas, first_page: Size, first_row: Size) -> List<Part> {
+  claim if succeeds {
+    every part in result { part.entry == index and is_inside_area(part, areas) }
+  }
+
+  claim if succeeds {
+    runs_through(result, index, index + 1)
+      and result[0].page == first_page
+      and result[0].row == first_row
+  }
+
+  claim if fits(entry, areas.on(first_page).widths, areas.on(first_page).rows - first_row) {
+    succeeds and result.size == 1 and is_whole(result[0], entry)
+  }
+
+  var parts = List<Part>(), starts = beginning(entry)
+  loop {
+    page = first_page + parts.size
+    is_resumed = not parts.is_empty()
+    row = if is_resumed { 1 } else { first_row }
+    area = areas.on(page)
+    rows_left = area.rows - row
+
+    var excerpts = cut(entry, starts, area.widths, rows_left)
+    is_continued = rows_left == 0 or not reaches_end(excerpts, entry)
+    if is_continued {
+      if rows_left < min_split_rows { fail NoRoom { entry: index } }
+      excerpts = cut(entry, starts, area.widths, rows_left - 1)
+    }
+
+    starts = excerpts.map(excerpt => excerpt.end)
+    height = max(1, excerpts.map(excerpt => excerpt.lines.size).max() else 0)
+    parts.push(Part { entry: index, page, row, height, excerpts, is_resumed, is_continued })
+    if not is_continued { return parts }
+  }
+}
+
+fn fits_one_sheet(entry: Entry, areas: Areas) -> Bool {
+  fits(entry, areas.continuation.widths, areas.continuation.rows)
+}
+
+// Even an entry that's all blank takes a row.
+fn fits(entry: Entry, widths: [Size], rows: Int) -> Bool {
+  rows >= 1 and reaches_end(cut(entry, beginning(entry), widths, rows), entry)
+}
+
+fn beginning(entry: Entry) -> List<Size> { List.filled(entry.passages.size, 0) }
+
+// Takes up to `rows` lines from each column, beginning at its byte in `starts`.
+fn cut(entry: Entry, starts: [Size], widths: [Size], rows: Size) -> List<Excerpt> {
+  List.filled_by(
+    entry.passages.size,
+    at => entry.passages[at].excerpt(starts[at], widths[at], rows),
+  )
+}
+
+fn reaches_end(excerpts: [Excerpt], entry: Entry) -> Bool {
+  every at, passage in entry.passages { excerpts[at].end == passage.text.size }
+}
+
+// The part's lines and its references are all within the page's item area.
+spec fn is_inside_area(part: Part, areas: Areas) -> Bool {
+  rows = if part.page == 0 { areas.first.rows } else { areas.continuation.rows }
+  part.row >= (if part.is_resumed { 1 } else { 0 })
+    and part.row + part.height + (if part.is_continued { 1 } else { 0 }) <= rows
+    and every excerpt in part.excerpts { excerpt.lines.size <= part.height }
+}
+
+spec fn is_whole(part: Part, entry: Entry) -> Bool {
+  not part.is_resumed
+    and not part.is_continued
+    and part.excerpts.size == entry.passages.size
+    and every at, passage in entry.passages { part.excerpts[at].end == passage.text.size }
+}
+
+// The parts are those of the entries from `first` up to `end`, each following the one before.
+spec fn runs_through(parts: [Part], first: Int, end: Int) -> Bool {
+  last = parts.last() else return first == end
+  parts[0].entry == first
+    and not parts[0].is_resumed
+    and last.entry == end - 1
+    and not last.is_continued
+    and every at in 1..parts.size { follows(parts[at], parts[at - 1]) }
+}
+
+spec fn follows(part: Part, before: Part) -> Bool {
+  part.is_resumed == before.is_continued
+    and if before.is_continued {
+      part.entry == before.entry and part.page == before.page + 1
+    } else {
+      part.entry == before.entry + 1 and starts_after(part, before.page, before.row + before.height)
+    }
+}
+
+spec fn starts_after(part: Part, page: Int, row: Int) -> Bool {
+  (part.page == page and part.row == row) or (part.page == page + 1 and part.row == 0)
+}

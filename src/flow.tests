@@ -1,0 +1,78 @@
+fn areas_of(first_rows: Size, later_rows: Size, later_width: Size = 4) -> Areas {
+  Areas {
+    first: Area { rows: first_rows, widths: [4] },
+    continuation: Area { rows: later_rows, widths: [later_width] },
+  }
+}
+
+// At a width of 4, each word takes a line.
+fn entry_of(words: Size) -> Entry {
+  Entry { passages: [wrap.prose(List.filled_by(words, at => "w{at.zero_pad(2)}").join(" "))] }
+}
+
+// Gives each part's entry, page, row and height.
+fn plan(heights: [Size], areas: Areas) -> List<(Size, Size, Size, Size)> {
+  paginate(heights.map(entry_of), areas).map(part => (part.entry, part.page, part.row, part.height))
+}
+
+test "items fill a page exactly, and one that doesn't fit moves whole" {
+  expect plan([], areas_of(5, 6)).is_empty()
+  expect plan([2, 3], areas_of(5, 6)) == [(0, 0, 0, 2), (1, 0, 2, 3)]
+  expect plan([2, 6, 0], areas_of(5, 6)) == [(0, 0, 0, 2), (1, 1, 0, 6), (2, 2, 0, 1)]
+}
+
+test "the first page is left empty rather than split an item that fits a sheet" {
+  expect plan([6], areas_of(5, 6)) == [(0, 1, 0, 6)]
+}
+
+test "an item is measured by the columns of the page that it lands on" {
+  expect plan([12], areas_of(5, 6, later_width: 7)) == [(0, 1, 0, 6)]
+  expect plan([14], areas_of(5, 6, later_width: 7)) == [(0, 0, 0, 4), (0, 1, 1, 5)]
+}
+
+test "an item that's taller than a sheet is split, with rows for its references" {
+  expect plan([2, 9, 1], areas_of(5, 6))
+    == [(0, 0, 0, 2), (1, 0, 2, 2), (1, 1, 1, 4), (1, 2, 1, 3), (2, 2, 4, 1)]
+  expect plan([4, 7], areas_of(5, 6)) == [(0, 0, 0, 4), (1, 1, 0, 5), (1, 2, 1, 2)]
+}
+
+test "a sheet that would hold only references is refused" {
+  expect plan([1, 9], areas_of(5, each(1, 2))) fails NoRoom { entry: 1 }
+}
+
+type Height = Int where 1 <= it <= 20
+type FirstRows = Int where 1 <= it <= 9
+type LaterRows = Int where 3 <= it <= 9
+
+// Deals out the lines one by one. Each is given as its page, its row and its text.
+fn deal_lines(heights: [Height], first_rows: Int, later_rows: Int) -> List<(Int, Int, Text)> {
+  var dealt = List<(Int, Int, Text)>(), page = 0, row = 0, rows = first_rows
+  for height in heights {
+    for line in 0..height {
+      overflows = row + height - line > rows
+      if overflows and (height <= later_rows or row + 2 > rows) {
+        page += 1
+        row = if line == 0 { 0 } else { 1 }
+        rows = later_rows
+      }
+
+      dealt.push((page, row, "w{line.zero_pad(2)}"))
+      row += 1
+    }
+  }
+
+  dealt
+}
+
+test "every line lands where a simple model puts it" (
+  heights: List<Height>,
+  first_rows: FirstRows,
+  later_rows: LaterRows,
+) {
+  var placed = List<(Int, Int, Text)>()
+  for part in paginate(heights.map(height => entry_of(height)), areas_of(first_rows, later_rows)) {
+    for at, line in part.excerpts[0].lines { placed.push((part.page, part.row + at, line)) }
+  }
+
+  expect placed == deal_lines(heights, first_rows, later_rows)
+}
