@@ -4,6 +4,16 @@ import ./cells { Cell }
 // Where a box is on its page, counting from 0.
 pub data Rect { top: Size, left: Size, width: Size, height: Size }
 
+pub fn Rect.right(self) -> Size { @left + @width }
+pub fn Rect.bottom(self) -> Size { @top + @height }
+
+pub fn Rect.overlaps(self, other: Rect) -> Bool {
+  @left < other.right()
+    and other.left < @right()
+    and @top < other.bottom()
+    and other.top < @bottom()
+}
+
 pub type Align = left | right
 pub data TooWide { text: Text, needed: Size, width: Size }
 

@@ -1,0 +1,61 @@
+fn drawn(text: Str) -> Drawing { read(Line { number: 0, text: "@first" }, number_lines(text)) }
+
+fn mistake(text: Str) -> Text {
+  _ = drawn(text) catch error { return "{error.line}: {error.message}" }
+  "accepted"
+}
+
+fn measured(box: NamedBox) -> Text {
+  "{box.name} {box.rect.width}x{box.rect.height} at {box.rect.left},{box.rect.top}"
+}
+
+test "boxes are measured in cells, and rubbed off the paper" {
+  drawing = drawn("""
+    发货 [sender  ]|  | |
+    @               ^^ origin
+    @                  ^ urgent
+         [        ]|
+    @items
+    |  |[  goods]|
+    @^^ item
+    |  |[       ]|
+
+    @end
+
+    """)
+  expect drawing.boxes.map(measured)
+    == ["sender 10x2 at 5,0", "origin 2x1 at 16,0", "urgent 1x1 at 19,0"]
+  expect drawing.columns.map(measured) == ["item 2x3 at 1,2", "goods 9x3 at 4,2"]
+  expect drawing.preprinted.map(row => cells.to_text(row))
+    == ["发货           |  | |", "               |", "|  |         |", "|  |         |", ""]
+}
+
+test "one line of carets can mark several boxes" {
+  expect drawn("@items\n|\n@^ a ^^ b\n@end").columns.map(measured)
+    == ["a 1x1 at 1,0", "b 2x1 at 5,0"]
+}
+
+test "a badly drawn box is refused" {
+  expect mistake("[a [b]") == "1: the [ in column 1 has no ]"
+  expect mistake("[a] b]") == "1: the ] in column 6 has no ["
+  expect mistake(each("[a ]\n[   ]", " [a]\n[ ]"))
+    == "2: the box in column 1 has no name, and doesn't line up with one above it"
+  expect mistake("\t[a]") == "1: U+0009 has no fixed width, so it can't be used in a drawing"
+  expect mistake("[a ]\n@  ^^ b") == "2: the box [b] overlaps [a]"
+  expect mistake("Date\n@  ^^ b") == `2: the box [b] would print over "e"`
+  expect mistake("@ ^ b") == "1: there's no row above these carets"
+}
+
+test "a badly marked item area is refused" {
+  expect mistake("\n") == "0: nothing is drawn on this page"
+  expect mistake("@item") == "1: expected @items, @end, or carets that point at a box"
+  expect mistake("@items\n[a]") == "0: this page needs an item area, between @items and @end"
+  expect mistake("@items\n[a]\n@end\n@items") == "4: a page has one @items, and then one @end"
+  expect mistake("@items\n@end\n[a]") == "0: this page's item area has no columns"
+  expect mistake("@items\n[a]\n----\n@end") == `2: the box [a] would print over "---"`
+}
+
+test "a box can't be partly in the item area" {
+  page = each("[a]\n@items\n[ ][b]\n@end", "@items\n[b]\n[a]\n@end", "@items\n[a]\n@end\n[ ]")
+  expect mistake(page).contains("the box [a] is in the item area, so it has to start")
+}
