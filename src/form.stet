@@ -1,0 +1,127 @@
+// A form: its two drawn pages, and what goes in each of their boxes.
+import ./cells { Cell }
+import ./drawing { Drawing, FormError, Line, NamedBox }
+import ./fields { Field }
+import ./sheet { Rect }
+
+// Both pages have the same columns. References and notes are printed in `description_column`.
+pub data Form {
+  first: Template,
+  continuation: Template,
+  columns: List<Column>,
+  description_column: Size,
+}
+
+// `columns` says where each of the form's columns is on this page.
+pub data Template { preprinted: List<List<Cell>>, slots: List<Slot>, columns: List<Rect> }
+
+pub type Column = item_number | field(Field)
+
+// A box outside the item area.
+pub data Slot { name: Text, rect: Rect, content: Content }
+
+pub type Content = field(Field) | page_number | page_count | item_count
+
+pub fn Form.template(self, page: Size) -> read Template {
+  if page == 0 { @first } else { @continuation }
+}
+
+pub fn Column.name(self) -> Str {
+  match self {
+    :item_number => "item"
+    :field(field) => field.name
+  }
+}
+
+pub fn read(text: Str) -> Form {
+  lines = drawing.number_lines(text)
+  first_at = find_heading(lines, "@first")
+  later_at = find_heading(lines, "@continuation")
+  if later_at < first_at {
+    fail lines[later_at].error("@continuation has to come after @first")
+  }
+
+  declared = fields.read(lines[..first_at])
+  first = drawing.read(lines[first_at], lines[first_at + 1..later_at])
+  later = drawing.read(lines[later_at], lines[later_at + 1..])
+  check_columns(first, later)
+  check_columns(later, first)
+
+  columns = later.columns.map(box => read_column(box, declared))
+  description_column = choose_description_column(columns, later)
+    else fail lines[later_at].error("the item area needs a column of text or codes")
+
+  Form {
+    first: bind(first, columns, declared),
+    continuation: bind(later, columns, declared),
+    columns,
+    description_column,
+  }
+}
+
+fn find_heading(lines: [Line], heading: Str) -> Size {
+  lines.find_where(line => line.text.trim_end() == heading)
+    else fail FormError { line: max(lines.size, 1), message: "the form has no {heading} page" }
+}
+
+fn check_columns(page: Drawing, other: Drawing) {
+  for at, column in page.columns {
+    if page.columns[..at].any(box => box.name == column.name) {
+      fail column.error("is in the item area twice")
+    }
+
+    if not other.columns.any(box => box.name == column.name) {
+      fail column.error("is missing from the other page's item area")
+    }
+  }
+}
+
+fn read_column(box: NamedBox, declared: Map<Text, Field>) -> Column {
+  if box.name == "item" { :item_number } else { :field(declared_field(box, declared)) }
+}
+
+fn declared_field(box: NamedBox, declared: Map<Text, Field>) -> Field {
+  declared.get(box.name) else fail box.error("isn't declared with @text, @code or @number")
+}
+
+// The widest column of text, or if there's none, of codes.
+fn choose_description_column(columns: [Column], page: Drawing) -> Size? {
+  for kind in [fields.Kind.text, fields.Kind.code] {
+    widths = List.filled_by(columns.size, at => {
+      if columns[at] is :field(field) and field.kind == kind {
+        page.columns[at].rect.width
+      } else {
+        0
+      }
+    })
+
+    if widths.any(width => width > 0) { return widths.find_max_by(width => width) }
+  }
+
+  none
+}
+
+fn bind(page: Drawing, columns: [Column], declared: Map<Text, Field>) -> Template {
+  rects = Map.of(page.columns, box => (box.name, box.rect))
+  Template {
+    preprinted: page.preprinted,
+    slots: page.boxes.map(box => Slot {
+      name: box.name,
+      rect: box.rect,
+      content: read_content(box, declared),
+    }),
+    columns: columns.map(
+      column => rects.get(column.name()) else panic("both pages have every column")
+    ),
+  }
+}
+
+fn read_content(box: NamedBox, declared: Map<Text, Field>) -> Content {
+  match box.name {
+    "page" => :page_number
+    "pages" => :page_count
+    "items" => :item_count
+    "item" => fail box.error("has to be in the item area")
+    else => :field(declared_field(box, declared))
+  }
+}
