@@ -60,10 +60,22 @@ test "a form needs both pages, with the same columns and known names" {
   expect mistake(sample.replace("[item]", "[kg]")) == "9: the box [kg] is in the item area twice"
 }
 
-test "a damaged form is read or refused, without a panic" {
+fn check_boxes(template: Template) {
+  rects = template.slots.map(slot => slot.rect) + template.columns
+  for at, rect in rects {
+    expect not rects[..at].any(other => other.overlaps(rect))
+    for row in template.preprinted[rect.top..rect.bottom()] {
+      expect row[rect.left..rect.right()].all(cell => cell is :blank)
+    }
+  }
+}
+
+test "if a damaged form is accepted, its boxes are apart and on blank paper" {
   for at in 0..sample.size {
     for damage in ["", "\n", "[", "]", "茶", "\n@ ^^ ref\n", "\n@end\n"] {
-      _ = mistake(sample[..at] + damage + sample[at + 1..])
+      form = read(sample[..at] + damage + sample[at + 1..]) catch _ { continue }
+      check_boxes(form.first)
+      check_boxes(form.continuation)
     }
   }
 }
