@@ -26,6 +26,15 @@ pub fn Form.template(self, page: Size) -> read Template {
   if page == 0 { @first } else { @continuation }
 }
 
+pub fn Form.detail_fields(self) -> List<Field> {
+  slots = @first.slots + @continuation.slots
+  slots.filter_map(slot => if slot.content is :field(field) { field } else { none })
+}
+
+pub fn Form.item_fields(self) -> List<Field> {
+  @columns.filter_map(column => if column is :field(field) { field } else { none })
+}
+
 pub fn Column.name(self) -> Str {
   match self {
     :item_number => "item"

@@ -1,0 +1,114 @@
+// Reads a shipment's JSON, and checks it against the fields of a form.
+import big { Integer }
+import json
+import unicode
+import ./amounts
+import ./cells
+import ./fields { Field }
+import ./form { Form }
+
+pub type Value = blank | text(Text) | codes(List<Text>) | number(amount: Integer, places: u8)
+
+// `details` fill the boxes outside the item area. An item has a value for each of the form's
+// columns.
+pub data Shipment { details: Map<Text, Value>, items: List<List<Value>> }
+
+// Why a shipment can't be printed on a form. `place` names the value, as in "item 3, tariff".
+pub data Refusal { place: Text, problem: Text }
+
+pub fn whole_number(number: Int) -> Value { :number(Integer.from_int(number), 0) }
+
+pub fn read(text: Str, form: Form) -> Shipment {
+  document = json.parse(text) catch error { fail Refusal { place: "shipment", problem: "{error}" } }
+  root = document.root()
+  detail_fields = form.detail_fields()
+  check_names(root, "shipment", detail_fields.map(field => field.name) + ["items"])
+
+  var details = Map<Text, Value>()
+  for field in detail_fields { details[field.name] = read_value(root, field, field.name) }
+
+  nodes = root.at("items").as_list()
+    else fail Refusal { place: "items", problem: "expected a list" }
+  item_names = form.item_fields().map(field => field.name)
+  var items = List<List<Value>>()
+  for node in nodes {
+    number = items.size + 1
+    check_names(node, "item {number}", item_names)
+    items.push(form.columns.map(column => match column {
+      :item_number => whole_number(number)
+      :field(field) => read_value(node, field, "item {number}, {field.name}")
+    }))
+  }
+
+  Shipment { details, items }
+}
+
+// A name that has no box may be a misspelling, and skipping it would leave its value off the paper.
+fn check_names(object: json.Node, place: Str, names: [Text]) {
+  members = object.as_object() else fail Refusal { place, problem: "expected an object" }
+  for member in members {
+    if not names.has(member.name) {
+      fail Refusal { place, problem: "the form has no box for {json.quote(member.name)} here" }
+    }
+  }
+}
+
+fn read_value(object: json.Node, field: Field, place: Str) -> Value {
+  node = object.at(field.name)
+  if is_blank(node) {
+    if field.is_optional { return :blank }
+    fail Refusal { place, problem: "a value is needed" }
+  }
+
+  match field.kind {
+    :text => :text(read_text(node, place))
+    :code => :codes(read_codes(node, place))
+    :number(places) => :number(read_amount(node, places, place), places)
+  }
+}
+
+fn is_blank(node: json.Node) -> Bool {
+  match node.value() {
+    :missing | :null => true
+    :text(text) => unicode.trim(text).is_empty()
+    :list(items) => items.count() == 0
+    :bool(_) | :number(_) | :object(_) | :raw => false
+  }
+}
+
+fn read_text(node: json.Node, place: Str) -> Text {
+  text = node.as_text() else fail Refusal { place, problem: "expected text in quotes" }
+  for word in text.words() { check_printable(word, place) }
+  text
+}
+
+fn read_codes(node: json.Node, place: Str) -> List<Text> {
+  nodes = node.as_list() else return [read_code(node, place)]
+  nodes.map(code => read_code(code, place))
+}
+
+// A code that arrives as a JSON number may already have lost its leading zeros, so it's refused.
+fn read_code(node: json.Node, place: Str) -> Text {
+  code = node.as_text() else fail Refusal { place, problem: "expected a code in quotes" }
+  if is_blank(node) { fail Refusal { place, problem: "one of the codes is blank" } }
+  check_printable(code.trim(), place)
+  code.trim()
+}
+
+fn read_amount(node: json.Node, places: u8, place: Str) -> Integer {
+  :number(written) | :text(written) = node.value()
+    else fail Refusal { place, problem: "expected a number" }
+  amounts.read(written, places) else {
+    limit = Int(places).with_noun("decimal place", "decimal places")
+    fail Refusal {
+      place,
+      problem: "{json.quote(written)} isn't a plain number with at most {limit}",
+    }
+  }
+}
+
+fn check_printable(text: Str, place: Str) {
+  if cells.find_unprintable(text) is some(char) {
+    fail Refusal { place, problem: "the character {char} can't be printed" }
+  }
+}

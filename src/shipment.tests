@@ -1,0 +1,61 @@
+const form_text = """
+  @code ref
+  @code seals optional
+  @text goods
+  @number kg 1
+  @first
+  [ref] [seals]
+  @items
+  [item] [goods] [kg]
+  @end
+  @continuation
+  @items
+  [item] [goods] [kg]
+  @end
+  """
+
+const sample = `{"ref": "007 A", "items": [{"goods": "Tea", "kg": 2.5}]}`
+
+fn read_changed(from: Str, to: Str) -> Shipment {
+  read(sample.replace(from, to), form.read(form_text))
+}
+
+fn refusal(from: Str, to: Str) -> Text {
+  _ = read_changed(from, to) catch Refusal(error) { return "{error.place}: {error.problem}" }
+  "accepted"
+}
+
+test "values are read by their fields' kinds" {
+  shipment = read_changed("2.5", each("2.5", `"2.50"`))
+  expect shipment.details.get("ref") == :codes(["007 A"])
+  expect shipment.items == [[whole_number(1), :text("Tea"), :number(Integer.from_int(25), 1)]]
+  expect read_changed(`"007 A"`, `["A", " B "]`).details.get("ref") == :codes(["A", "B"])
+}
+
+test "only an optional field may be blank" {
+  blank = each("null", `" "`, "[]")
+  expect read_changed(`"items"`, `"seals": ` + blank + `, "items"`).details.get("seals") == :blank
+  expect refusal(`"007 A"`, blank) == "ref: a value is needed"
+  expect refusal(`, "kg": 2.5`, "") == "item 1, kg: a value is needed"
+}
+
+test "a value that would be lost or changed is refused" {
+  expect refusal(`"items"`, `"seal": "1", "items"`)
+    == `shipment: the form has no box for "seal" here`
+  expect refusal(`"kg"`, `"ref"`) == `item 1: the form has no box for "ref" here`
+  expect refusal(`"kg"`, `"kg": 1, "kg"`).starts_with("shipment: ")
+  expect refusal("2.5", "2.55")
+    == `item 1, kg: "2.55" isn't a plain number with at most 1 decimal place`
+  expect refusal(`"007 A"`, "7") == "ref: expected a code in quotes"
+  expect refusal("007 A", `007\nA`) == "ref: the character U+000A can't be printed"
+  expect refusal("Tea", `T\u001bea`) == "item 1, goods: the character U+001B can't be printed"
+}
+
+test "JSON of the wrong shape is refused" {
+  expect refusal(sample, "[]") == "shipment: expected an object"
+  expect refusal(sample, `{"ref": "A"}`) == "items: expected a list"
+  expect refusal("[", "[1, ") == "item 1: expected an object"
+  expect refusal(`"Tea"`, "true") == "item 1, goods: expected text in quotes"
+  expect refusal("2.5", "[2]") == "item 1, kg: expected a number"
+  expect refusal(`"007 A"`, `["A", ""]`) == "ref: one of the codes is blank"
+}
