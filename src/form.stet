@@ -2,7 +2,7 @@
 import ./cells { Cell }
 import ./drawing { Drawing, FormError, Line, NamedBox }
 import ./fields { Field }
-import ./sheet { Rect }
+import ./sheet { Align, Rect }
 
 // Both pages have the same columns. References and notes are printed in `description_column`.
 pub data Form {
@@ -40,6 +40,10 @@ pub fn Column.name(self) -> Str {
     :item_number => "item"
     :field(field) => field.name
   }
+}
+
+pub fn Column.align(self) -> Align {
+  if self is :field(field) and field.kind is :text | :code { :left } else { :right }
 }
 
 pub fn read(text: Str) -> Form {

@@ -6,6 +6,8 @@ import ./amounts
 import ./cells
 import ./fields { Field }
 import ./form { Form }
+import ./sheet { Align }
+import ./wrap { Passage }
 
 pub type Value = blank | text(Text) | codes(List<Text>) | number(amount: Integer, places: u8)
 
@@ -17,6 +19,26 @@ pub data Shipment { details: Map<Text, Value>, items: List<List<Value>> }
 pub data Refusal { place: Text, problem: Text }
 
 pub fn whole_number(number: Int) -> Value { :number(Integer.from_int(number), 0) }
+
+pub fn Value.passage(self) -> Passage {
+  // Only text is ever wrapped.
+  claim self is :text(_) or result.is_verbatim
+
+  match self {
+    :blank => wrap.verbatim("")
+    :text(text) => wrap.prose(text)
+    :codes(codes) => wrap.verbatim(codes.join("\n"))
+    :number(amount, places) => wrap.verbatim(amounts.format(amount, places))
+  }
+}
+
+pub fn Value.align(self) -> Align {
+  if self is :number(_, _) { :right } else { :left }
+}
+
+pub fn Shipment.detail(self, field: Field) -> read Value {
+  @details.get(field.name) else panic("a shipment has a value for each field of its form")
+}
 
 pub fn read(text: Str, form: Form) -> Shipment {
   document = json.parse(text) catch error { fail Refusal { place: "shipment", problem: "{error}" } }

@@ -1,0 +1,115 @@
+// Lays a shipment out on a form, and inks each of its pages.
+import ./flow { Area, Areas, Entry, Part }
+import ./form { Form, Slot, Template }
+import ./references
+import ./sheet { Align, Rect, Sheet, TooWide }
+import ./shipment { Refusal, Shipment, Value, whole_number }
+
+// A page as it will look, and the characters that the printer adds to make it so.
+pub data Page { preview: Text, print: Text }
+
+// `pages` has the parts that go in each page's item area.
+type Layout { form: read Form, shipment: read Shipment, pages: List<List<Part>> }
+
+pub fn pages(form: Form, shipment: Shipment) -> List<Page> {
+  layout = lay_out(form, shipment)
+  List.filled_by(layout.pages.size, page => layout.fill_page(page))
+}
+
+fn lay_out(form: Form, shipment: Shipment) -> Layout {
+  entries = shipment.items.map(item => Entry { passages: item.map(value => value.passage()) })
+  areas = Areas { first: item_area(form.first), continuation: item_area(form.continuation) }
+
+  var layout = Layout { form, shipment, pages: [[]] }
+  parts = flow.paginate(entries, areas) catch error {
+    fail Refusal {
+      place: layout.subject(error.entry),
+      problem: "it has to be split, which takes a continuation sheet with at least 3 item rows",
+    }
+  }
+
+  for part in take parts {
+    page = part.page
+    layout.pages.grow_to(page + 1, [])
+    layout.pages[page].push(part)
+  }
+
+  layout
+}
+
+fn item_area(template: Template) -> Area {
+  Area { rows: template.columns[0].height, widths: template.columns.map(column => column.width) }
+}
+
+fn Layout.subject(self, entry: Size) -> Text { "item {entry + 1}" }
+
+fn Layout.fill_page(self, page: Size) -> Page {
+  template = @form.template(page)
+  var sheet = Sheet(template.preprinted)
+  for slot in template.slots {
+    @fill_slot(edit sheet, slot, page) catch TooWide(error) {
+      fail too_wide(slot.name, page, error)
+    }
+  }
+
+  for part in @pages[page] { @fill_part(edit sheet, part) }
+
+  Page { preview: sheet.preview(), print: sheet.print() }
+}
+
+fn Layout.fill_slot(self, edit sheet: Sheet, slot: Slot, page: Size) {
+  value = @slot_value(slot, page)
+  passage = value.passage()
+  excerpt = passage.excerpt(0, slot.rect.width, slot.rect.height)
+  if excerpt.end < passage.text.size {
+    fail Refusal { place: slot.name, problem: "it overflows its box" }
+  }
+
+  write_lines(edit sheet, slot.rect, 0, excerpt.lines, value.align())
+}
+
+fn Layout.slot_value(self, slot: Slot, page: Size) -> Value {
+  match slot.content {
+    :field(field) => @shipment.detail(field)
+    :page_number => whole_number(page + 1)
+    :page_count => whole_number(@pages.size)
+    :item_count => whole_number(@shipment.items.size)
+  }
+}
+
+fn Layout.fill_part(self, edit sheet: Sheet, part: Part) {
+  for at, box in @form.template(part.page).columns {
+    column = @form.columns[at]
+    {
+      write_lines(edit sheet, box, part.row, part.excerpts[at].lines, column.align())
+      if at == @form.description_column { @write_references(edit sheet, box, part) }
+    } catch error {
+      fail too_wide("{@subject(part.entry)}, {column.name()}", part.page, error)
+    }
+  }
+}
+
+fn Layout.write_references(self, edit sheet: Sheet, box: Rect, part: Part) {
+  page_number = part.page + 1
+  if part.is_resumed {
+    reference = references.continued_from(@subject(part.entry), page_number - 1, box.width)
+    sheet.write(box, part.row - 1, reference, :left)
+  }
+
+  if part.is_continued {
+    reference = references.continued_on(page_number + 1, box.width)
+    sheet.write(box, part.row + part.height, reference, :left)
+  }
+}
+
+fn write_lines(edit sheet: Sheet, box: Rect, first_line: Size, lines: [Text], align: Align) {
+  for offset, line in lines { sheet.write(box, first_line + offset, line, align) }
+}
+
+fn too_wide(place: Str, page: Size, error: TooWide) -> Refusal {
+  Refusal {
+    place,
+    problem: "\"{error.text}\" can't be split, and needs {error.needed} columns, "
+      + "but its box on page {page + 1} has {error.width}",
+  }
+}

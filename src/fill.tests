@@ -1,0 +1,96 @@
+import ./form as forms
+import ./shipment as shipments
+
+const plain_form = """
+  @code ref
+  @text goods
+  @code hs
+  @first
+  [ref ] [page]/[pages] [items]
+  @items
+  |[item]|[goods     ]|[hs  ]|
+  |      |            |      |
+  |      |            |      |
+  @end
+  @continuation
+  [ref ] [page]
+  @items
+  :[item]:[hs]:[goods              ]:
+  :      :    :                     :
+  :      :    :                     :
+  @end
+  """
+
+fn filled(form_text: Str, shipment_json: Str) -> List<Page> {
+  form = forms.read(form_text)
+  pages(form, shipments.read(shipment_json, form))
+}
+
+fn with_items(items: Str) -> List<Page> {
+  filled(plain_form, `{"ref": "A 1", "items": [` + items + "]}")
+}
+
+fn previews(filled_pages: [Page]) -> Text {
+  filled_pages.map(page => page.preview).join("").trim_end()
+}
+
+test "a shipment with no items still has its first page" {
+  expect with_items("").map(page => page.print) == ["A 1         1       1       0\n\n\n\n"]
+}
+
+test "an item that doesn't fit moves whole to a continuation sheet" {
+  items =
+    `{"goods": "Green tea in bags", "hs": "090210"}, {"goods": "Cups", "hs": ["6911", "6912"]}`
+  expect previews(with_items(items)) == """
+    A 1         1/      2       2
+    |     1|Green tea in|090210|
+    |      |bags        |      |
+    |      |            |      |
+    A 1         2
+    :     2:6911:Cups                 :
+    :      :6912:                     :
+    :      :    :                     :
+    """
+}
+
+test "an item that's taller than a sheet has references both ways" {
+  items = `{"goods": "Green tea in bags of paper, packed in tins, lot AB-77/2 of the spring", "hs": "0902"}`
+  expect previews(with_items(items)) == """
+    A 1         1/      3       1
+    |     1|Green tea in|0902  |
+    |      |bags of     |      |
+    |      |(see p.2)   |      |
+    A 1         2
+    :      :    :(item 1, from page 1):
+    :      :    :paper, packed in     :
+    :      :    :(continued on page 3):
+    A 1         3
+    :      :    :(item 1, from page 2):
+    :      :    :tins, lot AB-77/2 of :
+    :      :    :the spring           :
+    """
+}
+
+test "a code that's too wide where it lands is refused" {
+  expect with_items(
+    `{"goods": "a\nb\nc", "hs": "1"}, {"goods": "Tea", "hs": "09 02"}`
+  ) fails Refusal {
+    place: "item 2, hs",
+    problem: `"09 02" can't be split, and needs 5 columns, but its box on page 2 has 4`,
+  }
+
+  expect with_items(`{"goods": "lot 1234567890123", "hs": "1"}`) fails Refusal {
+    place: "item 1, goods",
+    ..,
+  }
+
+  expect filled(plain_form, `{"ref": "ab cd e", "items": []}`) fails Refusal { place: "ref", .. }
+}
+
+test "an item is refused if the sheets are too short to split it over" {
+  short_form = plain_form.replace(":      :    :                     :\n", "")
+  expect filled(
+    short_form,
+    `{"ref": "A", "items": [{"goods": "a\nb\nc\nd", "hs": "1"}]}`,
+  ) fails Refusal { place: "item 1", .. }
+}
