@@ -1,33 +1,64 @@
-// The formfill command. Only this module touches files.
+// The formfill command.
 import cli
 import io
 import system
+import ./fill
 import ./form as forms { Form }
 import ./measure
+import ./output
+import ./shipment as shipments
 
 // Flows a shipment into the boxes of a preprinted form.
 type Command =
   | measure(form: cli.File)  // list the boxes that are drawn in a form
+  | fill(form: cli.File, shipment: cli.File, FillOptions)  // write a shipment's preview and print
+
+data FillOptions {
+  out: cli.File,  // the folder for preview.txt and print.txt
+}
 
 Command is cli.Cli
+FillOptions is cli.Cli { out as "-o --out FOLDER" }
 
 // The ways that a run can fail, each with its message.
-type Failure = refused(Text) | read_failed(Text)
+type Failure = refused(Text) | read_failed(Text) | write_failed(Text)
 
-fn read_file(path: Path) -> Text {
+fn read_input(path: Path) -> Text {
   io.read_text(path) catch error { fail Failure.read_failed(error.unquoted()) }
 }
 
 fn read_form(path: Path) -> Form {
-  text = read_file(path)
+  text = read_input(path)
   forms.read(text) catch error {
     fail Failure.refused("form, line {error.line}: {error.message}")
   }
 }
 
+fn fill_form(form_path: Path, shipment_path: Path, folder: Path) {
+  form = read_form(form_path)
+  text = read_input(shipment_path)
+  pages = fill.pages(form, shipments.read(text, form)) catch refusal {
+    fail Failure.refused("{refusal.place}: {refusal.problem}")
+  }
+
+  {
+    if output.would_replace(folder, form_path) or output.would_replace(folder, shipment_path) {
+      fail Failure.write_failed("the output would replace an input, so choose another folder")
+    }
+
+    output.save(folder, pages)
+  } catch io.Error(error) {
+    fail Failure.write_failed(error.unquoted())
+  }
+
+  sheets = (pages.size - 1).with_noun("continuation sheet", "continuation sheets")
+  Console.print("Filled the first page and {sheets}.")
+}
+
 fn run(command: Command) {
   match command {
     :measure(form) => Console.print(measure.report(read_form(form.path())).trim_end())
+    :fill(form, shipment, options) => fill_form(form.path(), shipment.path(), options.out.path())
   }
 }
 
@@ -41,6 +72,7 @@ fn main() -> u8 {
     return match failure {
       :refused(message) => report(1, message)
       :read_failed(message) => report(2, message)
+      :write_failed(message) => report(3, message)
     }
   }
 
