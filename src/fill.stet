@@ -1,6 +1,8 @@
 // Lays a shipment out on a form, and inks each of its pages.
+import ./fields { Field }
 import ./flow { Area, Areas, Entry, Part }
 import ./form { Form, Slot, Template }
+import ./notes
 import ./references
 import ./sheet { Align, Rect, Sheet, TooWide }
 import ./shipment { Refusal, Shipment, Value, whole_number }
@@ -8,19 +10,30 @@ import ./shipment { Refusal, Shipment, Value, whole_number }
 // A page as it will look, and the characters that the printer adds to make it so.
 pub data Page { preview: Text, print: Text }
 
-// `pages` has the parts that go in each page's item area.
-type Layout { form: read Form, shipment: read Shipment, pages: List<List<Part>> }
+type Layout {
+  form: read Form,
+  shipment: read Shipment,
+  noted: List<Field>,              // The field that each note holds.
+  note_pages: List<Size> = [],     // The page on which each note starts.
+  pages: List<List<Part>> = [[]],  // What goes in each page's item area.
+}
 
 pub fn pages(form: Form, shipment: Shipment) -> List<Page> {
-  layout = lay_out(form, shipment)
+  var layout = lay_out(form, shipment, notes.needed([form.first], shipment))
+
+  // A continuation sheet's boxes only need notes if there is such a sheet.
+  noted = notes.needed([form.first, form.continuation], shipment)
+  if layout.pages.size > 1 and noted != layout.noted { layout = lay_out(form, shipment, noted) }
+
   List.filled_by(layout.pages.size, page => layout.fill_page(page))
 }
 
-fn lay_out(form: Form, shipment: Shipment) -> Layout {
-  entries = shipment.items.map(item => Entry { passages: item.map(value => value.passage()) })
+fn lay_out(form: Form, shipment: Shipment, take noted: List<Field>) -> Layout {
+  var entries = shipment.items.map(item => Entry { passages: item.map(value => value.passage()) })
+  for at, field in noted { entries.push(notes.entry(at + 1, field, form, shipment)) }
   areas = Areas { first: item_area(form.first), continuation: item_area(form.continuation) }
 
-  var layout = Layout { form, shipment, pages: [[]] }
+  var layout = Layout { form, shipment, noted }
   parts = flow.paginate(entries, areas) catch error {
     fail Refusal {
       place: layout.subject(error.entry),
@@ -30,6 +43,7 @@ fn lay_out(form: Form, shipment: Shipment) -> Layout {
 
   for part in take parts {
     page = part.page
+    if part.entry >= shipment.items.size and not part.is_resumed { layout.note_pages.push(page) }
     layout.pages.grow_to(page + 1, [])
     layout.pages[page].push(part)
   }
@@ -41,15 +55,16 @@ fn item_area(template: Template) -> Area {
   Area { rows: template.columns[0].height, widths: template.columns.map(column => column.width) }
 }
 
-fn Layout.subject(self, entry: Size) -> Text { "item {entry + 1}" }
+fn Layout.subject(self, entry: Size) -> Text {
+  items = @shipment.items.size
+  if entry < items { "item {entry + 1}" } else { "note {entry - items + 1}" }
+}
 
 fn Layout.fill_page(self, page: Size) -> Page {
   template = @form.template(page)
   var sheet = Sheet(template.preprinted)
   for slot in template.slots {
-    @fill_slot(edit sheet, slot, page) catch TooWide(error) {
-      fail too_wide(slot.name, page, error)
-    }
+    @fill_slot(edit sheet, slot, page) catch error { fail too_wide(slot.name, page, error) }
   }
 
   for part in @pages[page] { @fill_part(edit sheet, part) }
@@ -60,12 +75,16 @@ fn Layout.fill_page(self, page: Size) -> Page {
 fn Layout.fill_slot(self, edit sheet: Sheet, slot: Slot, page: Size) {
   value = @slot_value(slot, page)
   passage = value.passage()
-  excerpt = passage.excerpt(0, slot.rect.width, slot.rect.height)
-  if excerpt.end < passage.text.size {
-    fail Refusal { place: slot.name, problem: "it overflows its box" }
+  box = slot.rect
+
+  var lines = passage.excerpt(0, box.width, box.height).lines
+  if notes.overflows(passage, box) {
+    note =
+      @noted.find_where(field => field.name == slot.name) else panic("what overflows has a note")
+    lines[box.height - 1] = references.see_note(note + 1, @note_pages[note] + 1, box.width)
   }
 
-  write_lines(edit sheet, slot.rect, 0, excerpt.lines, value.align())
+  write_lines(edit sheet, box, 0, lines, value.align())
 }
 
 fn Layout.slot_value(self, slot: Slot, page: Size) -> Value {

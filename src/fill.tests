@@ -94,3 +94,71 @@ test "an item is refused if the sheets are too short to split it over" {
     `{"ref": "A", "items": [{"goods": "a\nb\nc\nd", "hs": "1"}]}`,
   ) fails Refusal { place: "item 1", .. }
 }
+
+const noted_form = """
+  @text sender optional
+  @code seals optional
+  @text goods
+  @first
+  [sender            ]|[seals ]
+  [                  ]|[      ]
+  @items
+  |[goods              ]
+  |
+  |
+  |
+  @end
+  @continuation
+  [sender     ]
+  @items
+  :[goods              ]
+  :
+  :
+  :
+  @end
+  """
+
+test "values that just fill their boxes need no note" {
+  shipment = `{"sender": "Acme\nLeeds", "seals": ["S 1", "S 2"], "items": []}`
+  expect previews(filled(noted_form, shipment))
+    == "Acme                |S 1\nLeeds               |S 2\n|\n|\n|\n|"
+}
+
+test "a box that overflows refers to a note with the whole value" {
+  shipment = `{"sender": "Acme\nLeeds\nUK", "seals": ["S 1", "S 2", "S 3"], "items": []}`
+  expect previews(filled(noted_form, shipment)) == """
+    Acme                |S 1
+    (see note 1, page 1)|(note 2)
+    |Note 1 (sender):
+    |Acme
+    |Leeds
+    |UK
+    (note 1, p.1)
+    :Note 2 (seals):
+    :S 1
+    :S 2
+    :S 3
+    """
+}
+
+test "a value that only overflows a continuation sheet's box gets a note too" {
+  shipment = `{"sender": "Acme\nLeeds", "items": [{"goods": "a\nb\nc\nd"}, {"goods": "e\nf"}]}`
+  expect filled(noted_form, shipment).map(page => page.print) == [
+    "Acme\nLeeds\n a\n b\n c\n d\n",
+    "(note 1, p.3)\n e\n f\n\n\n",
+    "(note 1, p.3)\n Note 1 (sender):\n Acme\n Leeds\n\n",
+  ]
+}
+
+test "a long note runs over pages, and its reference names the first" {
+  shipment = `{"sender": "a\nb\nc\nd\ne", "items": []}`
+  expect filled(noted_form, shipment).map(page => page.print) == [
+    "a\n(see note 1, page 1)\n Note 1 (sender):\n a\n b\n (continued on page 2)\n",
+    "(note 1, p.1)\n (note 1, from page 1)\n c\n d\n e\n",
+  ]
+}
+
+test "a code isn't split in a note either" {
+  shipment = `{"seals": ["a", "b", "one two three four five"], "items": []}`
+  expect filled(noted_form, shipment) fails Refusal { place: "note 1, goods", .. }
+}

@@ -1,0 +1,40 @@
+// A value that overflows a box outside the item area is printed in full as a note, after the items.
+import ./fields { Field }
+import ./flow { Entry }
+import ./form { Form, Template }
+import ./sheet { Rect }
+import ./shipment { Shipment }
+import ./wrap { Passage }
+
+pub fn overflows(passage: Passage, box: Rect) -> Bool {
+  passage.excerpt(0, box.width, box.height).end < passage.text.size
+}
+
+// Lists the fields that need a note. One note serves all of a field's boxes.
+pub fn needed(templates: [Template], shipment: Shipment) -> List<Field> {
+  var noted = List<Field>()
+  for template in templates {
+    for slot in template.slots {
+      if slot.content is :field(field) and overflows(shipment.detail(field).passage(), slot.rect) {
+        noted.push_unique(field)
+      }
+    }
+  }
+
+  noted
+}
+
+// A note flows as an item does, with every column blank but the description's.
+pub fn entry(number: Int, field: Field, form: Form, shipment: Shipment) -> Entry {
+  column = form.description_column
+  body = shipment.detail(field).passage()
+
+  // The heading is wrapped here, because a passage of codes won't be.
+  width = min(form.first.columns[column].width, form.continuation.columns[column].width)
+  heading =
+    wrap.prose("Note {number} ({field.name}):").excerpt(0, width, Size.largest()).lines.join("\n")
+
+  var passages = List.filled(form.columns.size, wrap.verbatim(""))
+  passages[column] = Passage { ..body, text: "{heading}\n{body.text}" }
+  Entry { passages }
+}
