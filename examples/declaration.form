@@ -8,7 +8,7 @@
 @code tariff
 @code origin
 @number kg 3
-@number value 2
+@number eur 2
 
 @first
  GOODS DECLARATION      No. [reference       ]   Page [page] of [pages]
@@ -25,7 +25,7 @@
 |No.| Description of goods       |Tariff no.|Or|  Net kg   | Value, EUR |
 +---+----------------------------+----------+--+-----------+------------+
 @items
-|   |[description               ]|[tariff  ]|  |[kg       ]|[value     ]|
+|   |[description               ]|[tariff  ]|  |[kg       ]|[eur       ]|
 @^^^ item                                    ^^ origin
 |   |                            |          |  |           |            |
 |   |                            |          |  |           |            |
@@ -33,14 +33,19 @@
 |   |                            |          |  |           |            |
 @end
 +---+----------------------------+----------+--+-----------+------------+
+|                              Carried forward |[kg.cf    ]|[eur.cf    ]|
+|                               Whole shipment |[kg.total ]|[eur.total ]|
++----------------------------------------------+-----------+------------+
 
 @continuation
  CONTINUATION SHEET     No. [reference       ]   Page [page] of [pages]
++----------------------------------------------+-----------+------------+
+|                              Brought forward |[kg.bf    ]|[eur.bf    ]|
 +---+----------------------------+----------+--+-----------+------------+
 |No.| Description of goods       |Tariff no.|Or|  Net kg   | Value, EUR |
 +---+----------------------------+----------+--+-----------+------------+
 @items
-|   |[description               ]|[tariff  ]|  |[kg       ]|[value     ]|
+|   |[description               ]|[tariff  ]|  |[kg       ]|[eur       ]|
 @^^^ item                                    ^^ origin
 |   |                            |          |  |           |            |
 |   |                            |          |  |           |            |
@@ -57,3 +62,5 @@
 |   |                            |          |  |           |            |
 @end
 +---+----------------------------+----------+--+-----------+------------+
+|                              Carried forward |[kg.cf    ]|[eur.cf    ]|
++----------------------------------------------+-----------+------------+

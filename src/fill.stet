@@ -1,7 +1,9 @@
 // Lays a shipment out on a form, and inks each of its pages.
+import big { Integer }
+import ./amounts { Balance }
 import ./fields { Field }
 import ./flow { Area, Areas, Entry, Part }
-import ./form { Form, Slot, Template }
+import ./form { Form, Slot, Template, Total }
 import ./notes
 import ./references
 import ./sheet { Align, Rect, Sheet, TooWide }
@@ -13,9 +15,10 @@ pub data Page { preview: Text, print: Text }
 type Layout {
   form: read Form,
   shipment: read Shipment,
-  noted: List<Field>,              // The field that each note holds.
-  note_pages: List<Size> = [],     // The page on which each note starts.
-  pages: List<List<Part>> = [[]],  // What goes in each page's item area.
+  noted: List<Field>,                          // The field that each note holds.
+  note_pages: List<Size> = [],                 // The page on which each note starts.
+  pages: List<List<Part>> = [[]],              // What goes in each page's item area.
+  balances: Map<Size, List<Balance>> = Map(),  // For each column of numbers, each page's totals.
 }
 
 pub fn pages(form: Form, shipment: Shipment) -> List<Page> {
@@ -48,7 +51,23 @@ fn lay_out(form: Form, shipment: Shipment, take noted: List<Field>) -> Layout {
     layout.pages[page].push(part)
   }
 
+  page_ends = count_items_so_far(layout.pages, shipment.items.size)
+  for at, column in form.columns {
+    if column is :field(field) and field.kind is :number(_) {
+      layout.balances[at] = amounts.carry(shipment.figures(at), page_ends)
+    }
+  }
+
   layout
+}
+
+// A split item counts on its first page, since that's where its figures are printed.
+fn count_items_so_far(page_parts: [List<Part>], item_count: Size) -> List<Size> {
+  var counted = 0
+  page_parts.map(parts => {
+    counted += parts.count(part => part.entry < item_count and not part.is_resumed)
+    counted
+  })
 }
 
 fn item_area(template: Template) -> Area {
@@ -90,9 +109,19 @@ fn Layout.fill_slot(self, edit sheet: Sheet, slot: Slot, page: Size) {
 fn Layout.slot_value(self, slot: Slot, page: Size) -> Value {
   match slot.content {
     :field(field) => @shipment.detail(field)
+    :total(total, column, places) => :number(@figure(total, column, page), places)
     :page_number => whole_number(page + 1)
     :page_count => whole_number(@pages.size)
     :item_count => whole_number(@shipment.items.size)
+  }
+}
+
+fn Layout.figure(self, total: Total, column: Size, page: Size) -> Integer {
+  balances = @balances.get(column) else panic("each column of numbers has balances")
+  match total {
+    :brought => balances[page].brought
+    :carried => balances[page].carried
+    :grand => balances[balances.size - 1].carried
   }
 }
 

@@ -162,3 +162,52 @@ test "a code isn't split in a note either" {
   shipment = `{"seals": ["a", "b", "one two three four five"], "items": []}`
   expect filled(noted_form, shipment) fails Refusal { place: "note 1, goods", .. }
 }
+
+const totaled_form = """
+  @text goods
+  @number kg 1 optional
+  @first
+  @items
+  [goods][kg   ]
+
+  @end
+  Out    [kg.cf] of [kg.total]
+  @continuation
+  In     [kg.bf]
+  @items
+  [goods][kg   ]
+
+
+  @end
+  Out    [kg.cf]
+  """
+
+test "totals are carried, and a split item counts once, on its first page" {
+  shipment = `{"items": [{"goods": "Tea", "kg": 0.1}, {"goods": "a\nb\nc\nd", "kg": 0.2}, `
+    + `{"goods": "Tare", "kg": -1}, {"goods": "Sample"}]}`
+  expect previews(filled(totaled_form, shipment)) == """
+    Tea        0.1
+
+    Out        0.1 of       -0.7
+    In         0.1
+    a          0.2
+    b
+    >p.3
+    Out        0.3
+    In         0.3
+    <p.2
+    c
+    d
+    Out        0.3
+    In         0.3
+    Tare      -1.0
+    Sample
+
+    Out       -0.7
+    """
+}
+
+test "a total that outgrows its box is refused" {
+  shipment = `{"items": [{"goods": "a", "kg": 99999.9}, {"goods": "b", "kg": 0.1}]}`
+  expect filled(totaled_form, shipment) fails Refusal { place: "kg.cf", .. }
+}

@@ -20,7 +20,19 @@ pub type Column = item_number | field(Field)
 // A box outside the item area.
 pub data Slot { name: Text, rect: Rect, content: Content }
 
-pub type Content = field(Field) | page_number | page_count | item_count
+pub type Content =
+  | field(Field)
+  | total(Total, column: Size, places: u8)
+  | page_number
+  | page_count
+  | item_count
+
+// A box such as [kg.cf] holds a total of the column kg.
+pub table Total | suffix: Str {
+  brought       | "bf"
+  carried       | "cf"
+  grand         | "total"
+}
 
 pub fn Form.template(self, page: Size) -> read Template {
   if page == 0 { @first } else { @continuation }
@@ -64,12 +76,15 @@ pub fn read(text: Str) -> Form {
   description_column = choose_description_column(columns, later)
     else fail lines[later_at].error("the item area needs a column of text or codes")
 
-  Form {
+  form = Form {
     first: bind(first, columns, declared),
     continuation: bind(later, columns, declared),
     columns,
     description_column,
   }
+
+  check_carried_totals(first, later)
+  form
 }
 
 fn find_heading(lines: [Line], heading: Str) -> Size {
@@ -88,6 +103,22 @@ fn check_columns(page: Drawing, other: Drawing) {
     }
   }
 }
+
+// A figure that's carried needs a box on each side of every page break.
+fn check_carried_totals(first: Drawing, later: Drawing) {
+  for box in first.boxes + later.boxes {
+    (column, some("bf" | "cf")) = box.name.cut('.') else continue
+    if not (has_box(first, "{column}.cf")
+        and has_box(later, "{column}.bf")
+        and has_box(later, "{column}.cf")) {
+      fail box.error(
+        "needs [{column}.cf] on both pages, and [{column}.bf] on the continuation page"
+      )
+    }
+  }
+}
+
+fn has_box(page: Drawing, name: Str) -> Bool { page.boxes.any(box => box.name == name) }
 
 fn read_column(box: NamedBox, declared: Map<Text, Field>) -> Column {
   if box.name == "item" { :item_number } else { :field(declared_field(box, declared)) }
@@ -121,7 +152,7 @@ fn bind(page: Drawing, columns: [Column], declared: Map<Text, Field>) -> Templat
     slots: page.boxes.map(box => Slot {
       name: box.name,
       rect: box.rect,
-      content: read_content(box, declared),
+      content: read_content(box, columns, declared),
     }),
     columns: columns.map(
       column => rects.get(column.name()) else panic("both pages have every column")
@@ -129,12 +160,27 @@ fn bind(page: Drawing, columns: [Column], declared: Map<Text, Field>) -> Templat
   }
 }
 
-fn read_content(box: NamedBox, declared: Map<Text, Field>) -> Content {
+fn read_content(box: NamedBox, columns: [Column], declared: Map<Text, Field>) -> Content {
   match box.name {
     "page" => :page_number
     "pages" => :page_count
     "items" => :item_count
     "item" => fail box.error("has to be in the item area")
+    name if name.has('.') => read_total(box, columns)
     else => :field(declared_field(box, declared))
   }
+}
+
+fn read_total(box: NamedBox, columns: [Column]) -> Content {
+  (name, suffix) = box.name.cut('.')
+  total = Total.all.first_where(each => suffix == each.suffix)
+    else fail box.error("has a dot, so it should end in .bf, .cf or .total")
+
+  for at, column in columns {
+    if column is :field(field) and field.name == name and field.kind is :number(places) {
+      return :total(total, at, places)
+    }
+  }
+
+  fail box.error("can only add up a column of numbers in the item area")
 }

@@ -79,3 +79,13 @@ test "if a damaged form is accepted, its boxes are apart and on blank paper" {
     }
   }
 }
+
+test "a total needs a column of numbers, and a carried one needs all of its boxes" {
+  expect mistake(sample.replace("[ref]", "[kg.total]")) == "accepted"
+  expect mistake(sample.replace("[ref]", "[kg.sum]"))
+    == "7: the box [kg.sum] has a dot, so it should end in .bf, .cf or .total"
+  expect mistake(sample.replace("[ref]", "[goods.total]"))
+    == "7: the box [goods.total] can only add up a column of numbers in the item area"
+  expect mistake(sample.replace("[ref]", "[kg.cf]") + each("\n[kg.bf]", "\n[kg.cf]"))
+    == "7: the box [kg.cf] needs [kg.cf] on both pages, and [kg.bf] on the continuation page"
+}

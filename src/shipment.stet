@@ -40,6 +40,15 @@ pub fn Shipment.detail(self, field: Field) -> read Value {
   @details.get(field.name) else panic("a shipment has a value for each field of its form")
 }
 
+// Each item's figure in a column of numbers. One that was left blank adds nothing.
+pub fn Shipment.figures(self, column: Size) -> List<Integer> {
+  @items.map(item => match item[column] {
+    :number(amount, _) => amount
+    :blank => Integer.from_int(0)
+    :text(_) | :codes(_) => panic("a form only totals columns of numbers")
+  })
+}
+
 pub fn read(text: Str, form: Form) -> Shipment {
   document = json.parse(text) catch error { fail Refusal { place: "shipment", problem: "{error}" } }
   root = document.root()
