@@ -10,7 +10,9 @@ pub fn first_line_size(text: Str, width: Size) -> Size {
   var previous: Str = ""
   for grapheme in unicode.graphemes(text) {
     if grapheme == "\n" { return at }
-    if grapheme == " " { last_space = at }
+
+    // A space may share its grapheme with a mark that begins the next word.
+    if grapheme.find(' ') is some(offset) { last_space = at + offset }
     if at > 0 and is_boundary(previous, grapheme) { last_boundary = at }
 
     used += unicode.display_width(grapheme)

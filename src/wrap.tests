@@ -19,7 +19,7 @@ test "an ordinary word is cut only if it's wider than a line" {
 }
 
 test "a word that looks like a code stays whole" {
-  code = each("ab-cd-ef-7", "DEUTDEFFXXX", "ＡＢ－１２３４")
+  code = each("ab-cd-ef-7", "DEUTDEFFXXX", "ＡＢ－１２３４", "\u{1f3fd}AB-1234")
   expect wrapped(prose("no. {code} new"), 6) == "no.|{code}|new"
 }
 
