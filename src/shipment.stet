@@ -51,6 +51,10 @@ pub fn Shipment.figures(self, column: Size) -> List<Integer> {
 
 pub fn read(text: Str, form: Form) -> Shipment {
   document = json.parse(text) catch error { fail Refusal { place: "shipment", problem: "{error}" } }
+  if json.has_lone_surrogate(text) {
+    fail Refusal { place: "shipment", problem: `a \u escape is only half of a character` }
+  }
+
   root = document.root()
   detail_fields = form.detail_fields()
   check_names(root, "shipment", detail_fields.map(field => field.name) + ["items"])

@@ -48,6 +48,7 @@ test "a value that would be lost or changed is refused" {
     == `item 1, kg: "2.55" isn't a plain number with at most 1 decimal place`
   expect refusal(`"007 A"`, "7") == "ref: expected a code in quotes"
   expect refusal("007 A", `007\nA`) == "ref: the character U+000A can't be printed"
+  expect refusal("007 A", `7\ud800`) == `shipment: a \u escape is only half of a character`
   expect refusal("Tea", `T\u001bea`) == "item 1, goods: the character U+001B can't be printed"
 }
 
