@@ -23,6 +23,28 @@ examples=$(dirname "$0")/../examples
 expect_exit 0 "$PROGRAM" measure "$examples/declaration.form"
 expect_text out 'description (each item)'
 
+expect_exit 0 "$PROGRAM" fill "$examples/declaration.form" "$examples/shipment.json" --out pages
+expect_text out 'Filled the first page and 2 continuation sheets.'
+diff "$examples/preview.txt" pages/preview.txt
+expect_text pages/print.txt '   1 Hexagon bolts of stainless   7318 15 75 DE     412.500      3890.40'
+
+# The example's item numbers stop at 999, so a large shipment needs a form without them.
+sed 's/^@^^^ item/@        /' "$examples/declaration.form" > large.form
+
+# 50,000 items, the last of which has a description of 200,000 words.
+awk 'BEGIN {
+  rest = "\"tariff\": \"0902 10 00\", \"origin\": \"CN\", \"kg\": 0.001, \"eur\": 0.1}"
+  print "{\"reference\": \"R1\", \"consignor\": \"A\", \"consignee\": \"B\", \"items\": ["
+  for (i = 1; i < 50000; i++) print "{\"description\": \"Green tea in paper bags, from lot L-" i "\", " rest ","
+  printf "{\"description\": \""
+  for (i = 1; i <= 200000; i++) printf "SN-%d ", i
+  print "\", " rest "]}"
+}' > large.json
+expect_exit 0 "$PROGRAM" fill large.form large.json --out pages
+tail -n 2 pages/preview.txt > last
+expect_text last 'Carried forward |     50.000|     5000.00|'
+test "$(tr ' ' '\n' < pages/print.txt | grep -c '^SN-')" = 200000
+
 expect_exit 2 "$PROGRAM" measure missing
 expect_text err 'no such file or folder'
 
