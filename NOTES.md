@@ -5,7 +5,7 @@
   it needs. A form with a fixed, ruled block of boxes for each item can't be drawn.
 - **Which words of a description are identifying codes?** Any word with a digit or two capitals in
   a row is taken for one. A code with spaces in it, or in small letters alone, is only safe in a
-  field that's declared as a code.
+  field that's declared as a code. A word in capitals that's wider than its box is refused.
 - **Does "fits on one page" include a first page that's partly used?** Items are never reordered.
   So one that's too tall for a continuation sheet, and for what's left of the first page, is split
   even if an empty first page would have held it.
@@ -19,3 +19,26 @@
 4. Each carried total is the exact sum of the items before it, and the next page opens with it.
 5. Nothing in the shipment is lost: what overflows is printed elsewhere, and a reference says where.
 6. What goes on the blank forms is exactly what the preview shows in the boxes.
+
+## Other rules
+- A word of text is cut, with no hyphen, only if it's wider than its box. If it looks like a code,
+  the shipment is refused instead.
+- A line with no space in it may break beside any Chinese, Japanese or Korean character.
+- A code only has to fit the box that it lands in. An item isn't moved to find it a wider one.
+- Text keeps its line breaks, and loses its blank lines and extra spaces. A code only loses the
+  spaces at its ends.
+- A wide character takes two columns. Control characters and invisible ones, such as a soft hyphen,
+  are refused. Right-to-left text is left in the order that it was typed.
+- A name in the shipment that has no box is refused, since it may be a misspelling.
+- A field whose only box is on the continuation page isn't printed if there's no such sheet.
+- A figure may be negative, or in quotes, but has no exponent or commas. A blank one adds nothing.
+- The last page's carried total is printed too, and is the grand total.
+- A form that carries a column needs its `.cf` on both pages, and its `.bf` on the continuation page.
+- References and notes go in the continuation page's widest column of text, or else of codes. Notes
+  may be on the first page, if it has room.
+- In a narrow box a reference is shortened, as far as `>p.3`, `<p.2` or, for note 1, `*1`. If even
+  that doesn't fit, the shipment is refused.
+- Splitting an item can take a continuation sheet with three item rows: one line and two references.
+- A drawing can't show a square bracket, or start a row with `@`. Its last blank lines are dropped.
+- `fill` replaces an earlier preview and print, but a refused shipment leaves them as they were. If
+  saving fails, there may be no print.txt, but never one that differs from the preview.
