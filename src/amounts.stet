@@ -47,7 +47,6 @@ pub fn carry(items: [Integer], page_ends: [Size]) -> List<Balance> {
   for end in page_ends {
     invariant start <= items.size and brought.value() == exact_sum(items[..start])
 
-    prove if start <= end { items[..end] == items[..start] + items[start..end] }
     carried = brought.add(total(items[start..end]))
     balances.push(Balance { brought, carried })
     brought = carried
