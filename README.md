@@ -72,8 +72,8 @@ that would have to be rounded.
 Proved, for every input:
 - Writing a line in a box changes nothing outside it, and items and their references stay within
   the item area. Finding the boxes in the drawing is only tested.
-- A code field is never wrapped, and a line is put in its box whole or not at all. Keeping whole the
-  codes inside a description is only tested.
+- A code field is never wrapped, and a line is put in its box whole or not at all. Reading the codes
+  from the shipment, and keeping whole those inside a description, are only tested.
 - Items are placed in order without overlapping, and one that's measured to fit a continuation
   sheet is kept together. Where its lines break, and so how tall it is, is only tested.
 - Each carried total is the exact sum of the items counted so far, and the next page opens with it.

@@ -40,6 +40,12 @@ pub fn Sheet.write(edit self, box: Rect, line: Size, text: Str, align: Align) {
 
   claim is_same_outside(@ink[box.top + line], (old @ink)[box.top + line], box)
 
+  // All of the text is printed, unless it's too wide.
+  claim fails == (cells.from_text(text).size > box.width)
+  claim if succeeds {
+    holds(@ink[box.top + line], box, cells.from_text(text), align)
+  }
+
   glyphs = cells.from_text(text)
   if not stamp(edit @ink[box.top + line], box, glyphs, align) {
     fail TooWide { text, needed: glyphs.size, width: box.width }
@@ -51,18 +57,20 @@ spec fn is_same_outside(row: [Cell], before: [Cell], box: Rect) -> Bool {
     and every x in 0..row.size { box.left <= x < box.left + box.width or row[x] == before[x] }
 }
 
+spec fn holds(row: [Cell], box: Rect, glyphs: [Cell], align: Align) -> Bool {
+  right = box.left + box.width
+  match align {
+    :left => row[box.left..box.left + glyphs.size] == glyphs
+    :right => row[right - glyphs.size..right] == glyphs
+  }
+}
+
 // Copies all of the glyphs into the box's part of the row, or returns false and copies none.
 fn stamp(edit row: List<Cell>, box: Rect, glyphs: [Cell], align: Align) -> Bool {
   require box.left + box.width <= row.size
   claim result == (glyphs.size <= box.width)
   claim is_same_outside(row, old row, box)
-  claim if not result {
-    row == old row
-  } else if align is :left {
-    row[box.left..box.left + glyphs.size] == glyphs
-  } else {
-    row[box.left + box.width - glyphs.size..box.left + box.width] == glyphs
-  }
+  claim if result { holds(row, box, glyphs, align) } else { row == old row }
 
   if glyphs.size > box.width { return false }
   start = if align is :left { box.left } else { box.left + box.width - glyphs.size }

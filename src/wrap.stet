@@ -27,6 +27,9 @@ pub fn Passage.excerpt(self, start: Size, width: Size, max_lines: Size) -> Excer
   // Apart from spaces and newlines, the lines have exactly what was used up, in order.
   claim result.lines.flat_map(line => ink(line.bytes)) == ink(@text.bytes[start..result.end])
 
+  // A verbatim passage's lines are its own, spaces and all.
+  claim if @is_verbatim { are_lines_of(result.lines, @text.bytes, start, result.end) }
+
   var lines = List<Text>(), end = start
   while end < @text.size and lines.size < max_lines {
     rest = @text[end..]
@@ -40,6 +43,12 @@ pub fn Passage.excerpt(self, start: Size, width: Size, max_lines: Size) -> Excer
 }
 
 spec fn ink(bytes: [u8]) -> [u8] { bytes.filter(byte => byte != ' ' and byte != '\n') }
+
+// The text's last line needs no newline after it.
+spec fn are_lines_of(lines: [Text], text: [u8], start: Int, end: Int) -> Bool {
+  joined = lines.flat_map(line => line.bytes + ['\n'])
+  joined == text[start..end] or (end == text.size and joined == text[start..end] + ['\n'])
+}
 
 fn first_line(text: Str, width: Size, is_verbatim: Bool) -> Str {
   claim result.size <= text.size and result.bytes == text.bytes[..result.size]
