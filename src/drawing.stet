@@ -139,7 +139,15 @@ fn Drawing.find_columns(edit self, top: Size, bottom: Size) {
 fn Drawing.reserve(edit self, box: NamedBox) {
   for edit row in @preprinted[box.rect.top..box.rect.bottom()] {
     row.grow_to(box.rect.right(), :blank)
-    covered = cells.to_text(row[box.rect.left..box.rect.right()])
-    if not covered.is_empty() { fail box.error("would print over \"{covered.trim()}\"") }
+    under = row[box.rect.left..box.rect.right()]
+    if under.any(cell => cell is not :blank) {
+      fail box.error("would print over {describe(under)}")
+    }
   }
+}
+
+// A wide character that starts just before these cells has no text among them.
+fn describe(preprinted: [Cell]) -> Text {
+  text = cells.to_text(preprinted)
+  if text.is_blank() { "half of a wide character" } else { "\"{text.trim()}\"" }
 }

@@ -55,6 +55,12 @@ test "a badly marked item area is refused" {
   expect mistake("@items\n[a]\n----\n@end") == `2: the box [a] would print over "---"`
 }
 
+test "a box can't start on the second half of a wide character" {
+  expect mistake("|茶   |\n@ ^^ a") == "2: the box [a] would print over half of a wide character"
+  expect mistake("@items\n [a]\n茶\n@end")
+    == "2: the box [a] would print over half of a wide character"
+}
+
 test "a box can't be partly in the item area" {
   page = each("[a]\n@items\n[ ][b]\n@end", "@items\n[b]\n[a]\n@end", "@items\n[a]\n@end\n[ ]")
   expect mistake(page).contains("the box [a] is in the item area, so it has to start")
