@@ -9,7 +9,39 @@ pub data FormError { line: Size, message: Text }
 pub data NamedBox { name: Text, line: Size, rect: Rect }
 
 // Each of the columns is as tall as the item area.
-pub data Drawing { preprinted: List<List<Cell>>, boxes: List<NamedBox>, columns: List<NamedBox> }
+pub type Drawing {
+  pub readonly preprinted: List<List<Cell>>,
+  pub readonly boxes: List<NamedBox>,
+  pub readonly columns: List<NamedBox>,
+}
+  // No box or column lies over preprinted text, or over another.
+  claim are_on_blank_paper(@boxes, @preprinted) and are_on_blank_paper(@columns, @preprinted)
+  claim are_apart(@boxes) and are_apart(@columns)
+  claim every box in @boxes {
+    every column in @columns { box.rect.is_apart_from(column.rect) }
+  }
+
+  // The columns stand side by side.
+  claim not @columns.is_empty()
+  claim every column in @columns {
+    column.rect.top == @columns[0].rect.top and column.rect.height == @columns[0].rect.height
+  }
+
+// The rows that have been read so far, and the boxes in them.
+type Sketch { preprinted: List<List<Cell>> = [], boxes: List<NamedBox> = [] }
+  claim are_on_blank_paper(@boxes, @preprinted) and are_apart(@boxes)
+
+pub spec fn are_on_blank_paper(boxes: [NamedBox], preprinted: [List<Cell>]) -> Bool {
+  every box in boxes {
+    box.rect.width > 0 and box.rect.height > 0 and box.rect.is_blank_on(preprinted)
+  }
+}
+
+pub spec fn are_apart(boxes: [NamedBox]) -> Bool {
+  every i in 0..boxes.size {
+    every j in 0..boxes.size { i == j or boxes[i].rect.is_apart_from(boxes[j].rect) }
+  }
+}
 
 pub fn number_lines(text: Str) -> List<Line> {
   lines = text.lines()
@@ -24,7 +56,7 @@ pub fn NamedBox.error(self, problem: Str) -> FormError {
 
 // Reads the lines under a page's heading.
 pub fn read(heading: Line, lines: [Line]) -> Drawing {
-  var drawing = Drawing { preprinted: [], boxes: [], columns: [] }
+  var sketch = Sketch {}
   var area_top: Size? = none, area_bottom: Size? = none
   last = lines.find_last_where(line => not line.text.is_blank())
     else fail heading.error("nothing is drawn on this page")
@@ -34,52 +66,76 @@ pub fn read(heading: Line, lines: [Line]) -> Drawing {
       fail line.error("{char} has no fixed width, so it can't be used in a drawing")
     }
 
-    rows = drawing.preprinted.size
+    rows = sketch.preprinted.size
     match line.text.trim_end() {
       "@items" if area_top is none => area_top = rows
       "@end" if area_top is not none and area_bottom is none => area_bottom = rows
       "@items" | "@end" => fail line.error("a page has one @items, and then one @end")
-      text if text.starts_with("@") => drawing.add_pointed_boxes(line)
-      else => drawing.add_row(line)
+      text if text.starts_with("@") => sketch.add_pointed_boxes(line)
+      else => sketch.add_row(line)
     }
   }
 
   (some(top), some(bottom)) = (area_top, area_bottom)
     else fail heading.error("this page needs an item area, between @items and @end")
-  drawing.find_columns(top, bottom)
-  if drawing.columns.is_empty() { fail heading.error("this page's item area has no columns") }
-  drawing
+  sketch.find_columns(top, bottom) else fail heading.error("this page's item area has no columns")
 }
 
 // A box runs from its [ to its ], and neither they nor its name are on the paper.
-fn Drawing.add_row(edit self, line: Line) {
+fn Sketch.add_row(edit self, line: Line) {
   var row = cells.from_text(line.text), opening: Size? = none
+  var found = List<NamedBox>()
   for x in 0..row.size {
+    invariant are_apart(found)
+    invariant if opening is some(left) { left < x }
+    invariant every box in found {
+      box.rect.top == @preprinted.size
+        and box.rect.height == 1
+        and box.rect.width > 0
+        and box.rect.left + box.rect.width <= (opening else x)
+        and box.rect.is_blank_in(row)
+    }
+
     if row[x] == :glyph("[") {
       if opening is not none { break }
       opening = x
     } else if row[x] == :glyph("]") {
       left = opening.take() else fail line.error("the ] in column {x + 1} has no [")
       rect = Rect { top: @preprinted.size, left, width: x + 1 - left, height: 1 }
-      @add_bracketed_box(cells.to_text(row[left + 1..x]).trim(), rect, line)
+      found.push(NamedBox { name: cells.to_text(row[left + 1..x]).trim(), line: line.number, rect })
       for inside in left..=x { row[inside] = :blank }
     }
   }
 
   if opening is some(left) { fail line.error("the [ in column {left + 1} has no ]") }
   @preprinted.push(row)
+  for at, box in found {
+    invariant every later in found[at..] { @has_room_for(later.rect) }
+
+    @add_bracketed_box(box, line)
+  }
+}
+
+spec fn Sketch.has_room_for(self, rect: Rect) -> Bool {
+  rect.width > 0
+    and rect.height > 0
+    and rect.is_blank_on(@preprinted)
+    and every box in @boxes { box.rect.is_apart_from(rect) }
 }
 
 // Brackets with no name add a line to the box above them.
-fn Drawing.add_bracketed_box(edit self, name: Str, rect: Rect, line: Line) {
-  if not name.is_empty() {
-    return @boxes.push(NamedBox { name, line: line.number, rect })
+fn Sketch.add_bracketed_box(edit self, box: NamedBox, line: Line) {
+  proved require box.rect.height == 1 and @has_room_for(box.rect)
+  claim every other: Rect {
+    if (old self).has_room_for(other) and other.is_apart_from(box.rect) { @has_room_for(other) }
   }
 
-  edit above = @boxes.first_where(box => is_directly_above(box.rect, rect)) else fail line.error(
-    "the box in column {rect.left + 1} has no name, and doesn't line up with one above it"
+  if not box.name.is_empty() { return @boxes.push(box) }
+
+  above = @boxes.find_where(other => is_directly_above(other.rect, box.rect)) else fail line.error(
+    "the box in column {box.rect.left + 1} has no name, and doesn't line up with one above it"
   )
-  above.rect.height += 1
+  @boxes[above].rect.height += 1
 }
 
 fn is_directly_above(upper: Rect, lower: Rect) -> Bool {
@@ -87,7 +143,7 @@ fn is_directly_above(upper: Rect, lower: Rect) -> Bool {
 }
 
 // Reads a line such as "@  ^^ origin  ^ urgent", whose carets mark boxes in the row above.
-fn Drawing.add_pointed_boxes(edit self, line: Line) {
+fn Sketch.add_pointed_boxes(edit self, line: Line) {
   if not line.text[1..].trim_start().starts_with("^") {
     fail line.error("expected @items, @end, or carets that point at a box")
   }
@@ -101,15 +157,20 @@ fn Drawing.add_pointed_boxes(edit self, line: Line) {
     right = find_from(row, left, cell => cell != caret)
     next = find_from(row, right, cell => cell == caret)
     rect = Rect { top: @preprinted.size - 1, left, width: right - left, height: 1 }
-    box = NamedBox { name: cells.to_text(row[right..next]).trim(), line: line.number, rect }
-    if @boxes.first_where(other => other.rect.overlaps(rect)) is some(other) {
-      fail box.error("overlaps [{other.name}]")
-    }
-
-    @reserve(box)
-    @boxes.push(box)
+    @add_box(NamedBox { name: cells.to_text(row[right..next]).trim(), line: line.number, rect })
     left = next
   }
+}
+
+fn Sketch.add_box(edit self, box: NamedBox) {
+  require box.rect.width > 0 and box.rect.height > 0
+
+  if @boxes.first_where(other => other.rect.overlaps(box.rect)) is some(other) {
+    fail box.error("overlaps [{other.name}]")
+  }
+
+  reserve(edit @preprinted, box)
+  @boxes.push(box)
 }
 
 // Returns the row's size if no cell matches.
@@ -118,26 +179,51 @@ fn find_from(row: [Cell], start: Size, matches: fn(Cell) -> Bool) -> Size {
   start + offset
 }
 
-// Turns the boxes on the item area's first row into columns that reach its last.
-fn Drawing.find_columns(edit self, top: Size, bottom: Size) {
-  for box in replace(edit @boxes, []) {
+// Turns the boxes on the item area's first row into columns that reach its last. Returns none if
+// there aren't any.
+fn Sketch.find_columns(self, top: Size, bottom: Size) -> Drawing? {
+  var preprinted = @preprinted, boxes = List<NamedBox>(), columns = List<NamedBox>()
+  for at, box in @boxes {
+    invariant are_apart(boxes) and are_apart(columns)
+    invariant are_on_blank_paper(@boxes, preprinted)
+    invariant are_on_blank_paper(boxes, preprinted) and are_on_blank_paper(columns, preprinted)
+    invariant every column in columns {
+      column.rect.top == top and column.rect.height == bottom - top
+    }
+
+    invariant every later in @boxes[at..] {
+      every earlier in boxes { earlier.rect.is_apart_from(later.rect) }
+    }
+
+    invariant every later in @boxes[at..] {
+      later.rect.top != top or every column in columns { column.rect.is_apart_from(later.rect) }
+    }
+
     if box.rect.bottom() <= top or box.rect.top >= bottom {
-      @boxes.push(box)
+      boxes.push(box)
     } else if box.rect.top == top and box.rect.bottom() <= bottom {
       column = NamedBox { ..box, rect: Rect { ..box.rect, height: bottom - top } }
-      @reserve(column)
-      @columns.push(column)
+      reserve(edit preprinted, column)
+      columns.push(column)
     } else {
       fail box.error("is in the item area, so it has to start on its first row and end inside it")
     }
   }
 
-  @columns.sort_by(column => column.rect.left)
+  if columns.is_empty() { return none }
+  columns.sort_by(column => column.rect.left)
+  Drawing { preprinted, boxes, columns }
 }
 
 // Checks that the paper under a box is blank, and lengthens any row that stops short of it.
-fn Drawing.reserve(edit self, box: NamedBox) {
-  for edit row in @preprinted[box.rect.top..box.rect.bottom()] {
+fn reserve(edit preprinted: List<List<Cell>>, box: NamedBox) {
+  require box.rect.top + box.rect.height <= preprinted.size
+  claim if succeeds { box.rect.is_blank_on(preprinted) }
+  claim preprinted.size == (old preprinted).size
+  claim every y, row in old preprinted { row.is_prefix_of(preprinted[y]) }
+
+  for y in box.rect.top..box.rect.bottom() {
+    edit row = preprinted[y]
     row.grow_to(box.rect.right(), :blank)
     under = row[box.rect.left..box.rect.right()]
     if under.any(cell => cell is not :blank) {

@@ -14,6 +14,23 @@ pub fn Rect.overlaps(self, other: Rect) -> Bool {
     and other.top < @bottom()
 }
 
+// The two have no cell in common.
+pub spec fn Rect.is_apart_from(self, other: Rect) -> Bool {
+  @left + @width <= other.left
+    or other.left + other.width <= @left
+    or @top + @height <= other.top
+    or other.top + other.height <= @top
+}
+
+// The whole box is on the page, and nothing is printed under it.
+pub spec fn Rect.is_blank_on(self, page: [List<Cell>]) -> Bool {
+  @top + @height <= page.size and every y in @top..@top + @height { @is_blank_in(page[y]) }
+}
+
+pub spec fn Rect.is_blank_in(self, row: [Cell]) -> Bool {
+  @left + @width <= row.size and every x in @left..@left + @width { row[x] is :blank }
+}
+
 pub type Align = left | right
 pub data TooWide { text: Text, needed: Size, width: Size }
 
