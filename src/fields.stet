@@ -9,6 +9,8 @@ pub data Field { name: Text, kind: Kind, is_optional: Bool }
 const reserved_names: List<Text> = ["item", "items", "page", "pages"]
 
 pub fn read(lines: [Line]) -> Map<Text, Field> {
+  claim if succeeds { are_keyed_by_name(result) }
+
   var fields = Map<Text, Field>()
   for line in lines {
     if line.text.is_blank() or line.text.starts_with("#") { continue }
@@ -18,6 +20,10 @@ pub fn read(lines: [Line]) -> Map<Text, Field> {
   }
 
   fields
+}
+
+pub spec fn are_keyed_by_name(fields: Map<Text, Field>) -> Bool {
+  every name, field in fields { field.name == name }
 }
 
 fn read_declaration(line: Line) -> Field {

@@ -4,16 +4,46 @@ import ./drawing { Drawing, FormError, Line, NamedBox }
 import ./fields { Field }
 import ./sheet { Align, Rect }
 
-// Both pages have the same columns. References and notes are printed in `description_column`.
-pub data Form {
-  first: Template,
-  continuation: Template,
-  columns: List<Column>,
-  description_column: Size,
+// References and notes are printed in `description_column`.
+pub type Form {
+  pub readonly first: Template,
+  pub readonly continuation: Template,
+  pub readonly columns: List<Column>,
+  pub readonly description_column: Size,
 }
+  // Both pages have the same columns.
+  claim @first.columns.size == @columns.size and @continuation.columns.size == @columns.size
+  claim @description_column < @columns.size
+
+  // A box such as [kg.cf] is bound to that total of that column, with its decimal places.
+  claim every slot in @first.slots { is_bound_as_named(slot.name, slot.content, @columns) }
+  claim every slot in @continuation.slots { is_bound_as_named(slot.name, slot.content, @columns) }
 
 // `columns` says where each of the form's columns is on this page.
-pub data Template { preprinted: List<List<Cell>>, slots: List<Slot>, columns: List<Rect> }
+pub type Template {
+  pub readonly preprinted: List<List<Cell>>,
+  pub readonly slots: List<Slot>,
+  pub readonly columns: List<Rect>,
+}
+  // No box or column lies over preprinted text, or over another.
+  claim every slot in @slots { slot.rect.height > 0 and slot.rect.is_blank_on(@preprinted) }
+  claim every column in @columns { column.height > 0 and column.is_blank_on(@preprinted) }
+  claim every i in 0..@slots.size {
+    every j in 0..@slots.size { i == j or @slots[i].rect.is_apart_from(@slots[j].rect) }
+  }
+
+  claim every i in 0..@columns.size {
+    every j in 0..@columns.size { i == j or @columns[i].is_apart_from(@columns[j]) }
+  }
+
+  claim every slot in @slots {
+    every column in @columns { slot.rect.is_apart_from(column) }
+  }
+
+  // The columns stand side by side.
+  claim every column in @columns {
+    column.top == @columns[0].top and column.height == @columns[0].height
+  }
 
 pub type Column = item_number | field(Field)
 
@@ -32,6 +62,24 @@ pub table Total | suffix: Str {
   brought       | "bf"
   carried       | "cf"
   grand         | "total"
+}
+
+pub spec fn is_bound_as_named(name: Str, content: Content, columns: [Column]) -> Bool {
+  match content {
+    :total(total, column, places) => column < columns.size
+      and columns[column] is :field(field)
+      and field.kind == :number(places)
+      and name.bytes
+        == field.name.bytes + match total {
+          :brought => ".bf".bytes
+          :carried => ".cf".bytes
+          :grand => ".total".bytes
+        }
+    :field(field) => name == field.name and not name.has('.')
+    :page_number => name == "page"
+    :page_count => name == "pages"
+    :item_count => name == "items"
+  }
 }
 
 pub fn Form.template(self, page: Size) -> read Template {
@@ -93,6 +141,12 @@ fn find_heading(lines: [Line], heading: Str) -> Size {
 }
 
 fn check_columns(page: Drawing, other: Drawing) {
+  claim if succeeds {
+    every i in 0..page.columns.size {
+      every j in 0..i { page.columns[i].name != page.columns[j].name }
+    }
+  }
+
   for at, column in page.columns {
     if page.columns[..at].any(box => box.name == column.name) {
       fail column.error("is in the item area twice")
@@ -121,6 +175,9 @@ fn check_carried_totals(first: Drawing, later: Drawing) {
 fn has_box(page: Drawing, name: Str) -> Bool { page.boxes.any(box => box.name == name) }
 
 fn read_column(box: NamedBox, declared: Map<Text, Field>) -> Column {
+  proved require fields.are_keyed_by_name(declared)
+  claim if succeeds { result.name() == box.name }
+
   if box.name == "item" { :item_number } else { :field(declared_field(box, declared)) }
 }
 
@@ -130,6 +187,8 @@ fn declared_field(box: NamedBox, declared: Map<Text, Field>) -> Field {
 
 // The widest column of text, or if there's none, of codes.
 fn choose_description_column(columns: [Column], page: Drawing) -> Size? {
+  claim if result is some(at) { at < columns.size }
+
   for kind in [fields.Kind.text, fields.Kind.code] {
     widths = List.filled_by(columns.size, at => {
       if columns[at] is :field(field) and field.kind == kind {
@@ -146,7 +205,30 @@ fn choose_description_column(columns: [Column], page: Drawing) -> Size? {
 }
 
 fn bind(page: Drawing, columns: [Column], declared: Map<Text, Field>) -> Template {
-  rects = Map.of(page.columns, box => (box.name, box.rect))
+  proved require fields.are_keyed_by_name(declared)
+  proved require every i in 0..columns.size {
+    every j in 0..i { columns[i].name() != columns[j].name() }
+  }
+
+  claim if succeeds {
+    every slot in result.slots { is_bound_as_named(slot.name, slot.content, columns) }
+  }
+
+  // Every box and column is where it was drawn under that name.
+  claim if succeeds {
+    result.preprinted == page.preprinted
+      and result.slots.size == page.boxes.size
+      and every at, box in page.boxes {
+        result.slots[at].name == box.name and result.slots[at].rect == box.rect
+      }
+  }
+
+  claim if succeeds {
+    result.columns.size == columns.size and every at, column in columns {
+      any box in page.columns { box.name == column.name() and box.rect == result.columns[at] }
+    }
+  }
+
   Template {
     preprinted: page.preprinted,
     slots: page.boxes.map(box => Slot {
@@ -154,13 +236,20 @@ fn bind(page: Drawing, columns: [Column], declared: Map<Text, Field>) -> Templat
       rect: box.rect,
       content: read_content(box, columns, declared),
     }),
-    columns: columns.map(
-      column => rects.get(column.name()) else panic("both pages have every column")
-    ),
+    columns: columns.map(column => find_column(page, column.name())),
   }
 }
 
+fn find_column(page: Drawing, name: Str) -> Rect {
+  box = page.columns.first_where(column => column.name == name)
+    else panic("both pages have every column")
+  box.rect
+}
+
 fn read_content(box: NamedBox, columns: [Column], declared: Map<Text, Field>) -> Content {
+  proved require fields.are_keyed_by_name(declared)
+  claim if succeeds { is_bound_as_named(box.name, result, columns) }
+
   match box.name {
     "page" => :page_number
     "pages" => :page_count
@@ -172,6 +261,8 @@ fn read_content(box: NamedBox, columns: [Column], declared: Map<Text, Field>) ->
 }
 
 fn read_total(box: NamedBox, columns: [Column]) -> Content {
+  claim if succeeds { is_bound_as_named(box.name, result, columns) }
+
   (name, suffix) = box.name.cut('.')
   total = Total.all.first_where(each => suffix == each.suffix)
     else fail box.error("has a dot, so it should end in .bf, .cf or .total")
