@@ -22,6 +22,8 @@ type Layout {
 }
 
 pub fn pages(form: Form, shipment: Shipment) -> List<Page> {
+  proved require shipment.is_for(form)
+
   var layout = lay_out(form, shipment, notes.needed([form.first], shipment))
 
   // A continuation sheet's boxes only need notes if there is such a sheet.
@@ -32,6 +34,8 @@ pub fn pages(form: Form, shipment: Shipment) -> List<Page> {
 }
 
 fn lay_out(form: Form, shipment: Shipment, take noted: List<Field>) -> Layout {
+  proved require shipment.is_for(form)
+
   var entries = shipment.items.map(item => Entry { passages: item.map(value => value.passage()) })
   for at, field in noted { entries.push(notes.entry(at + 1, field, form, shipment)) }
   areas = Areas { first: item_area(form.first), continuation: item_area(form.continuation) }

@@ -8,6 +8,7 @@ pub data Entry { passages: List<Passage> }
 pub data Area { rows: Size, widths: List<Size> } where rows >= 1
 
 pub data Areas { first: Area, continuation: Area }
+  where first.widths.size == continuation.widths.size
 
 fn Areas.on(self, page: Size) -> read Area {
   if page == 0 { @first } else { @continuation }
@@ -29,6 +30,8 @@ pub data Part {
 pub data NoRoom { entry: Size }
 
 pub fn paginate(entries: [Entry], areas: Areas) -> List<Part> {
+  proved require every entry in entries { has_every_column(entry, areas) }
+
   claim if succeeds {
     every part in result { is_inside_area(part, areas) }
   }
@@ -60,6 +63,8 @@ pub fn paginate(entries: [Entry], areas: Areas) -> List<Part> {
 
 // Places an entry at the next free row, or else at the top of a new sheet.
 fn place(entry: Entry, index: Size, areas: Areas, page: Size, row: Size) -> List<Part> {
+  proved require has_every_column(entry, areas)
+
   claim if succeeds {
     every part in result { part.entry == index and is_inside_area(part, areas) }
   }
@@ -88,6 +93,8 @@ const min_split_rows = 2
 
 // Runs an entry over as many pages as it needs, from the given row.
 fn pour(entry: Entry, index: Size, areas: Areas, first_page: Size, first_row: Size) -> List<Part> {
+  proved require has_every_column(entry, areas)
+
   claim if succeeds {
     every part in result { part.entry == index and is_inside_area(part, areas) }
   }
@@ -145,6 +152,10 @@ fn cut(entry: Entry, starts: [Size], widths: [Size], rows: Size) -> List<Excerpt
 
 fn reaches_end(excerpts: [Excerpt], entry: Entry) -> Bool {
   every at, passage in entry.passages { excerpts[at].end == passage.text.size }
+}
+
+pub spec fn has_every_column(entry: Entry, areas: Areas) -> Bool {
+  entry.passages.size == areas.first.widths.size
 }
 
 // The part's lines and its references are all within the page's item area.

@@ -26,6 +26,8 @@ pub fn needed(templates: [Template], shipment: Shipment) -> List<Field> {
 
 // A note flows as an item does, with every column blank but the description's.
 pub fn entry(number: Int, field: Field, form: Form, shipment: Shipment) -> Entry {
+  claim result.passages.size == form.columns.size
+
   column = form.description_column
   body = shipment.detail(field).passage()
 

@@ -5,7 +5,7 @@ import unicode
 import ./amounts
 import ./cells
 import ./fields { Field }
-import ./form { Form }
+import ./form { Column, Form }
 import ./sheet { Align }
 import ./wrap { Passage }
 
@@ -49,7 +49,30 @@ pub fn Shipment.figures(self, column: Size) -> List<Integer> {
   })
 }
 
+// Each item has a value of the right kind for each of the form's columns.
+pub spec fn Shipment.is_for(self, form: Form) -> Bool {
+  every item in @items { is_row_of(item, form.columns) }
+}
+
+pub spec fn is_row_of(item: [Value], columns: [Column]) -> Bool {
+  item.size == columns.size and every at, column in columns {
+    if column is :field(field) { item[at].suits(field) }
+  }
+}
+
+// A code is never taken for text, and a figure has its field's decimal places, as its totals do.
+pub spec fn Value.suits(self, field: Field) -> Bool {
+  match self {
+    :blank => field.is_optional
+    :text(_) => field.kind is :text
+    :codes(_) => field.kind is :code
+    :number(_, places) => field.kind == :number(places)
+  }
+}
+
 pub fn read(text: Str, form: Form) -> Shipment {
+  claim if succeeds { result.is_for(form) }
+
   document = json.parse(text) catch error { fail Refusal { place: "shipment", problem: "{error}" } }
   if json.has_lone_surrogate(text) {
     fail Refusal { place: "shipment", problem: `a \u escape is only half of a character` }
@@ -69,13 +92,24 @@ pub fn read(text: Str, form: Form) -> Shipment {
   for node in nodes {
     number = items.size + 1
     check_names(node, "item {number}", item_names)
-    items.push(form.columns.map(column => match column {
-      :item_number => whole_number(number)
-      :field(field) => read_value(node, field, "item {number}, {field.name}")
-    }))
+    items.push(read_item(node, number, form.columns))
   }
 
   Shipment { details, items }
+}
+
+fn read_item(node: json.Node, number: Int, columns: [Column]) -> List<Value> {
+  claim if succeeds { is_row_of(result, columns) }
+
+  var item = List<Value>()
+  for column in columns {
+    item.push(match column {
+      :item_number => whole_number(number)
+      :field(field) => read_value(node, field, "item {number}, {field.name}")
+    })
+  }
+
+  item
 }
 
 // A name that has no box may be a misspelling, and skipping it would leave its value off the paper.
@@ -89,6 +123,8 @@ fn check_names(object: json.Node, place: Str, names: [Text]) {
 }
 
 fn read_value(object: json.Node, field: Field, place: Str) -> Value {
+  claim if succeeds { result.suits(field) }
+
   node = object.at(field.name)
   if is_blank(node) {
     if field.is_optional { return :blank }
