@@ -1,10 +1,65 @@
 // Chooses where a line of prose ends.
 import unicode
 
-// Returns the size in bytes of the text's first line. If the line is too wide, it ends at its last
-// space, or failing that beside an ideograph, or failing that inside a word. A word that looks like
-// a code is never cut, so its line may be wider than `width`.
-pub fn first_line_size(text: Str, width: Size) -> Size {
+// Returns the byte at which the line that begins at `start` ends. A word that looks like a code is
+// never cut, so its line may be wider than `width`.
+pub fn line_end(text: Str, start: Size, width: Size) -> Size {
+  claim start <= result
+  claim if not splits_code(text, start) { not splits_code(text, result) }
+
+  end = start + first_line_size(text[start..], width)
+  word_end = find_word_end(text, end)
+  if word_end == end { return end }
+
+  word_start = find_word_start(text, start, end) else return end
+  if not looks_like_code(text, word_start, word_end) { return end }
+  if word_start > start { word_start } else { word_end }
+}
+
+// Some code begins before the byte `at`, and ends after it.
+pub spec fn splits_code(text: Str, at: Int) -> Bool {
+  any from in 0..at {
+    any to in at + 1..text.size + 1 { is_code(text, from, to) }
+  }
+}
+
+// These bytes are all or part of one word, and have a digit or two capitals in a row.
+pub spec fn is_code(text: Str, from: Int, to: Int) -> Bool {
+  0 <= from < to <= text.size
+    and takes_a_column(text, from)
+    and (every at in from..to { not parts_words(text, at) })
+    and any at in from..to { has_code_mark(text, at) }
+}
+
+// An accent belongs to the character before it, so a word doesn't begin with one.
+spec fn takes_a_column(text: Str, at: Int) -> Bool {
+  require 0 <= at < text.size
+
+  text.bytes.decode_char(at) is some((char, _)) and unicode.char_width(char) > 0
+}
+
+spec fn parts_words(text: Str, at: Int) -> Bool {
+  require 0 <= at < text.size
+
+  if text[at] is ' ' | '\n' { return true }
+  (char, _) = text.bytes.decode_char(at) else return false
+  char is '、' | '。' | '，' | '：' | '；'
+    or (unicode.char_width(char) == 2 and unicode.category(char) is :other_letter)
+}
+
+spec fn has_code_mark(text: Str, at: Int) -> Bool {
+  require 0 <= at < text.size
+
+  (char, size) = text.bytes.decode_char(at) else return false
+  unicode.is_digit(char)
+    or (unicode.is_upper(char)
+      and text.bytes.decode_char(at + size) is some((next, _))
+      and unicode.is_upper(next))
+}
+
+// If the text's first line is too wide, it ends at its last space, or failing that beside an
+// ideograph, or failing that inside a word.
+fn first_line_size(text: Str, width: Size) -> Size {
   var at = 0, used = 0
   var last_space: Size? = none, last_boundary: Size? = none
   var previous: Str = ""
@@ -16,7 +71,7 @@ pub fn first_line_size(text: Str, width: Size) -> Size {
     if at > 0 and is_boundary(previous, grapheme) { last_boundary = at }
 
     used += unicode.display_width(grapheme)
-    if at > 0 and used > width { return last_space else last_boundary else cut_word(text, at) }
+    if at > 0 and used > width { return last_space else last_boundary else at }
     at += grapheme.size
     previous = grapheme
   }
@@ -24,22 +79,62 @@ pub fn first_line_size(text: Str, width: Size) -> Size {
   text.size
 }
 
-// The text's first word fills a line, and overflows at the byte `limit`.
-fn cut_word(text: Str, limit: Size) -> Size {
-  (word, _) =
-    unicode.split_prefix_where(text, char => char is not ' ' | '\n' and not is_unspaced(char))
-  if looks_like_code(word) { word.size } else { limit }
+// Finds where the word that reaches `end` begins, looking no further back than `start`.
+fn find_word_start(text: Str, start: Size, end: Size) -> Size? {
+  require start <= end <= text.size
+  claim if result is some(found) { start <= found < end }
+  claim every from in start..(result else end) {
+    not takes_a_column(text, from) or any at in from..(result else end) { parts_words(text, at) }
+  }
+
+  var word_start: Size? = none
+  for at in start..end {
+    invariant if word_start is some(found) { start <= found < at }
+    invariant every from in start..(word_start else at) {
+      not takes_a_column(text, from) or any i in from..(word_start else at) { parts_words(text, i) }
+    }
+
+    (char, _) = text.bytes.decode_char(at) else continue
+    if ends_word(char) {
+      word_start = none
+    } else if word_start is none and unicode.char_width(char) > 0 {
+      word_start = at
+    }
+  }
+
+  word_start
 }
 
-fn looks_like_code(word: Str) -> Bool {
-  var follows_capital = false
-  for char in word.chars {
-    is_capital = unicode.is_upper(char)
-    if unicode.is_digit(char) or (follows_capital and is_capital) { return true }
-    follows_capital = is_capital
+fn find_word_end(text: Str, start: Size) -> Size {
+  require start <= text.size
+  claim start <= result <= text.size
+  claim result == text.size or parts_words(text, result)
+
+  for at in start..text.size {
+    if text.bytes.decode_char(at) is some((char, _)) and ends_word(char) { return at }
+  }
+
+  text.size
+}
+
+fn ends_word(char: Char) -> Bool { char is ' ' | '\n' or is_unspaced(char) }
+
+fn looks_like_code(text: Str, start: Size, end: Size) -> Bool {
+  require end <= text.size
+  claim result or every at in start..end { not has_code_mark(text, at) }
+
+  for at in start..end {
+    (char, size) = text.bytes.decode_char(at) else continue
+    if unicode.is_digit(char) or (unicode.is_upper(char) and is_capital_at(text, at + size)) {
+      return true
+    }
   }
 
   false
+}
+
+fn is_capital_at(text: Str, at: Size) -> Bool {
+  text.bytes.decode_char(at) is some((char, _)) and unicode.is_upper(char)
 }
 
 fn is_boundary(before: Str, after: Str) -> Bool {

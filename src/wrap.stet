@@ -30,16 +30,43 @@ pub fn Passage.excerpt(self, start: Size, width: Size, max_lines: Size) -> Excer
   // A verbatim passage's lines are its own, spaces and all.
   claim if @is_verbatim { are_lines_of(result.lines, @text.bytes, start, result.end) }
 
+  // No code is split, whether here or where the next excerpt starts.
+  claim if not @splits_code(start) {
+    not @splits_code(result.end) and @has_codes_whole(result.lines, start, result.end)
+  }
+
   var lines = List<Text>(), end = start
   while end < @text.size and lines.size < max_lines {
-    rest = @text[end..]
-    line = first_line(rest, width, @is_verbatim)
+    invariant if not @splits_code(start) {
+      not @splits_code(end) and @has_codes_whole(lines, start, end)
+    }
+
+    line = @line_at(end, width)
+    line_end = end + line.size
+    next = if @text.get(line_end) is some(' ' | '\n') { line_end + 1 } else { line_end }
+    proof if not @splits_code(start) {
+      line_has_its_codes(self, line, end, next)
+      codes_join(self, lines, [line], start, end, next)
+    }
+
     lines.push(line)
-    end += line.size
-    if rest.get(line.size) is some(' ' | '\n') { end += 1 }
+    end = next
   }
 
   Excerpt { lines, end }
+}
+
+pub spec fn Passage.splits_code(self, at: Int) -> Bool { breaks.splits_code(@text, at) }
+
+// Each code that begins in this stretch of the text is whole, on one of the lines.
+spec fn Passage.has_codes_whole(self, lines: [Text], start: Int, end: Int) -> Bool {
+  every from in start..end {
+    every to in from..@text.size + 1 {
+      if breaks.is_code(@text, from, to) {
+        any line in lines { line.bytes.contains(@text.bytes[from..to]) }
+      }
+    }
+  }
 }
 
 spec fn ink(bytes: [u8]) -> [u8] { bytes.filter(byte => byte != ' ' and byte != '\n') }
@@ -50,13 +77,55 @@ spec fn are_lines_of(lines: [Text], text: [u8], start: Int, end: Int) -> Bool {
   joined == text[start..end] or (end == text.size and joined == text[start..end] + ['\n'])
 }
 
-fn first_line(text: Str, width: Size, is_verbatim: Bool) -> Str {
-  claim result.size <= text.size and result.bytes == text.bytes[..result.size]
+fn Passage.line_at(self, start: Size, width: Size) -> Str {
+  require start <= @text.size
+  claim start + result.size <= @text.size
+    and result.bytes == @text.bytes[start..start + result.size]
 
   // A code is never split or shortened, however narrow its box is.
-  claim if is_verbatim {
-    not result.has('\n') and (result.size == text.size or text[result.size] == '\n')
+  claim if @is_verbatim {
+    not result.has('\n')
+      and (start + result.size == @text.size or @text[start + result.size] == '\n')
   }
 
-  text[..if is_verbatim { text.find_or_end('\n') } else { breaks.first_line_size(text, width) }]
+  claim if not @splits_code(start) { not @splits_code(start + result.size) }
+
+  if @is_verbatim {
+    @text[start..].cut('\n').0
+  } else {
+    @text[start..breaks.line_end(@text, start, width)]
+  }
+}
+
+proof fn line_has_its_codes(passage: Passage, line: Text, start: Int, next: Int) {
+  require 0 <= start, start + line.size <= next <= passage.text.size
+  require line.bytes == passage.text.bytes[start..start + line.size]
+  require next == start + line.size
+    or (next == start + line.size + 1 and passage.text[next - 1] is ' ' | '\n')
+  require not passage.splits_code(start + line.size)
+  claim not passage.splits_code(next)
+  claim passage.has_codes_whole([line], start, next)
+
+  prove every from in start..next {
+    every to in from..passage.text.size + 1 {
+      if breaks.is_code(passage.text, from, to) {
+        to <= start + line.size
+          and appears_at(line.bytes, passage.text.bytes[from..to], from - start)
+      }
+    }
+  }
+}
+
+proof fn codes_join(
+  passage: Passage,
+  first: [Text],
+  second: [Text],
+  start: Int,
+  middle: Int,
+  end: Int,
+) {
+  require 0 <= start <= middle <= end <= passage.text.size
+  require passage.has_codes_whole(first, start, middle),
+    passage.has_codes_whole(second, middle, end)
+  claim passage.has_codes_whole(first + second, start, end)
 }

@@ -25,6 +25,8 @@ test "a word that looks like a code stays whole" {
 
 test "Chinese breaks between characters, but not in a code or before a comma" {
   expect wrapped(prose("不锈钢螺栓M8x40镀锌"), 7) == "不锈钢|螺栓|M8x40镀|锌"
+  expect wrapped(prose("螺栓M8x40镀锌"), 9) == "螺栓M8x40|镀锌"
+  expect wrapped(prose("葛\u{e0100}M8x40"), 5) == "葛\u{e0100}|M8x40"
   expect wrapped(prose("不锈钢，螺栓"), 6) == "不锈|钢，螺|栓"
 }
 
