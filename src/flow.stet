@@ -47,15 +47,45 @@ pub fn paginate(entries: [Entry], areas: Areas) -> List<Part> {
     }
   }
 
+  // Across its page breaks, each column of an entry has all of its text, once and in order.
+  claim if succeeds {
+    every index, entry in entries { has_all_of(parts_of(result, index), entry) }
+  }
+
+  // An entry's figures are on its first page.
+  claim if succeeds {
+    every part in result {
+      part.entry < entries.size and has_its_figures(part, entries[part.entry])
+    }
+  }
+
+  // It only fails for an entry that has to be split, over sheets that are too short for that.
+  claim if fails NoRoom { entry } {
+    entry < entries.size
+      and not fits_one_sheet(entries[entry], areas)
+      and areas.continuation.rows < 3
+  }
+
   var parts = List<Part>()
   for index, entry in entries {
+    invariant every part in parts { part.entry < index }
+    invariant every done in 0..index { has_all_of(parts_of(parts, done), entries[done]) }
+
     (page, row) = if parts.last() is some(last) {
       (last.page, last.row + last.height)
     } else {
       (0, 0)
     }
 
-    parts.append(place(entry, index, areas, page, row))
+    placed = place(entry, index, areas, page, row)
+    prove every other in 0..index + 1 {
+      parts_of(parts + placed, other)
+        == if other == index { placed } else { parts_of(parts, other) }
+    } by {
+      parts_of_next_entry(parts, placed, index, other)
+    }
+
+    parts.append(placed)
   }
 
   parts
@@ -76,6 +106,12 @@ fn place(entry: Entry, index: Size, areas: Areas, page: Size, row: Size) -> List
   claim if fits_one_sheet(entry, areas) {
     succeeds and result.size == 1 and is_whole(result[0], entry)
   }
+
+  claim if succeeds {
+    has_all_of(result, entry) and every part in result { has_its_figures(part, entry) }
+  }
+
+  claim if fails NoRoom { entry: failed } { failed == index and areas.continuation.rows < 3 }
 
   rows_left = areas.on(page).rows - row
   starts_here = fits(entry, areas.on(page).widths, rows_left)
@@ -109,8 +145,27 @@ fn pour(entry: Entry, index: Size, areas: Areas, first_page: Size, first_row: Si
     succeeds and result.size == 1 and is_whole(result[0], entry)
   }
 
+  claim if succeeds {
+    has_all_of(result, entry) and every part in result { has_its_figures(part, entry) }
+  }
+
+  claim if fails NoRoom { entry: failed } {
+    failed == index and (areas.continuation.rows < 3 or areas.on(first_page).rows - first_row < 2)
+  }
+
   var parts = List<Part>(), starts = beginning(entry)
   loop {
+    invariant starts.size == entry.passages.size
+    invariant if parts.is_empty() {
+      every start in starts { start == 0 }
+    }
+
+    invariant every part in parts { has_its_figures(part, entry) }
+    invariant every at, passage in entry.passages {
+      passage.is_broken_into(lines_in(parts, at), 0, starts[at])
+        and not passage.splits_code(starts[at])
+    }
+
     page = first_page + parts.size
     is_resumed = not parts.is_empty()
     row = if is_resumed { 1 } else { first_row }
@@ -124,14 +179,36 @@ fn pour(entry: Entry, index: Size, areas: Areas, first_page: Size, first_row: Si
       excerpts = cut(entry, starts, area.widths, rows_left - 1)
     }
 
-    starts = excerpts.map(excerpt => excerpt.end)
     height = max(1, excerpts.map(excerpt => excerpt.lines.size).max() else 0)
-    parts.push(Part { entry: index, page, row, height, excerpts, is_resumed, is_continued })
+    part = Part { entry: index, page, row, height, excerpts, is_resumed, is_continued }
+    prove every at, passage in entry.passages {
+      passage.is_broken_into(lines_in(parts + [part], at), 0, part.excerpts[at].end)
+    } by {
+      wrap.excerpts_join(
+        passage,
+        lines_in(parts, at),
+        part.excerpts[at].lines,
+        starts[at],
+        part.excerpts[at].end,
+      )
+      prove lines_in(parts + [part], at) == lines_in(parts, at) + part.excerpts[at].lines
+    }
+
+    starts = part.excerpts.map(excerpt => excerpt.end)
+    parts.push(part)
     if not is_continued { return parts }
   }
 }
 
 fn fits_one_sheet(entry: Entry, areas: Areas) -> Bool {
+  proved require has_every_column(entry, areas)
+
+  // Each column, wrapped to its width on a continuation sheet, takes no more rows than that has.
+  claim result == every at, passage in entry.passages {
+    passage.excerpt(0, areas.continuation.widths[at], areas.continuation.rows).end
+      == passage.text.size
+  }
+
   fits(entry, areas.continuation.widths, areas.continuation.rows)
 }
 
@@ -152,6 +229,31 @@ fn cut(entry: Entry, starts: [Size], widths: [Size], rows: Size) -> List<Excerpt
 
 fn reaches_end(excerpts: [Excerpt], entry: Entry) -> Bool {
   every at, passage in entry.passages { excerpts[at].end == passage.text.size }
+}
+
+pub spec fn parts_of(parts: [Part], entry: Int) -> [Part] {
+  parts.filter(part => part.entry == entry)
+}
+
+// One column's lines, from each of the parts in turn.
+pub spec fn lines_in(parts: [Part], column: Int) -> [Text] {
+  parts.flat_map(part => if part.excerpts.get(column) is some(excerpt) {
+    excerpt.lines
+  } else {
+    []
+  })
+}
+
+pub spec fn has_all_of(parts: [Part], entry: Entry) -> Bool {
+  every at, passage in entry.passages {
+    passage.is_broken_into(lines_in(parts, at), 0, passage.text.size)
+  }
+}
+
+pub spec fn has_its_figures(part: Part, entry: Entry) -> Bool {
+  part.excerpts.size == entry.passages.size and every at, passage in entry.passages {
+    if passage.is_one_line() and not part.is_resumed { part.excerpts[at].lines == [passage.text] }
+  }
 }
 
 pub spec fn has_every_column(entry: Entry, areas: Areas) -> Bool {
@@ -194,4 +296,13 @@ spec fn follows(part: Part, before: Part) -> Bool {
 
 spec fn starts_after(part: Part, page: Int, row: Int) -> Bool {
   (part.page == page and part.row == row) or (part.page == page + 1 and part.row == 0)
+}
+
+proof fn parts_of_next_entry(parts: [Part], placed: [Part], index: Int, other: Int) {
+  require every part in parts { part.entry < index }
+  require every part in placed { part.entry == index }
+  claim parts_of(parts + placed, other)
+    == if other == index { placed } else { parts_of(parts, other) }
+
+  prove parts_of(parts + placed, other) == parts_of(parts, other) + parts_of(placed, other)
 }

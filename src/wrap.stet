@@ -32,8 +32,12 @@ pub fn Passage.excerpt(self, start: Size, width: Size, max_lines: Size) -> Excer
 
   // No code is split, whether here or where the next excerpt starts.
   claim if not @splits_code(start) {
-    not @splits_code(result.end) and @has_codes_whole(result.lines, start, result.end)
+    not @splits_code(result.end) and @is_broken_into(result.lines, start, result.end)
   }
+
+  // A figure or a single code takes just the first line.
+  claim if start == 0 and max_lines > 0 and @is_one_line() { result.lines == [@text] }
+  claim if start == @text.size { result.lines.is_empty() }
 
   var lines = List<Text>(), end = start
   while end < @text.size and lines.size < max_lines {
@@ -54,6 +58,30 @@ pub fn Passage.excerpt(self, start: Size, width: Size, max_lines: Size) -> Excer
   }
 
   Excerpt { lines, end }
+}
+
+pub spec fn Passage.is_one_line(self) -> Bool {
+  @is_verbatim and not @text.is_empty() and not @text.has('\n')
+}
+
+// The lines have the text from `start` to `end`, once and in order, with none of its codes split.
+pub spec fn Passage.is_broken_into(self, lines: [Text], start: Int, end: Int) -> Bool {
+  opaque
+  0 <= start <= end <= @text.size
+    and lines.flat_map(line => ink(line.bytes)) == ink(@text.bytes[start..end])
+    and (not @is_verbatim or are_lines_of(lines, @text.bytes, start, end))
+    and @has_codes_whole(lines, start, end)
+}
+
+// Whatever its width, an excerpt carries on from the lines that end where it starts.
+pub proof fn excerpts_join(passage: Passage, first: [Text], second: [Text], middle: Int, end: Int) {
+  require passage.is_broken_into(first, 0, middle), passage.is_broken_into(second, middle, end)
+  require middle < passage.text.size or second.is_empty()
+  claim passage.is_broken_into(first + second, 0, end)
+
+  codes_join(passage, first, second, 0, middle, end)
+  prove passage.text.bytes[0..end]
+    == passage.text.bytes[0..middle] + passage.text.bytes[middle..end]
 }
 
 pub spec fn Passage.splits_code(self, at: Int) -> Bool { breaks.splits_code(@text, at) }
