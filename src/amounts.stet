@@ -34,6 +34,7 @@ fn is_digits(text: Str) -> Bool {
 
 pub fn format(amount: Integer, places: Size) -> Text {
   claim means(result, amount.value(), places) and fraction_of(result).size == places
+  claim not result.is_empty() and not result.has('\n')
 
   sign = if amount.negative { "-" } else { "" }
   digits = amount.abs().decimal().pad_start(places + 1, '0')
@@ -109,4 +110,4 @@ fn total(items: [Integer]) -> Integer {
   sum
 }
 
-spec fn exact_sum(items: [Integer]) -> Int { items.sum(amount => amount.value()) }
+pub spec fn exact_sum(items: [Integer]) -> Int { items.sum(amount => amount.value()) }

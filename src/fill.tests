@@ -1,4 +1,3 @@
-import ./form as forms
 import ./shipment as shipments
 
 const plain_form = """

@@ -261,7 +261,7 @@ pub spec fn has_every_column(entry: Entry, areas: Areas) -> Bool {
 }
 
 // The part's lines and its references are all within the page's item area.
-spec fn is_inside_area(part: Part, areas: Areas) -> Bool {
+pub spec fn is_inside_area(part: Part, areas: Areas) -> Bool {
   rows = if part.page == 0 { areas.first.rows } else { areas.continuation.rows }
   part.row >= (if part.is_resumed { 1 } else { 0 })
     and part.row + part.height + (if part.is_continued { 1 } else { 0 }) <= rows
@@ -276,7 +276,7 @@ spec fn is_whole(part: Part, entry: Entry) -> Bool {
 }
 
 // The parts are those of the entries from `first` up to `end`, each following the one before.
-spec fn runs_through(parts: [Part], first: Int, end: Int) -> Bool {
+pub spec fn runs_through(parts: [Part], first: Int, end: Int) -> Bool {
   last = parts.last() else return first == end
   parts[0].entry == first
     and not parts[0].is_resumed
@@ -285,7 +285,7 @@ spec fn runs_through(parts: [Part], first: Int, end: Int) -> Bool {
     and every at in 1..parts.size { follows(parts[at], parts[at - 1]) }
 }
 
-spec fn follows(part: Part, before: Part) -> Bool {
+pub spec fn follows(part: Part, before: Part) -> Bool {
   part.is_resumed == before.is_continued
     and if before.is_continued {
       part.entry == before.entry and part.page == before.page + 1

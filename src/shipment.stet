@@ -23,6 +23,9 @@ pub fn whole_number(number: Int) -> Value { :number(Integer.from_int(number), 0)
 pub fn Value.passage(self) -> Passage {
   // Only text is ever wrapped.
   claim self is :text(_) or result.is_verbatim
+  claim if self is :number(amount, places) {
+    result.is_one_line() and amounts.means(result.text.bytes, amount.value(), places)
+  }
 
   match self {
     :blank => wrap.verbatim("")
@@ -42,11 +45,18 @@ pub fn Shipment.detail(self, field: Field) -> read Value {
 
 // Each item's figure in a column of numbers. One that was left blank adds nothing.
 pub fn Shipment.figures(self, column: Size) -> List<Integer> {
+  claim result.size == @items.size
+  claim every at, item in @items { result[at].value() == figure_in(item, column) }
+
   @items.map(item => match item[column] {
     :number(amount, _) => amount
     :blank => Integer.from_int(0)
     :text(_) | :codes(_) => panic("a form only totals columns of numbers")
   })
+}
+
+pub spec fn figure_in(item: [Value], column: Int) -> Int {
+  if item.get(column) is some(:number(amount, _)) { amount.value() } else { 0 }
 }
 
 // Each item has a value of the right kind for each of the form's columns.

@@ -1,0 +1,79 @@
+// Lemmas about which items are on which pages.
+part of fill
+
+proof fn empty_pages_add_nothing(before: [List<Part>], after: [List<Part>]) {
+  require before.size <= after.size and after[..before.size] == before
+  require every page in before.size..after.size { after[page].size == 0 }
+  claim all_parts(after) == all_parts(before)
+
+  if after.size > before.size { empty_pages_add_nothing(before, after[..after.size - 1]) }
+}
+
+proof fn last_page_grows(before: [List<Part>], after: [List<Part>], part: Part) {
+  require before.size == after.size and before.size >= 1
+
+  spec last = before.size - 1
+
+  require after[..last] == before[..last] and after[last] == before[last] + [part]
+
+  claim all_parts(after) == all_parts(before) + [part]
+
+  pages_split(before, last)
+  pages_split(after, last)
+}
+
+proof fn pages_split(pages: [List<Part>], count: Int) {
+  require 0 <= count <= pages.size
+  claim all_parts(pages) == all_parts(pages[..count]) + all_parts(pages[count..])
+
+  prove pages == pages[..count] + pages[count..]
+
+  flat_map_join(pages[..count], pages[count..], parts => parts)
+}
+
+// The items that open on the first few pages are the first few of the shipment.
+proof fn pages_hold_first_items(
+  pages: [List<Part>],
+  count: Int,
+  entry_count: Int,
+  items: [List<Value>],
+  column: Int,
+  figures: [Integer],
+) {
+  require 0 <= count <= pages.size
+  require entry_count >= items.size and flow.runs_through(all_parts(pages), 0, entry_count)
+  require figures.size == items.size
+    and every at, item in items { figures[at].value() == figure_in(item, column) }
+
+  spec opened = items_on(pages[..count], items.size)
+  claim 0 <= opened <= items.size and (count < pages.size or opened == items.size)
+  claim sum_on(pages[..count], items, column) == amounts.exact_sum(figures[..opened])
+
+  pages_split(pages, count)
+  parts = all_parts(pages)
+  size = all_parts(pages[..count]).size
+  prove parts[..size] == all_parts(pages[..count])
+  parts_open_first_items(parts, size, entry_count, items, column, figures)
+}
+
+proof fn parts_open_first_items(
+  parts: [Part],
+  size: Int,
+  entry_count: Int,
+  items: [List<Value>],
+  column: Int,
+  figures: [Integer],
+) {
+  require 0 <= size <= parts.size and flow.runs_through(parts, 0, entry_count)
+  require figures.size == items.size
+    and every at, item in items { figures[at].value() == figure_in(item, column) }
+
+  spec opened = if size == 0 { 0 } else { min(parts[size - 1].entry + 1, items.size) }
+  claim parts[..size].count(part => opens_item(part, items.size)) == opened
+  claim parts[..size].sum(part => figure_on(part, items, column))
+    == amounts.exact_sum(figures[..opened])
+
+  if size > 0 {
+    parts_open_first_items(parts, size - 1, entry_count, items, column, figures)
+  }
+}
