@@ -8,7 +8,7 @@ import ./flow { Area, Areas, Entry, Part }
 import ./form as forms { Column, Form, Slot, Template, Total }
 import ./notes
 import ./references
-import ./sheet { Align, Rect, Sheet, TooWide }
+import ./sheet { Align, Imprint, Rect, Sheet, TooWide }
 import ./shipment { Refusal, Shipment, Value, figure_in, whole_number }
 
 // A page as it will look, and the characters that the printer adds to make it so.
@@ -23,6 +23,7 @@ type Layout {
   balances: Map<Size, List<Balance>>,  // For each column of numbers, each page's totals.
 }
   claim are_by_page(@pages)
+  claim every part in all_parts(@pages) { is_in_item_area(part, @form) }
 
   // The totals are those of the figures on the pages, and every item's figure is on just one.
   claim every at, column in @form.columns {
@@ -33,8 +34,25 @@ type Layout {
 
 spec fn are_by_page(pages: [List<Part>]) -> Bool {
   pages.size >= 1 and every page, parts in pages {
-    every part in parts { part.page == page }
+    (every part in parts { part.page == page })
+      and every at in 1..parts.size { flow.follows(parts[at], parts[at - 1]) }
   }
+}
+
+spec fn is_in_item_area(part: Part, form: Form) -> Bool {
+  part.excerpts.size == form.columns.size
+    and (every excerpt in part.excerpts { excerpt.lines.size <= part.height })
+    and 0 <= top_row(part)
+    and end_row(part) <= form.template(part.page).columns[0].height
+}
+
+// A part's rows, with those of its references, run from `top_row` up to `end_row`.
+spec fn top_row(part: Part) -> Int {
+  part.row - (if part.is_resumed { 1 } else { 0 })
+}
+
+spec fn end_row(part: Part) -> Int {
+  part.row + part.height + (if part.is_continued { 1 } else { 0 })
 }
 
 spec fn is_numbers(column: Column) -> Bool { column is :field(field) and field.kind is :number(_) }
@@ -77,7 +95,10 @@ pub fn pages(form: Form, shipment: Shipment) -> List<Page> {
   noted = notes.needed([form.first, form.continuation], shipment)
   if layout.pages.size > 1 and noted != layout.noted { layout = lay_out(form, shipment, noted) }
 
-  List.filled_by(layout.pages.size, page => layout.fill_page(page))
+  List.filled_by(layout.pages.size, page => {
+    sheet = layout.fill_page(page)
+    Page { preview: sheet.preview(), print: sheet.print() }
+  })
 }
 
 fn lay_out(form: Form, shipment: Shipment, take noted: List<Field>) -> Layout {
@@ -117,6 +138,7 @@ fn group_by_page(take parts: List<Part>) -> List<List<Part>> {
   for at, part in take parts {
     invariant are_by_page(page_parts) and all_parts(page_parts) == (old parts)[..at]
     invariant page_parts.size == if at == 0 { 1 } else { (old parts)[at - 1].page + 1 }
+    invariant page_parts[page_parts.size - 1].last() == (old parts)[..at].last()
 
     page = part.page
     spec before = page_parts
@@ -200,22 +222,112 @@ fn subject(entry: Size, shipment: Shipment) -> Text {
   if entry < items { "item {entry + 1}" } else { "note {entry - items + 1}" }
 }
 
-fn Layout.fill_page(self, page: Size) -> Page {
+fn Layout.fill_page(self, page: Size) -> Sheet {
   proved require page < @pages.size
+  spec template_due = @form.template(page)
+
+  // All of the ink is in the boxes and columns of this page of the form. In the item area, it's on
+  // the rows of this page's parts.
+  claim if succeeds {
+    result.preprinted == template_due.preprinted and every imprint in result.imprints {
+      (any slot in template_due.slots { imprint.box == slot.rect })
+        or any part in @pages[page] { is_on_rows_of(imprint, part, template_due) }
+    }
+  }
+
+  // A box for a total shows the exact sum of the figures that it stands for.
+  claim if succeeds {
+    every slot in template_due.slots { @shows_total(result, slot, page) }
+  }
+
+  // Each part's lines are in their columns, on its rows.
+  claim if succeeds {
+    every part in @pages[page] { shows_part(result, part, template_due) }
+  }
 
   template = @form.template(page)
   var sheet = Sheet(template.preprinted)
-  for slot in template.slots {
-    @fill_slot(edit sheet, slot, page) catch error { fail too_wide(slot.name, page, error) }
+  @fill_slots(edit sheet, page)
+  spec with_slots = sheet
+  @fill_item_area(edit sheet, page)
+  prove sheet.imprints == with_slots.imprints + sheet.added(with_slots)
+  sheet
+}
+
+fn Layout.fill_slots(self, edit sheet: Sheet, page: Size) {
+  spec slots = @form.template(page).slots
+  proved require page < @pages.size
+  proved require sheet.preprinted == @form.template(page).preprinted and sheet.imprints.size == 0
+  claim sheet.preprinted == (old sheet).preprinted
+  claim if succeeds {
+    (every imprint in sheet.imprints {
+      any slot in slots { imprint.box == slot.rect }
+    }) and every slot in slots { @shows_total(sheet, slot, page) }
   }
 
-  for part in @pages[page] { @fill_part(edit sheet, part) }
+  for at, slot in @form.template(page).slots {
+    invariant sheet.preprinted == (old sheet).preprinted
+    invariant every imprint in sheet.imprints {
+      any done in 0..at { imprint.box == slots[done].rect }
+    }
 
-  Page { preview: sheet.preview(), print: sheet.print() }
+    invariant every done in 0..at { @shows_total(sheet, slots[done], page) }
+
+    @fill_slot(edit sheet, slot, page) catch error { fail too_wide(slot.name, page, error) }
+  }
+}
+
+fn Layout.fill_item_area(self, edit sheet: Sheet, page: Size) {
+  spec template = @form.template(page)
+  proved require page < @pages.size and every box in template.columns { sheet.is_free(box, 0) }
+  claim sheet.extends(old sheet)
+  claim if succeeds {
+    (every imprint in sheet.added(old sheet) {
+      any part in @pages[page] { is_on_rows_of(imprint, part, template) }
+    }) and every part in @pages[page] { shows_part(sheet, part, template) }
+  }
+
+  for at, part in @pages[page] {
+    invariant sheet.extends(old sheet)
+    invariant every box in template.columns {
+      sheet.is_free(box, if at == 0 { 0 } else { end_row(@pages[page][at - 1]) })
+    }
+
+    invariant every imprint in sheet.added(old sheet) {
+      any placed in @pages[page] { is_on_rows_of(imprint, placed, template) }
+    }
+
+    invariant every done in 0..at { shows_part(sheet, @pages[page][done], template) }
+
+    @fill_part(edit sheet, part)
+  }
+}
+
+spec fn is_on_rows_of(imprint: Imprint, part: Part, template: Template) -> Bool {
+  template.columns.has(imprint.box) and top_row(part) <= imprint.line < end_row(part)
+}
+
+spec fn shows_part(sheet: Sheet, part: Part, template: Template) -> Bool {
+  part.excerpts.size == template.columns.size
+    and every at, box in template.columns { sheet.shows(box, part.row, part.excerpts[at].lines) }
+}
+
+spec fn Layout.shows_total(self, sheet: Sheet, slot: Slot, page: Int) -> Bool {
+  require 0 <= page < @pages.size
+
+  if slot.content is :total(total, column, places) {
+    any imprint in sheet.imprints {
+      imprint.box == slot.rect
+        and amounts.means(imprint.text.bytes, @total_due(total, column, page), places)
+    }
+  }
 }
 
 fn Layout.fill_slot(self, edit sheet: Sheet, slot: Slot, page: Size) {
-  proved require @is_slot_on(slot, page)
+  proved require @is_slot_on(slot, page) and slot.rect.height > 0 and sheet.is_free(slot.rect, 0)
+  claim sheet.extends(old sheet)
+    and every imprint in sheet.added(old sheet) { imprint.box == slot.rect }
+  claim if succeeds { @shows_total(sheet, slot, page) }
 
   value = @slot_value(slot, page)
   passage = value.passage()
@@ -277,33 +389,74 @@ spec fn Layout.total_due(self, total: Total, column: Int, page: Int) -> Int {
 }
 
 fn Layout.fill_part(self, edit sheet: Sheet, part: Part) {
+  spec template = @form.template(part.page)
+  proved require is_in_item_area(part, @form)
+  proved require every box in template.columns { sheet.is_free(box, top_row(part)) }
+  claim sheet.extends(old sheet)
+  claim every imprint in sheet.added(old sheet) { is_on_rows_of(imprint, part, template) }
+  claim if succeeds { shows_part(sheet, part, template) }
+
   for at, box in @form.template(part.page).columns {
-    column = @form.columns[at]
-    {
-      write_lines(edit sheet, box, part.row, part.excerpts[at].lines, column.align())
-      if at == @form.description_column { @write_references(edit sheet, box, part) }
-    } catch error {
-      fail too_wide("{subject(part.entry, @shipment)}, {column.name()}", part.page, error)
+    invariant sheet.extends(old sheet)
+    invariant every imprint in sheet.added(old sheet) { is_on_rows_of(imprint, part, template) }
+    invariant every later in at..template.columns.size {
+      sheet.is_free(template.columns[later], top_row(part))
+    }
+
+    invariant every done in 0..at {
+      sheet.shows(template.columns[done], part.row, part.excerpts[done].lines)
+    }
+
+    @fill_column(edit sheet, part, at, box) catch error {
+      fail too_wide(
+        "{subject(part.entry, @shipment)}, {@form.columns[at].name()}",
+        part.page,
+        error,
+      )
     }
   }
 }
 
-fn Layout.write_references(self, edit sheet: Sheet, box: Rect, part: Part) {
+fn Layout.fill_column(self, edit sheet: Sheet, part: Part, column: Size, box: Rect) {
+  proved require column < part.excerpts.size and part.excerpts[column].lines.size <= part.height
+  proved require sheet.is_free(box, top_row(part))
+  claim sheet.extends(old sheet)
+  claim every imprint in sheet.added(old sheet) {
+    imprint.box == box and top_row(part) <= imprint.line < end_row(part)
+  }
+
+  claim if succeeds { sheet.shows(box, part.row, part.excerpts[column].lines) }
+
   page_number = part.page + 1
-  if part.is_resumed {
+  has_references = column == @form.description_column
+  if has_references and part.is_resumed {
     reference =
       references.continued_from(subject(part.entry, @shipment), page_number - 1, box.width)
     sheet.write(box, part.row - 1, reference, :left)
   }
 
-  if part.is_continued {
+  write_lines(edit sheet, box, part.row, part.excerpts[column].lines, @form.columns[column].align())
+  if has_references and part.is_continued {
     reference = references.continued_on(page_number + 1, box.width)
     sheet.write(box, part.row + part.height, reference, :left)
   }
 }
 
 fn write_lines(edit sheet: Sheet, box: Rect, first_line: Size, lines: [Text], align: Align) {
-  for offset, line in lines { sheet.write(box, first_line + offset, line, align) }
+  proved require sheet.is_free(box, first_line)
+  claim sheet.extends(old sheet)
+  claim every imprint in sheet.added(old sheet) {
+    imprint.box == box and first_line <= imprint.line < first_line + lines.size
+  }
+
+  claim if succeeds { sheet.shows(box, first_line, lines) }
+
+  for offset, line in lines {
+    invariant sheet.extends(old sheet) and sheet.is_free(box, first_line + offset)
+    invariant sheet.shows(box, first_line, lines[..offset])
+
+    sheet.write(box, first_line + offset, line, align)
+  }
 }
 
 fn too_wide(place: Str, page: Size, error: TooWide) -> Refusal {

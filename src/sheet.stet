@@ -34,9 +34,79 @@ pub spec fn Rect.is_blank_in(self, row: [Cell]) -> Bool {
 pub type Align = left | right
 pub data TooWide { text: Text, needed: Size, width: Size }
 
-pub type Sheet { preprinted: List<List<Cell>>, ink: List<List<Cell>> }
+// A text that has been printed on one line of a box.
+pub data Imprint { box: Rect, line: Size, text: Text, align: Align }
+
+pub type Sheet {
+  pub readonly preprinted: List<List<Cell>>,
+  ink: List<List<Cell>>,
+  pub readonly imprints: ProofOnly<List<Imprint>> = proof_only([]),
+}
+  claim @ink.size == @preprinted.size and every y, row in @ink { row.size == @preprinted[y].size }
+
+  // Whatever has been written is still there, whole, and on blank paper.
+  claim every imprint in @imprints {
+    imprint.box.is_blank_on(@preprinted) and is_inked(@ink, imprint)
+  }
+
+  // There's no other ink.
+  claim every y, row in @ink {
+    every x, cell in row {
+      cell is :blank or any imprint in @imprints { imprint.covers(x, y) }
+    }
+  }
+
+spec fn Imprint.covers(self, x: Int, y: Int) -> Bool {
+  y == @box.top + @line and @box.left <= x < @box.left + @box.width
+}
+
+spec fn is_inked(ink: [List<Cell>], imprint: Imprint) -> Bool {
+  y = imprint.box.top + imprint.line
+  imprint.line < imprint.box.height
+    and y < ink.size
+    and imprint.box.left + imprint.box.width <= ink[y].size
+    and cells.from_text(imprint.text) returns _
+    and cells.from_text(imprint.text).size <= imprint.box.width
+    and holds(ink[y], imprint.box, cells.from_text(imprint.text), imprint.align)
+    and is_padded(ink[y], imprint.box, cells.from_text(imprint.text).size, imprint.align)
+}
+
+// The rest of the box's line is blank.
+spec fn is_padded(row: [Cell], box: Rect, used: Int, align: Align) -> Bool {
+  right = box.left + box.width
+  every x in box.left..right {
+    row[x] is :blank or if align is :left { x < box.left + used } else { x >= right - used }
+  }
+}
+
+// The box is on blank paper, and nothing has been written in it from this line down.
+pub spec fn Sheet.is_free(self, box: Rect, line: Int) -> Bool {
+  box.is_blank_on(@preprinted) and every imprint in @imprints {
+    imprint.box.is_apart_from(box) or (imprint.box == box and imprint.line < line)
+  }
+}
+
+// The lines have been written in the box, one below the other.
+pub spec fn Sheet.shows(self, box: Rect, first_line: Int, lines: [Text]) -> Bool {
+  every offset, text in lines {
+    any imprint in @imprints {
+      imprint.box == box and imprint.line == first_line + offset and imprint.text == text
+    }
+  }
+}
+
+// It's the same sheet as `before`, and may have more written on it.
+pub spec fn Sheet.extends(self, before: Sheet) -> Bool {
+  @preprinted == before.preprinted and before.imprints.is_prefix_of(@imprints)
+}
+
+// What has been written since `before`.
+pub spec fn Sheet.added(self, before: Sheet) -> [Imprint] {
+  @imprints[min(before.imprints.size, @imprints.size)..]
+}
 
 pub fn Sheet.new(take preprinted: List<List<Cell>>) -> Sheet {
+  claim result.preprinted == old preprinted and result.imprints.size == 0
   claim every row in result.ink {
     every cell in row { cell is :blank }
   }
@@ -48,6 +118,9 @@ pub fn Sheet.new(take preprinted: List<List<Cell>>) -> Sheet {
 // Prints the text on one line of a box.
 pub fn Sheet.write(edit self, box: Rect, line: Size, text: Str, align: Align) {
   require line < box.height
+  proved require @is_free(box, line)
+  claim @imprints
+    == if succeeds { old @imprints + [Imprint { box, line, text, align }] } else { old @imprints }
   claim @preprinted == old @preprinted and @ink.size == old @ink.size
 
   // Nothing changes outside that line of the box.
@@ -67,6 +140,8 @@ pub fn Sheet.write(edit self, box: Rect, line: Size, text: Str, align: Align) {
   if not stamp(edit @ink[box.top + line], box, glyphs, align) {
     fail TooWide { text, needed: glyphs.size, width: box.width }
   }
+
+  @imprints = proof_only(@imprints + [Imprint { box, line, text, align }])
 }
 
 spec fn is_same_outside(row: [Cell], before: [Cell], box: Rect) -> Bool {
@@ -88,6 +163,7 @@ fn stamp(edit row: List<Cell>, box: Rect, glyphs: [Cell], align: Align) -> Bool 
   claim result == (glyphs.size <= box.width)
   claim is_same_outside(row, old row, box)
   claim if result { holds(row, box, glyphs, align) } else { row == old row }
+  claim if box.is_blank_in(old row) { is_padded(row, box, glyphs.size, align) }
 
   if glyphs.size > box.width { return false }
   start = if align is :left { box.left } else { box.left + box.width - glyphs.size }
