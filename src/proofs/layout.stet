@@ -1,5 +1,5 @@
 // Lemmas about which items are on which pages.
-part of fill
+part of layout
 
 proof fn empty_pages_add_nothing(before: [List<Part>], after: [List<Part>]) {
   require before.size <= after.size and after[..before.size] == before

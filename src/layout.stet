@@ -1,0 +1,229 @@
+// Decides what goes on each page, and works out each page's totals.
+part proofs/layout
+
+import big { Integer }
+import ./amounts { Balance }
+import ./fields { Field }
+import ./flow { Area, Areas, Entry, Part }
+import ./form { Column, Form, Template, Total }
+import ./notes
+import ./shipment { Refusal, Shipment, Value, figure_in }
+
+pub type Layout {
+  pub readonly form: read Form,
+  pub readonly shipment: read Shipment,
+  pub readonly noted: List<Field>,       // The field that each note holds.
+  pub readonly note_pages: List<Size>,   // The page on which each note starts.
+  pub readonly pages: List<List<Part>>,  // What goes in each page's item area.
+  balances: Map<Size, List<Balance>>,    // For each column of numbers, each page's totals.
+}
+  claim are_by_page(@pages)
+  claim every part in all_parts(@pages) { is_in_item_area(part, @form) }
+
+  // The totals are those of the figures on the pages, and every item's figure is on just one.
+  claim every at, column in @form.columns {
+    if is_numbers(column) {
+      @balances.get(at) is some(balances) and are_balances_of(balances, @pages, @shipment.items, at)
+    }
+  }
+
+pub spec fn are_by_page(pages: [List<Part>]) -> Bool {
+  pages.size >= 1 and every page, parts in pages {
+    (every part in parts { part.page == page })
+      and every at in 1..parts.size { flow.follows(parts[at], parts[at - 1]) }
+  }
+}
+
+pub spec fn is_in_item_area(part: Part, form: Form) -> Bool {
+  part.excerpts.size == form.columns.size
+    and (every excerpt in part.excerpts { excerpt.lines.size <= part.height })
+    and 0 <= top_row(part)
+    and end_row(part) <= form.template(part.page).columns[0].height
+}
+
+// A part's rows, with those of its references, run from `top_row` up to `end_row`.
+pub spec fn top_row(part: Part) -> Int {
+  part.row - (if part.is_resumed { 1 } else { 0 })
+}
+
+pub spec fn end_row(part: Part) -> Int {
+  part.row + part.height + (if part.is_continued { 1 } else { 0 })
+}
+
+pub spec fn is_numbers(column: Column) -> Bool {
+  column is :field(field) and field.kind is :number(_)
+}
+
+spec fn are_balances_of(
+  balances: [Balance],
+  pages: [List<Part>],
+  items: [List<Value>],
+  column: Int,
+) -> Bool {
+  balances.size == pages.size
+    and (every page, balance in balances {
+      balance.brought.value() == sum_on(pages[..page], items, column)
+        and balance.carried.value() == sum_on(pages[..page + 1], items, column)
+    })
+    and sum_on(pages, items, column) == items.sum(item => figure_in(item, column))
+}
+
+// Adds up one column's figures on these pages.
+spec fn sum_on(pages: [List<Part>], items: [List<Value>], column: Int) -> Int {
+  all_parts(pages).sum(part => figure_on(part, items, column))
+}
+
+spec fn figure_on(part: Part, items: [List<Value>], column: Int) -> Int {
+  if opens_item(part, items.size) { figure_in(items[part.entry], column) } else { 0 }
+}
+
+spec fn opens_item(part: Part, item_count: Int) -> Bool {
+  part.entry < item_count and not part.is_resumed
+}
+
+spec fn all_parts(pages: [List<Part>]) -> [Part] { pages.flat_map(parts => parts) }
+
+pub fn lay_out(form: Form, shipment: Shipment, take noted: List<Field>) -> Layout {
+  proved require shipment.is_for(form)
+
+  var entries = shipment.items.map(item => Entry { passages: item.map(value => value.passage()) })
+  for at, field in noted { entries.push(notes.entry(at + 1, field, form, shipment)) }
+  areas = Areas { first: item_area(form.first), continuation: item_area(form.continuation) }
+
+  parts = flow.paginate(entries, areas) catch error {
+    fail Refusal {
+      place: subject(error.entry, shipment),
+      problem: "it has to be split, which takes a continuation sheet with at least 3 item rows",
+    }
+  }
+
+  note_pages = find_note_pages(parts, shipment.items.size)
+  page_parts = group_by_page(parts)
+  balances = balance_columns(form, shipment, page_parts, entries.size)
+  Layout { form, shipment, noted, note_pages, pages: page_parts, balances }
+}
+
+fn find_note_pages(parts: [Part], item_count: Size) -> List<Size> {
+  parts.filter_map(part => if part.entry >= item_count and not part.is_resumed {
+    part.page
+  } else {
+    none
+  })
+}
+
+// There's a first page even if nothing goes on it.
+fn group_by_page(take parts: List<Part>) -> List<List<Part>> {
+  proved require every at in 1..parts.size { flow.follows(parts[at], parts[at - 1]) }
+  claim are_by_page(result) and all_parts(result) == old parts
+
+  var page_parts: List<List<Part>> = [[]]
+  for at, part in take parts {
+    invariant are_by_page(page_parts) and all_parts(page_parts) == (old parts)[..at]
+    invariant page_parts.size == if at == 0 { 1 } else { (old parts)[at - 1].page + 1 }
+    invariant page_parts[page_parts.size - 1].last() == (old parts)[..at].last()
+
+    page = part.page
+    spec before = page_parts
+    page_parts.grow_to(page + 1, [])
+    proof empty_pages_add_nothing(before, page_parts)
+    spec grown = page_parts
+    page_parts[page].push(part)
+    proof last_page_grows(grown, page_parts, (old parts)[at])
+  }
+
+  page_parts
+}
+
+fn balance_columns(
+  form: Form,
+  shipment: Shipment,
+  page_parts: [List<Part>],
+  entry_count: Size,
+) -> Map<Size, List<Balance>> {
+  proved require entry_count >= shipment.items.size
+    and flow.runs_through(all_parts(page_parts), 0, entry_count)
+  claim every at, column in form.columns {
+    if is_numbers(column) {
+      result.get(at) is some(balances) and are_balances_of(balances, page_parts, shipment.items, at)
+    }
+  }
+
+  page_ends = count_items_so_far(page_parts, shipment.items.size)
+  var balances = Map<Size, List<Balance>>()
+  for at, column in form.columns {
+    if column is :field(field) and field.kind is :number(_) {
+      figures = shipment.figures(at)
+      carried = amounts.carry(figures, page_ends)
+      prove every page in 0..page_parts.size + 1 {
+        items_on(page_parts[..page], shipment.items.size) <= figures.size
+          and sum_on(page_parts[..page], shipment.items, at)
+            == amounts.exact_sum(figures[..items_on(page_parts[..page], shipment.items.size)])
+      } by {
+        pages_hold_first_items(page_parts, page, entry_count, shipment.items, at, figures)
+      }
+
+      proof pages_hold_first_items(
+        page_parts, page_parts.size, entry_count, shipment.items, at, figures,
+      )
+      prove amounts.exact_sum(figures) == shipment.items.sum(item => figure_in(item, at))
+      prove are_balances_of(carried, page_parts, shipment.items, at)
+      balances[at] = carried
+    }
+  }
+
+  balances
+}
+
+// A split item counts on its first page, since that's where its figures are printed.
+fn count_items_so_far(page_parts: [List<Part>], item_count: Size) -> List<Size> {
+  claim result.size == page_parts.size
+  claim every page, count in result { count == items_on(page_parts[..page + 1], item_count) }
+
+  var counts = List<Size>(), counted = 0
+  for page, parts in page_parts {
+    invariant counted == items_on(page_parts[..page], item_count)
+
+    prove all_parts(page_parts[..page + 1]) == all_parts(page_parts[..page]) + parts
+    counted += parts.count(part => part.entry < item_count and not part.is_resumed)
+    counts.push(counted)
+  }
+
+  counts
+}
+
+spec fn items_on(pages: [List<Part>], item_count: Int) -> Int {
+  all_parts(pages).count(part => opens_item(part, item_count))
+}
+
+fn item_area(template: Template) -> Area {
+  Area { rows: template.columns[0].height, widths: template.columns.map(column => column.width) }
+}
+
+pub fn Layout.figure(self, total: Total, column: Size, page: Size) -> Integer {
+  proved require column < @form.columns.size
+    and is_numbers(@form.columns[column])
+    and page < @pages.size
+  claim result.value() == @total_due(total, column, page)
+
+  balances = @balances.get(column) else panic("each column of numbers has balances")
+  match total {
+    :brought => balances[page].brought
+    :carried => balances[page].carried
+    :grand => balances[balances.size - 1].carried
+  }
+}
+
+pub spec fn Layout.total_due(self, total: Total, column: Int, page: Int) -> Int {
+  require 0 <= page < @pages.size
+
+  match total {
+    :brought => sum_on(@pages[..page], @shipment.items, column)
+    :carried => sum_on(@pages[..page + 1], @shipment.items, column)
+    :grand => @shipment.items.sum(item => figure_in(item, column))
+  }
+}
+
+pub fn subject(entry: Size, shipment: Shipment) -> Text {
+  items = shipment.items.size
+  if entry < items { "item {entry + 1}" } else { "note {entry - items + 1}" }
+}
