@@ -47,6 +47,18 @@ pub fn paginate(entries: [Entry], areas: Areas) -> List<Part> {
     }
   }
 
+  // The same, from the side of a part that isn't whole: some column was too long for a sheet.
+  claim if succeeds {
+    every part in result {
+      if part.is_resumed or part.is_continued {
+        part.entry < entries.size and any at, passage in entries[part.entry].passages {
+          passage.excerpt(0, areas.continuation.widths[at], areas.continuation.rows).end
+            < passage.text.size
+        }
+      }
+    }
+  }
+
   // Across its page breaks, each column of an entry has all of its text, once and in order.
   claim if succeeds {
     every index, entry in entries { has_all_of(parts_of(result, index), entry) }

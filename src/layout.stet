@@ -85,6 +85,38 @@ spec fn all_parts(pages: [List<Part>]) -> [Part] { pages.flat_map(parts => parts
 
 pub fn lay_out(form: Form, shipment: Shipment, take noted: List<Field>) -> Layout {
   proved require shipment.is_for(form)
+  claim if succeeds {
+    identical(result.form, form) and identical(result.shipment, shipment)
+  }
+
+  // Each of an item's values is in its own column, in full, however many pages that takes.
+  claim if succeeds {
+    every index, item in shipment.items {
+      every column, value in item {
+        value.passage()
+          .is_broken_into(lines_of(result.pages, index, column), 0, value.passage().text.size)
+      }
+    }
+  }
+
+  // The figures that count toward a page's totals are printed on that page, exactly.
+  claim if succeeds {
+    every part in all_parts(result.pages) {
+      if opens_item(part, shipment.items.size) { has_figures_of(part, shipment.items[part.entry]) }
+    }
+  }
+
+  // An item is kept together if each of its values fits its column on a continuation sheet.
+  claim if succeeds {
+    every part in all_parts(result.pages) {
+      if part.entry < shipment.items.size and every column, value in shipment.items[part.entry] {
+        box = form.continuation.columns[column]
+        value.passage().excerpt(0, box.width, box.height).end == value.passage().text.size
+      } {
+        not part.is_resumed and not part.is_continued
+      }
+    }
+  }
 
   var entries = shipment.items.map(item => Entry { passages: item.map(value => value.passage()) })
   for at, field in noted { entries.push(notes.entry(at + 1, field, form, shipment)) }
@@ -101,6 +133,18 @@ pub fn lay_out(form: Form, shipment: Shipment, take noted: List<Field>) -> Layou
   page_parts = group_by_page(parts)
   balances = balance_columns(form, shipment, page_parts, entries.size)
   Layout { form, shipment, noted, note_pages, pages: page_parts, balances }
+}
+
+spec fn lines_of(pages: [List<Part>], entry: Int, column: Int) -> [Text] {
+  flow.lines_in(flow.parts_of(all_parts(pages), entry), column)
+}
+
+spec fn has_figures_of(part: Part, item: [Value]) -> Bool {
+  part.excerpts.size == item.size and every column, value in item {
+    if value is :number(amount, places) {
+      part.excerpts[column].lines is [line] and amounts.means(line.bytes, amount.value(), places)
+    }
+  }
 }
 
 fn find_note_pages(parts: [Part], item_count: Size) -> List<Size> {

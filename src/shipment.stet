@@ -23,6 +23,7 @@ pub fn whole_number(number: Int) -> Value { :number(Integer.from_int(number), 0)
 pub fn Value.passage(self) -> Passage {
   // Only text is ever wrapped.
   claim self is :text(_) or result.is_verbatim
+  claim if self is :codes(codes) { result.text == codes.join("\n") }
   claim if self is :number(amount, places) {
     result.is_one_line() and amounts.means(result.text.bytes, amount.value(), places)
   }
