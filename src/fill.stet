@@ -44,6 +44,11 @@ fn fill_page(layout: Layout, page: Size) -> Sheet {
     every slot in template_due.slots { shows_total(layout, result, slot, page) }
   }
 
+  // Each box outside the item area has its value, or a reference to the note that has it.
+  claim if succeeds {
+    every slot in template_due.slots { result.shows(slot.rect, 0, slot_lines(layout, slot, page)) }
+  }
+
   // Each part's lines are in their columns, on its rows.
   claim if succeeds {
     every part in layout.pages[page] { shows_part(result, part, template_due) }
@@ -70,6 +75,10 @@ fn fill_slots(layout: Layout, edit sheet: Sheet, page: Size) {
     }) and every slot in slots { shows_total(layout, sheet, slot, page) }
   }
 
+  claim if succeeds {
+    every slot in slots { sheet.shows(slot.rect, 0, slot_lines(layout, slot, page)) }
+  }
+
   for at, slot in layout.form.template(page).slots {
     invariant sheet.preprinted == (old sheet).preprinted
     invariant every imprint in sheet.imprints {
@@ -77,6 +86,9 @@ fn fill_slots(layout: Layout, edit sheet: Sheet, page: Size) {
     }
 
     invariant every done in 0..at { shows_total(layout, sheet, slots[done], page) }
+    invariant every done in 0..at {
+      sheet.shows(slots[done].rect, 0, slot_lines(layout, slots[done], page))
+    }
 
     fill_slot(layout, edit sheet, slot, page) catch error { fail too_wide(slot.name, page, error) }
   }
@@ -136,9 +148,29 @@ fn fill_slot(layout: Layout, edit sheet: Sheet, slot: Slot, page: Size) {
   claim sheet.extends(old sheet)
     and every imprint in sheet.added(old sheet) { imprint.box == slot.rect }
   claim if succeeds { shows_total(layout, sheet, slot, page) }
+  claim if succeeds { sheet.shows(slot.rect, 0, slot_lines(layout, slot, page)) }
 
-  value = slot_value(layout, slot, page)
-  passage = value.passage()
+  align = slot_value(layout, slot, page).align()
+  write_lines(edit sheet, slot.rect, 0, slot_lines(layout, slot, page), align)
+}
+
+fn slot_lines(layout: Layout, slot: Slot, page: Size) -> List<Text> {
+  proved require is_slot_on(layout, slot, page) and slot.rect.height > 0
+  claim if slot.content is :total(total, column, places) {
+    result is [line] and amounts.means(line.bytes, layout.total_due(total, column, page), places)
+  }
+
+  // A field is all there, or its last line says where its note is.
+  claim if slot.content is :field(field) {
+    value = layout.shipment.detail(field).passage()
+    value.is_broken_into(result, 0, value.text.size) or any note, noted in layout.noted {
+      noted.name == field.name
+        and result.last()
+          == references.see_note(note + 1, layout.note_pages[note] + 1, slot.rect.width)
+    }
+  }
+
+  passage = slot_value(layout, slot, page).passage()
   box = slot.rect
 
   var lines = passage.excerpt(0, box.width, box.height).lines
@@ -148,7 +180,7 @@ fn fill_slot(layout: Layout, edit sheet: Sheet, slot: Slot, page: Size) {
     lines[box.height - 1] = references.see_note(note + 1, layout.note_pages[note] + 1, box.width)
   }
 
-  write_lines(edit sheet, box, 0, lines, value.align())
+  lines
 }
 
 spec fn is_slot_on(layout: Layout, slot: Slot, page: Int) -> Bool {

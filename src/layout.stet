@@ -20,6 +20,12 @@ pub type Layout {
   claim are_by_page(@pages)
   claim every part in all_parts(@pages) { is_in_item_area(part, @form) }
 
+  // Each note starts on the page that its references name.
+  claim @note_pages.size == @noted.size
+  claim every note, page in @note_pages {
+    any part in all_parts(@pages) { opens_note(part, note, page, @shipment.items.size) }
+  }
+
   // The totals are those of the figures on the pages, and every item's figure is on just one.
   claim every at, column in @form.columns {
     if is_numbers(column) {
@@ -81,6 +87,10 @@ spec fn opens_item(part: Part, item_count: Int) -> Bool {
   part.entry < item_count and not part.is_resumed
 }
 
+spec fn opens_note(part: Part, note: Int, page: Int, item_count: Int) -> Bool {
+  part.entry == item_count + note and not part.is_resumed and part.page == page
+}
+
 spec fn all_parts(pages: [List<Part>]) -> [Part] { pages.flat_map(parts => parts) }
 
 pub fn lay_out(form: Form, shipment: Shipment, take noted: List<Field>) -> Layout {
@@ -96,6 +106,16 @@ pub fn lay_out(form: Form, shipment: Shipment, take noted: List<Field>) -> Layou
         value.passage()
           .is_broken_into(lines_of(result.pages, index, column), 0, value.passage().text.size)
       }
+    }
+  }
+
+  // So is each note.
+  claim if succeeds {
+    every note, field in result.noted {
+      flow.has_all_of(
+        flow.parts_of(all_parts(result.pages), shipment.items.size + note),
+        notes.entry(note + 1, field, form, shipment),
+      )
     }
   }
 
@@ -129,7 +149,7 @@ pub fn lay_out(form: Form, shipment: Shipment, take noted: List<Field>) -> Layou
     }
   }
 
-  note_pages = find_note_pages(parts, shipment.items.size)
+  note_pages = find_note_pages(parts, shipment.items.size, entries.size)
   page_parts = group_by_page(parts)
   balances = balance_columns(form, shipment, page_parts, entries.size)
   Layout { form, shipment, noted, note_pages, pages: page_parts, balances }
@@ -147,12 +167,22 @@ spec fn has_figures_of(part: Part, item: [Value]) -> Bool {
   }
 }
 
-fn find_note_pages(parts: [Part], item_count: Size) -> List<Size> {
-  parts.filter_map(part => if part.entry >= item_count and not part.is_resumed {
-    part.page
-  } else {
-    none
-  })
+fn find_note_pages(parts: [Part], item_count: Size, entry_count: Size) -> List<Size> {
+  proved require entry_count >= item_count and flow.runs_through(parts, 0, entry_count)
+  claim result.size == entry_count - item_count
+  claim every note, page in result {
+    any part in parts { opens_note(part, note, page, item_count) }
+  }
+
+  var note_pages = List<Size>()
+  for at, part in parts {
+    invariant note_pages.size
+      == if at == 0 { 0 } else { max(parts[at - 1].entry + 1 - item_count, 0) }
+
+    if part.entry >= item_count and not part.is_resumed { note_pages.push(part.page) }
+  }
+
+  note_pages
 }
 
 // There's a first page even if nothing goes on it.

@@ -28,6 +28,11 @@ pub fn needed(templates: [Template], shipment: Shipment) -> List<Field> {
 pub fn entry(number: Int, field: Field, form: Form, shipment: Shipment) -> Entry {
   claim result.passages.size == form.columns.size
 
+  // The whole value follows the heading on lines of its own, and is wrapped as it would have been.
+  spec value = shipment.detail(field).passage()
+  claim result.passages[form.description_column].text.bytes.ends_with(['\n'] + value.text.bytes)
+  claim result.passages[form.description_column].is_verbatim == value.is_verbatim
+
   column = form.description_column
   body = shipment.detail(field).passage()
 
