@@ -1,0 +1,123 @@
+// Forms of many shapes and shipments of awkward values, for tests to generate.
+import json
+
+pub table Column | box_name: Str {
+  item           | "item"
+  goods          | "des"
+  marks          | "mks"
+  tariffs        | "hs"
+  kg             | "kg"
+  eur            | "eur"
+}
+
+// A word of a description, and the code that's in it.
+pub table Word | text: Str                   | code: Str {
+  short        | "a"                         | ""
+  plain        | "bolts"                     | ""
+  long         | "Polyethylene"              | ""
+  accents      | "De\u{301}shydrate\u{301}s" | ""
+  chinese      | "不锈钢，螺栓"              | ""
+  family       | "👩\u{200d}👧"              | ""
+  newline      | "\n"                        | ""
+  serial       | "s-47b"                     | "s-47b"
+  capital      | "DEUTx"                     | "DEUTx"
+  wide         | "ＡＢ"                      | "ＡＢ"
+  inner        | "镀M8x40锌"                 | "M8x40"
+}
+
+// Each is at most 5 columns wide.
+pub table Code | text: Str {
+  digit        | "7"
+  spaced       | "09  2"
+  lowercase    | "ab cd"
+  ideographic  | "京A12"
+}
+
+// From 5 columns up, every code fits, and so does a reference to page 2.
+pub type Width = Int where 5 <= it <= 24
+pub type FirstRows = Int where 1 <= it <= 6
+pub type LaterRows = Int where 3 <= it <= 7
+pub type Places = Int where 0 <= it <= 3
+
+// The columns are drawn in the order of their keys.
+pub data PageShape { keys: [u8; 6], goods: Width, marks: Width, tariffs: Width }
+
+pub data Shape {
+  first: PageShape,
+  first_rows: FirstRows,
+  later: PageShape,
+  later_rows: LaterRows,
+  kg_places: Places,
+}
+  where max(later.goods, later.marks) >= 6  // This is room for a reference to page 999.
+
+// Few enough that there are under 1,000 pages.
+pub type Words = List<Word> where it.size <= 12
+pub type Codes = List<Code> where it.size <= 9
+
+// A figure is a count of its last decimal place.
+pub data Item { goods: Words, marks: Words, tariffs: Codes, kg: i32?, cents: i16 }
+pub type Items = List<Item> where it.size <= 6
+
+pub const figure_width = 14
+
+pub fn PageShape.columns(self) -> List<Column> {
+  Column.all.sorted_by(column => @keys[Int(column)])
+}
+
+pub fn PageShape.width(self, column: Column) -> Size {
+  match column {
+    :item => 6
+    :goods => @goods
+    :marks => @marks
+    :tariffs => @tariffs
+    :kg | :eur => figure_width
+  }
+}
+
+// All that's preprinted is a wide character at the start of each row, and a bar beside each box.
+pub const margin = "表"
+
+fn draw_row(boxes: [Text]) -> Text { "{margin}|{boxes.join("|")}|\n" }
+
+fn draw_box(name: Str, width: Size) -> Text { "[{name.pad_end(width - 2)}]" }
+
+fn draw_figures(names: [Str]) -> Text { draw_row(names.map(name => draw_box(name, figure_width))) }
+
+fn draw_page(page: PageShape, rows: Size) -> Text {
+  columns = page.columns()
+  draw_figures(["page", "pages", "items", "kg.bf", "eur.bf"])
+    + "@items\n"
+    + draw_row(columns.map(column => draw_box(column.box_name, page.width(column))))
+    + draw_row(columns.map(column => " ".repeat(page.width(column)))).repeat(rows - 1)
+    + "@end\n"
+    + draw_figures(["kg.cf", "eur.cf", "kg.total", "eur.total"])
+}
+
+pub fn draw_form(shape: Shape) -> Text {
+  "@text des optional\n@text mks optional\n@code hs optional\n"
+    + "@number kg {shape.kg_places} optional\n@number eur 2\n"
+    + "@first\n{draw_page(shape.first, shape.first_rows)}"
+    + "@continuation\n{draw_page(shape.later, shape.later_rows)}"
+}
+
+pub fn prose(words: [Word]) -> Text { words.map(word => word.text).join(" ") }
+
+pub fn figure(units: Int, places: Places) -> Text {
+  sign = if units < 0 { "-" } else { "" }
+  scale = Int(10).pow(places)
+  fraction = if places == 0 { "" } else { ".{(units.abs() % scale).zero_pad(places)}" }
+  "{sign}{units.abs() / scale}{fraction}"
+}
+
+fn write_codes(codes: [Code]) -> Text { "[{codes.map(code => json.quote(code.text)).join(", ")}]" }
+
+fn write_item(item: Item, kg_places: Places) -> Text {
+  kg = if item.kg is some(units) { figure(units, kg_places) } else { "null" }
+  "\{\"des\": {json.quote(prose(item.goods))}, \"mks\": {json.quote(prose(item.marks))}, "
+    + "\"hs\": {write_codes(item.tariffs)}, \"kg\": {kg}, \"eur\": \"{figure(item.cents, 2)}\"}"
+}
+
+pub fn write_shipment(items: [Item], shape: Shape) -> Text {
+  "\{\"items\": [{items.map(item => write_item(item, shape.kg_places)).join(", ")}]}"
+}

@@ -1,0 +1,221 @@
+// Reads generated paperwork back as audit.tests does, but over forms of many shapes, and with cut
+// words, wide characters, lists of codes and decimal figures.
+import unicode
+import ./fill { Page }
+import ./form as forms
+import ./samples { Code, Column, Item, Items, PageShape, Shape, Word, figure, figure_width }
+import ./shipment as shipments
+import ./wrap
+
+// What's in each column on one row of an item area, in the order of `Column.all`.
+type Row = List<Text>
+
+// A page as it was read back. `rows` leaves out the references to other pages.
+data Paper { header: List<Text>, rows: List<Row>, footer: List<Text>, from: Text?, onward: Text? }
+
+// An item's rows, and the page that each is on.
+data Entry { rows: List<Row>, pages: List<Size> }
+
+fn Entry.lines(self, column: Column) -> List<Text> {
+  @rows.map(row => row[Int(column)]).filter(line => not line.is_empty())
+}
+
+fn page_shape(shape: Shape, page: Size) -> PageShape {
+  if page == 0 { shape.first } else { shape.later }
+}
+
+// The continuation page's widest column of text, or the leftmost of two that are as wide.
+fn description_column(shape: Shape) -> Column {
+  texts = shape.later.columns().filter(column => column is :goods | :marks)
+  if shape.later.width(texts[1]) > shape.later.width(texts[0]) { texts[1] } else { texts[0] }
+}
+
+// Also checks that what was preprinted is still there, in the same columns.
+fn read_boxes(line: Str, widths: [Size]) -> List<Text> {
+  parts = line.split('|').list()
+  expect parts[0] == samples.margin and parts[parts.size - 1].is_empty()
+  boxes = parts[1..parts.size - 1]
+  expect boxes.map(box => unicode.display_width(box)) == widths.map(width => Int(width))
+  boxes.map(box => "{box}")
+}
+
+// Figures are set to the right, and the rest to the left.
+fn read_figures(line: Str, count: Size) -> List<Text> {
+  read_boxes(line, List.filled(count, figure_width)).map(box => "{box.trim_start()}")
+}
+
+fn read_row(line: Str, page: PageShape) -> Row {
+  columns = page.columns()
+  boxes = read_boxes(line, columns.map(column => page.width(column)))
+  Column.all.map(column => {
+    box = boxes[columns.find(column) else panic("every column is drawn")]
+    if column is :item | :kg | :eur { "{box.trim_start()}" } else { "{box.trim_end()}" }
+  })
+}
+
+// Blanks the row's reference, if it has one, and returns it.
+fn take_reference(edit row: Row, column: Column, openings: [Str]) -> Text? {
+  if not openings.any(opening => row[Int(column)].starts_with(opening)) { return none }
+  reference = replace(edit row[Int(column)], "")
+  expect row.all(box => box.is_empty())
+  reference
+}
+
+fn read_paper(page: Page, shape: Shape, number: Size) -> Paper {
+  lines = page.preview.lines()
+  added = lines.map(line => line.replace(samples.margin, "  ").replace("|", " ").trim_end() + "\n")
+  expect page.print == added.join("")
+
+  var rows = lines[1..lines.size - 1].map(line => read_row(line, page_shape(shape, number)))
+  expect rows.size == if number == 0 { shape.first_rows } else { shape.later_rows }
+  column = description_column(shape)
+  last = rows.size - 1
+  from = take_reference(edit rows[0], column, ["(item ", "(from ", "<"])
+  onward = take_reference(edit rows[last], column, ["(continued ", "(see p", ">"])
+  Paper {
+    header: read_figures(lines[0], 5),
+    rows,
+    footer: read_figures(lines[lines.size - 1], 4),
+    from,
+    onward,
+  }
+}
+
+fn read_entries(papers: [Paper]) -> List<Entry> {
+  var entries = List<Entry>()
+  for page, paper in papers {
+    for row in paper.rows {
+      if row.all(box => box.is_empty()) { continue }
+      if not row[Int(Column.item)].is_empty() { entries.push(Entry { rows: [], pages: [] }) }
+      edit entry = entries[entries.size - 1]
+      entry.rows.push(row)
+      entry.pages.push(page)
+    }
+  }
+
+  entries
+}
+
+fn squeezed(text: Str) -> Text { text.words().list().join("") }
+
+// Nothing is lost or repeated, no code is split, and no word is cut that fits on a line.
+fn check_prose(lines: [Text], words: [Word], narrowest: Size) {
+  expect squeezed(lines.join("")) == squeezed(samples.prose(words))
+  for word in Word.all {
+    times = words.count(other => other == word)
+    if not word.code.is_empty() {
+      expect lines.sum(line => line.count(word.code)) == times
+    } else if word is not :chinese | :newline and unicode.display_width(word.text) <= narrowest {
+      expect lines.sum(line => line.words().list().count(other => other == word.text)) == times
+    }
+  }
+}
+
+fn narrowest(shape: Shape, column: Column) -> Size {
+  min(shape.first.width(column), shape.later.width(column))
+}
+
+fn check_item(entry: Entry, item: Item, number: Int, shape: Shape) {
+  check_prose(entry.lines(:goods), item.goods, narrowest(shape, :goods))
+  check_prose(entry.lines(:marks), item.marks, narrowest(shape, :marks))
+  expect entry.lines(:tariffs) == item.tariffs.map(code => "{code.text}")
+
+  // Its number and its figures are on its first row, and no other.
+  kg = if item.kg is some(units) { figure(units, shape.kg_places) } else { "" }
+  for at, row in entry.rows {
+    figures = [Column.item, :kg, :eur].map(column => row[Int(column)])
+    expect figures == if at == 0 { ["{number}", kg, figure(item.cents, 2)] } else { ["", "", ""] }
+  }
+
+  height = max(
+    item.tariffs.size,
+    max(count_lines(item.goods, shape.later.goods), count_lines(item.marks, shape.later.marks)),
+  )
+  if height <= shape.later_rows { expect entry.pages.first() == entry.pages.last() }
+}
+
+fn count_lines(words: [Word], width: Size) -> Size {
+  wrap.prose(samples.prose(words)).excerpt(0, width, 999).lines.size
+}
+
+fn longest_to_fit(width: Size, wordings: [Text]) -> Text {
+  wordings.first_where(wording => wording.size <= width) else panic("the shortest always fits")
+}
+
+// There's a pair of references at each page break that's inside an entry, and at no other.
+fn check_references(papers: [Paper], entries: [Entry], shape: Shape) {
+  expect papers[0].from is none and papers[papers.size - 1].onward is none
+  column = description_column(shape)
+  for page in 1..papers.size {
+    split = entries.find_where(entry => entry.pages.has(page - 1) and entry.pages.has(page))
+    expect papers[page - 1].onward
+      == split.map(_ => longest_to_fit(page_shape(shape, page - 1).width(column), [
+        "(continued on page {page + 1})",
+        "(see p.{page + 1})",
+        ">p.{page + 1}",
+      ]))
+    expect papers[page].from == split.map(at => longest_to_fit(shape.later.width(column), [
+      "(item {at + 1}, from page {page})",
+      "(from p.{page})",
+      "<p.{page}",
+    ]))
+  }
+}
+
+fn totals_of(items: [Item], shape: Shape) -> List<Text> {
+  kg = items.sum(item => Int(item.kg else 0))
+  [figure(kg, shape.kg_places), figure(items.sum(item => Int(item.cents)), 2)]
+}
+
+fn check_totals(papers: [Paper], items: [Item], shape: Shape) {
+  var seen = 0
+  for page, paper in papers {
+    counts: List<Text> = ["{page + 1}", "{papers.size}", "{items.size}"]
+    expect paper.header == counts + totals_of(items[..seen], shape)
+    seen += paper.rows.count(row => not row[Int(Column.item)].is_empty())
+    expect paper.footer == totals_of(items[..seen], shape) + totals_of(items, shape)
+  }
+}
+
+// Returns the previews, once they've passed.
+fn audit(shape: Shape, items: [Item]) -> Text {
+  form = forms.read(samples.draw_form(shape))
+  pages = fill.pages(form, shipments.read(samples.write_shipment(items, shape), form))
+  papers = List.filled_by(pages.size, page => read_paper(pages[page], shape, page))
+  entries = read_entries(papers)
+
+  expect entries.size == items.size
+  for at, item in items { check_item(entries[at], item, at + 1, shape) }
+  check_references(papers, entries, shape)
+  check_totals(papers, items, shape)
+
+  // No continuation sheet is wasted.
+  for page in 1..papers.size { expect entries.any(entry => entry.pages.has(page)) }
+
+  pages.map(page => page.preview).join("")
+}
+
+test "forms of every shape keep every rule" (shape: Shape, items: Items) { _ = audit(shape, items) }
+
+const narrow_shape = Shape {
+  first: PageShape { keys: [0, 1, 2, 3, 4, 5], goods: 5, marks: 5, tariffs: 5 },
+  first_rows: 3,
+  later: PageShape { keys: [5, 3, 4, 0, 2, 1], goods: 6, marks: 5, tariffs: 7 },
+  later_rows: 3,
+  kg_places: 3,
+}
+
+test "so does an item with every kind of word and code, in the narrowest boxes" {
+  item = Item {
+    goods: Word.all,
+    marks: Word.all.reversed(),
+    tariffs: Code.all[..] + Code.all,
+    kg: -5,
+    cents: 1,
+  }
+
+  previews = audit(narrow_shape, [item, item])
+  for sight in ["|Polye|", "|不锈 |", "|京A12  |", ">p.10", "<p.9", " -0.010|"] {
+    expect previews.contains(sight)
+  }
+}
