@@ -10,6 +10,13 @@ pub table Column | box_name: Str {
   eur            | "eur"
 }
 
+// The boxes above the item area.
+pub table Detail | box_name: Str {
+  consignee      | "to"
+  remarks        | "rem"
+  seals          | "ids"
+}
+
 // A word of a description, and the code that's in it.
 pub table Word | text: Str                   | code: Str {
   short        | "a"                         | ""
@@ -39,8 +46,18 @@ pub type FirstRows = Int where 1 <= it <= 6
 pub type LaterRows = Int where 3 <= it <= 7
 pub type Places = Int where 0 <= it <= 3
 
-// The columns are drawn in the order of their keys.
-pub data PageShape { keys: [u8; 6], goods: Width, marks: Width, tariffs: Width }
+pub const max_box_height = 3
+pub type Height = Int where 1 <= it <= max_box_height
+pub data BoxShape { width: Width, height: Height }
+
+// The columns are drawn in the order of their keys. There's a box for each Detail.
+pub data PageShape {
+  keys: [u8; 6],
+  goods: Width,
+  marks: Width,
+  tariffs: Width,
+  boxes: [BoxShape; 3],
+}
 
 pub data Shape {
   first: PageShape,
@@ -58,6 +75,8 @@ pub type Codes = List<Code> where it.size <= 9
 // A figure is a count of its last decimal place.
 pub data Item { goods: Words, marks: Words, tariffs: Codes, kg: i32?, cents: i16 }
 pub type Items = List<Item> where it.size <= 6
+
+pub data Consignment { consignee: Words, remarks: Words, seals: Codes, items: Items }
 
 pub const figure_width = 14
 
@@ -84,9 +103,18 @@ fn draw_box(name: Str, width: Size) -> Text { "[{name.pad_end(width - 2)}]" }
 
 fn draw_figures(names: [Str]) -> Text { draw_row(names.map(name => draw_box(name, figure_width))) }
 
+fn draw_details(page: PageShape, line: Int) -> Text {
+  draw_row(Detail.all.map(detail => {
+    box = page.boxes[Int(detail)]
+    name = if line == 0 { detail.box_name } else { "" }
+    if line < box.height { draw_box(name, box.width) } else { " ".repeat(box.width) }
+  }))
+}
+
 fn draw_page(page: PageShape, rows: Size) -> Text {
   columns = page.columns()
   draw_figures(["page", "pages", "items", "kg.bf", "eur.bf"])
+    + List.filled_by(max_box_height, line => draw_details(page, line)).join("")
     + "@items\n"
     + draw_row(columns.map(column => draw_box(column.box_name, page.width(column))))
     + draw_row(columns.map(column => " ".repeat(page.width(column)))).repeat(rows - 1)
@@ -96,6 +124,7 @@ fn draw_page(page: PageShape, rows: Size) -> Text {
 
 pub fn draw_form(shape: Shape) -> Text {
   "@text des optional\n@text mks optional\n@code hs optional\n"
+    + "@text to optional\n@text rem optional\n@code ids optional\n"
     + "@number kg {shape.kg_places} optional\n@number eur 2\n"
     + "@first\n{draw_page(shape.first, shape.first_rows)}"
     + "@continuation\n{draw_page(shape.later, shape.later_rows)}"
@@ -118,6 +147,9 @@ fn write_item(item: Item, kg_places: Places) -> Text {
     + "\"hs\": {write_codes(item.tariffs)}, \"kg\": {kg}, \"eur\": \"{figure(item.cents, 2)}\"}"
 }
 
-pub fn write_shipment(items: [Item], shape: Shape) -> Text {
-  "\{\"items\": [{items.map(item => write_item(item, shape.kg_places)).join(", ")}]}"
+pub fn write_shipment(consignment: Consignment, shape: Shape) -> Text {
+  Consignment { consignee, remarks, seals, items } = consignment
+  "\{\"to\": {json.quote(prose(consignee))}, \"rem\": {json.quote(prose(remarks))}, "
+    + "\"ids\": {write_codes(seals)}, "
+    + "\"items\": [{items.map(item => write_item(item, shape.kg_places)).join(", ")}]}"
 }

@@ -1,19 +1,29 @@
 // Reads generated paperwork back as audit.tests does, but over forms of many shapes, and with cut
-// words, wide characters, lists of codes and decimal figures.
+// words, wide characters, lists of codes, decimal figures and several notes.
 import unicode
 import ./fill { Page }
 import ./form as forms
-import ./samples { Code, Column, Item, Items, PageShape, Shape, Word, figure, figure_width }
+import ./samples {
+  BoxShape, Code, Column, Consignment, Detail, Item, PageShape, Shape, Word, figure, figure_width,
+}
 import ./shipment as shipments
 import ./wrap
 
 // What's in each column on one row of an item area, in the order of `Column.all`.
 type Row = List<Text>
 
-// A page as it was read back. `rows` leaves out the references to other pages.
-data Paper { header: List<Text>, rows: List<Row>, footer: List<Text>, from: Text?, onward: Text? }
+// A page as it was read back. `details` has each box's lines, and `rows` leaves out
+// the references to other pages.
+data Paper {
+  header: List<Text>,
+  details: List<List<Text>>,
+  rows: List<Row>,
+  footer: List<Text>,
+  from: Text?,
+  onward: Text?,
+}
 
-// An item's rows, and the page that each is on.
+// An item's or a note's rows, and the page that each is on.
 data Entry { rows: List<Row>, pages: List<Size> }
 
 fn Entry.lines(self, column: Column) -> List<Text> {
@@ -53,6 +63,15 @@ fn read_row(line: Str, page: PageShape) -> Row {
   })
 }
 
+fn read_details(lines: [Str], page: PageShape) -> List<List<Text>> {
+  rows = lines.map(line => read_boxes(line, page.boxes.map(box => Size(box.width))))
+  List.filled_by(page.boxes.size, at => {
+    texts = rows.map(row => "{row[at].trim_end()}")
+    expect texts[page.boxes[at].height..].all(text => text.is_empty())
+    texts.filter(text => not text.is_empty())
+  })
+}
+
 // Blanks the row's reference, if it has one, and returns it.
 fn take_reference(edit row: Row, column: Column, openings: [Str]) -> Text? {
   if not openings.any(opening => row[Int(column)].starts_with(opening)) { return none }
@@ -66,14 +85,16 @@ fn read_paper(page: Page, shape: Shape, number: Size) -> Paper {
   added = lines.map(line => line.replace(samples.margin, "  ").replace("|", " ").trim_end() + "\n")
   expect page.print == added.join("")
 
-  var rows = lines[1..lines.size - 1].map(line => read_row(line, page_shape(shape, number)))
+  area_top = 1 + samples.max_box_height
+  var rows = lines[area_top..lines.size - 1].map(line => read_row(line, page_shape(shape, number)))
   expect rows.size == if number == 0 { shape.first_rows } else { shape.later_rows }
   column = description_column(shape)
   last = rows.size - 1
-  from = take_reference(edit rows[0], column, ["(item ", "(from ", "<"])
+  from = take_reference(edit rows[0], column, ["(item ", "(note ", "(from ", "<"])
   onward = take_reference(edit rows[last], column, ["(continued ", "(see p", ">"])
   Paper {
     header: read_figures(lines[0], 5),
+    details: read_details(lines[1..area_top], page_shape(shape, number)),
     rows,
     footer: read_figures(lines[lines.size - 1], 4),
     from,
@@ -86,7 +107,10 @@ fn read_entries(papers: [Paper]) -> List<Entry> {
   for page, paper in papers {
     for row in paper.rows {
       if row.all(box => box.is_empty()) { continue }
-      if not row[Int(Column.item)].is_empty() { entries.push(Entry { rows: [], pages: [] }) }
+      if not row[Int(Column.item)].is_empty() or row.any(box => box.starts_with("Note")) {
+        entries.push(Entry { rows: [], pages: [] })
+      }
+
       edit entry = entries[entries.size - 1]
       entry.rows.push(row)
       entry.pages.push(page)
@@ -142,8 +166,12 @@ fn longest_to_fit(width: Size, wordings: [Text]) -> Text {
   wordings.first_where(wording => wording.size <= width) else panic("the shortest always fits")
 }
 
+fn subject(entry: Size, item_count: Size) -> Text {
+  if entry < item_count { "item {entry + 1}" } else { "note {entry - item_count + 1}" }
+}
+
 // There's a pair of references at each page break that's inside an entry, and at no other.
-fn check_references(papers: [Paper], entries: [Entry], shape: Shape) {
+fn check_references(papers: [Paper], entries: [Entry], item_count: Size, shape: Shape) {
   expect papers[0].from is none and papers[papers.size - 1].onward is none
   column = description_column(shape)
   for page in 1..papers.size {
@@ -155,7 +183,7 @@ fn check_references(papers: [Paper], entries: [Entry], shape: Shape) {
         ">p.{page + 1}",
       ]))
     expect papers[page].from == split.map(at => longest_to_fit(shape.later.width(column), [
-      "(item {at + 1}, from page {page})",
+      "({subject(at, item_count)}, from page {page})",
       "(from p.{page})",
       "<p.{page}",
     ]))
@@ -177,16 +205,75 @@ fn check_totals(papers: [Paper], items: [Item], shape: Shape) {
   }
 }
 
+fn check_detail(lines: [Text], detail: Detail, consignment: Consignment, narrowest: Size) {
+  match detail {
+    :consignee => check_prose(lines, consignment.consignee, narrowest)
+    :remarks => check_prose(lines, consignment.remarks, narrowest)
+    :seals => { expect lines == consignment.seals.map(code => "{code.text}") }
+  }
+}
+
+fn overflows(detail: Detail, consignment: Consignment, box: BoxShape) -> Bool {
+  box.height < match detail {
+    :consignee => count_lines(consignment.consignee, box.width)
+    :remarks => count_lines(consignment.remarks, box.width)
+    :seals => consignment.seals.size
+  }
+}
+
+// Checks the note's heading, and that it's all in one column, and returns the lines below that.
+fn read_note(note: Entry, number: Int, detail: Detail, shape: Shape) -> List<Text> {
+  column = description_column(shape)
+  expect Column.all.all(other => other == column or note.lines(other).is_empty())
+  lines = note.lines(column)
+  last = lines.find_where(line => line.ends_with(":")) else panic("a note has a heading")
+  expect squeezed(lines[..last + 1].join("")) == "Note{number}({detail.box_name}):"
+  copy lines[last + 1..]
+}
+
+// A box has all of its value if that fits, and otherwise ends by referring to a note that has it.
+fn check_details(papers: [Paper], notes: [Entry], consignment: Consignment, shape: Shape) {
+  var noted = List<Detail>()
+  for page, paper in papers {
+    for at, detail in Detail.all {
+      lines = paper.details[at]
+      box = page_shape(shape, page).boxes[at]
+      if not overflows(detail, consignment, box) {
+        check_detail(lines, detail, consignment, box.width)
+        continue
+      }
+
+      noted.push_unique(detail)
+      number = (noted.find(detail) else panic("it was just added")) + 1
+      start = notes[number - 1].pages[0] + 1
+      expect lines.size == box.height
+        and lines.last() == longest_to_fit(box.width, [
+          "(see note {number}, page {start})",
+          "(note {number}, p.{start})",
+          "(note {number})",
+          "*{number}",
+        ])
+
+      in_full = read_note(notes[number - 1], number, detail, shape)
+      check_detail(in_full, detail, consignment, narrowest(shape, description_column(shape)))
+      expect squeezed(in_full.join("")).starts_with(squeezed(lines[..lines.size - 1].join("")))
+    }
+  }
+
+  expect notes.size == noted.size
+}
+
 // Returns the previews, once they've passed.
-fn audit(shape: Shape, items: [Item]) -> Text {
+fn audit(shape: Shape, consignment: Consignment) -> Text {
   form = forms.read(samples.draw_form(shape))
-  pages = fill.pages(form, shipments.read(samples.write_shipment(items, shape), form))
+  pages = fill.pages(form, shipments.read(samples.write_shipment(consignment, shape), form))
   papers = List.filled_by(pages.size, page => read_paper(pages[page], shape, page))
   entries = read_entries(papers)
 
-  expect entries.size == items.size
+  items = consignment.items
   for at, item in items { check_item(entries[at], item, at + 1, shape) }
-  check_references(papers, entries, shape)
+  check_details(papers, entries[items.size..], consignment, shape)
+  check_references(papers, entries, items.size, shape)
   check_totals(papers, items, shape)
 
   // No continuation sheet is wasted.
@@ -195,27 +282,44 @@ fn audit(shape: Shape, items: [Item]) -> Text {
   pages.map(page => page.preview).join("")
 }
 
-test "forms of every shape keep every rule" (shape: Shape, items: Items) { _ = audit(shape, items) }
+test "forms of every shape keep every rule" (shape: Shape, consignment: Consignment) {
+  _ = audit(shape, consignment)
+}
+
+const tall = BoxShape { width: 5, height: 3 }
+const short = BoxShape { width: 5, height: 1 }
 
 const narrow_shape = Shape {
-  first: PageShape { keys: [0, 1, 2, 3, 4, 5], goods: 5, marks: 5, tariffs: 5 },
+  first: PageShape {
+    keys: [0, 1, 2, 3, 4, 5],
+    goods: 5,
+    marks: 5,
+    tariffs: 5,
+    boxes: [tall, tall, tall],
+  },
   first_rows: 3,
-  later: PageShape { keys: [5, 3, 4, 0, 2, 1], goods: 6, marks: 5, tariffs: 7 },
+  later: PageShape {
+    keys: [5, 3, 4, 0, 2, 1],
+    goods: 6,
+    marks: 5,
+    tariffs: 7,
+    boxes: [short, tall, short],
+  },
   later_rows: 3,
   kg_places: 3,
 }
 
-test "so does an item with every kind of word and code, in the narrowest boxes" {
-  item = Item {
-    goods: Word.all,
-    marks: Word.all.reversed(),
-    tariffs: Code.all[..] + Code.all,
-    kg: -5,
-    cents: 1,
-  }
+test "so does a shipment with every kind of word and code, in the narrowest boxes" {
+  codes = Code.all[..] + Code.all
+  item = Item { goods: Word.all, marks: Word.all.reversed(), tariffs: codes, kg: -5, cents: 1 }
+  previews = audit(narrow_shape, Consignment {
+    consignee: [:plain, :serial],
+    remarks: Word.all,
+    seals: codes,
+    items: [item, item],
+  })
 
-  previews = audit(narrow_shape, [item, item])
-  for sight in ["|Polye|", "|不锈 |", "|京A12  |", ">p.10", "<p.9", " -0.010|"] {
+  for sight in ["|Polye|", "|不锈 |", "|京A12  |", ">p.10", "<p.9", " -0.010|", "|*3   |"] {
     expect previews.contains(sight)
   }
 }
