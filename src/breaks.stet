@@ -12,8 +12,7 @@ pub fn line_end(text: Str, start: Size, width: Size) -> Size {
   if word_end == end { return end }
 
   word_start = find_word_start(text, start, end) else return end
-  if not looks_like_code(text, word_start, word_end) { return end }
-  if word_start > start { word_start } else { word_end }
+  if looks_like_code(text, word_start, word_end) { word_end } else { end }
 }
 
 // Some code begins before the byte `at`, and ends after it.

@@ -1,3 +1,5 @@
+import json
+import unicode
 import ./shipment as shipments
 
 const plain_form = """
@@ -94,6 +96,14 @@ test "an item is refused if the sheets are too short to split it over" {
   ) fails Refusal { place: "item 1", .. }
 }
 
+test "an item is refused if even the shortest reference doesn't fit" {
+  narrow_form = "@text a\n@first\n@items\n[a]\n@end\n@continuation\n@items\n[a]\n\n\n@end"
+  expect filled(narrow_form, `{"items": [{"a": "a\nb\nc\nd"}]}`) fails Refusal {
+    place: "item 1, a",
+    problem: `">p.3" can't be split, and needs 4 columns, but its box on page 2 has 3`,
+  }
+}
+
 const noted_form = """
   @text sender optional
   @code seals optional
@@ -157,6 +167,14 @@ test "a long note runs over pages, and its reference names the first" {
   ]
 }
 
+test "a box that's only on the continuation page is filled if there's such a sheet" {
+  form = noted_form.replace("[sender            ]", "[seals             ]")
+  expect previews(filled(form, `{"sender": "Acme", "items": []}`))
+    == "{" ".repeat(20)}|\n{" ".repeat(20)}|\n|\n|\n|\n|"
+  shipment = `{"sender": "Acme", "items": [{"goods": "a\nb\nc\nd"}, {"goods": "e"}]}`
+  expect filled(form, shipment)[1].print == "Acme\n e\n\n\n\n"
+}
+
 test "a code isn't split in a note either" {
   shipment = `{"seals": ["a", "b", "one two three four five"], "items": []}`
   expect filled(noted_form, shipment) fails Refusal { place: "note 1, goods", .. }
@@ -209,4 +227,50 @@ test "totals are carried, and a split item counts once, on its first page" {
 test "a total that outgrows its box is refused" {
   shipment = `{"items": [{"goods": "a", "kg": 99999.9}, {"goods": "b", "kg": 0.1}]}`
   expect filled(totaled_form, shipment) fails Refusal { place: "kg.cf", .. }
+}
+
+// Characters that join their neighbors, or change how wide they are or where a line may break.
+const odd_chars: List<Text> = [
+  "a",
+  "7",
+  " ",
+  "茶",
+  "，",
+  "\u{301}",
+  "\u{200d}",
+  "\u{fe0f}",
+  "❤",
+  "\u{1f3fd}",
+  "\u{1f1e9}",
+  "\u{1100}",
+  "\u{1161}",
+  "\u{d4e}",
+  "\u{93e}",
+  "\u{a0}",
+]
+
+type OddChar = Int where 0 <= it < 16
+type OddText = List<OddChar> where 1 <= it.size <= 16
+
+test "text of odd characters is printed in full inside its box, or refused for a reason" (
+  chars: OddText,
+) {
+  goods = chars.map(at => odd_chars[at]).join("")
+  page = "@items\n|[a]|\n{"|   |\n".repeat(15)}@end\n"
+  shipment = "\{\"items\": [\{\"a\": {json.quote(goods)}}]}"
+  printed = filled(
+    "@text a optional\n@first\n{page}@continuation\n{page}",
+    shipment,
+  ) catch Refusal(refusal) {
+    expect refusal.problem.ends_with("can't be printed")
+      or refusal.problem.ends_with("on page 1 has 3")
+    return
+  }
+
+  boxes = printed[0].preview.lines().map(line => line[1..line.size - 1])
+  expect boxes.all(box => unicode.display_width(box) == 3)
+
+  // A value that's all spaces is blank, even if they're no-break spaces.
+  ink = if unicode.trim(goods).is_empty() { "" } else { goods.replace(" ", "") }
+  expect boxes.join("").replace(" ", "") == ink
 }

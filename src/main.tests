@@ -83,6 +83,15 @@ test "a refused shipment writes nothing" with scenarios {
   })
 }
 
+test "a refused shipment leaves an earlier preview and print as they were" with scenarios {
+  with_tool(() => {
+    write_file("bad", tea.replace("Cups", "CUP-1234"))
+    expect run_command("fill form rice -o out").exit_code == 0
+    expect run_command("fill form bad -o out").exit_code == 1
+    expect read_file("out/preview.txt") == rice_preview and read_file("out/print.txt") == rice_print
+  })
+}
+
 test "an input is never overwritten" with scenarios {
   with_tool(() => {
     write_file("print.txt", tea)

@@ -30,6 +30,10 @@ test "Chinese breaks between characters, but not in a code or before a comma" {
   expect wrapped(prose("不锈钢，螺栓"), 6) == "不锈|钢，螺|栓"
 }
 
+test "an accent at the start of a code isn't left on a line by itself" {
+  expect wrapped(prose("\u{301}\u{93e}7\u{d4e}茶"), 3) == "\u{301}\u{93e}7\u{d4e}|茶"
+}
+
 test "codes keep their spaces, and don't break at them" {
   expect wrapped(verbatim("7318 15  88\nmsku"), 3) == "7318 15  88|msku"
 }
@@ -63,4 +67,8 @@ test "only a code is too wide for its line, and no code is split" (
   }
 
   expect lines.sum(line => line.count(Word.code.text)) == words.count(word => word is :code)
+}
+
+test "prose has the same words as its text" (text: Text) {
+  expect prose(text).text.words().list() == text.trim_prefix("\u{feff}").words().list()
 }
