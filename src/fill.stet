@@ -39,6 +39,9 @@ fn fill_page(layout: Layout, page: Size) -> Sheet {
     }
   }
 
+  // It's only refused for a line that's wider than its box.
+  claim if fails { Sheet.write failed _ }
+
   // A box for a total shows the exact sum of the figures that it stands for.
   claim if succeeds {
     every slot in template_due.slots { shows_total(layout, result, slot, page) }

@@ -99,6 +99,9 @@ pub fn lay_out(form: Form, shipment: Shipment, take noted: List<Field>) -> Layou
     identical(result.form, form) and identical(result.shipment, shipment)
   }
 
+  // Any shipment can be laid out on continuation sheets that have three item rows.
+  claim if fails { form.continuation.columns[0].height < 3 }
+
   // Each of an item's values is in its own column, in full, however many pages that takes.
   claim if succeeds {
     every index, item in shipment.items {
