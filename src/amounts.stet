@@ -22,7 +22,6 @@ pub fn read(text: Str, places: Size) -> Integer? {
   kept = fraction.first_bytes(places)
   if fraction.bytes[kept.size..].any(digit => digit != '0') { return none }
   digits = whole + kept.pad_end(places, '0')
-  prove whole == whole_of(text) and fraction == fraction_of(text) and is_figure(text)
   proof padding_keeps_value(whole, fraction, kept, places)
   magnitude = try Nat.parse_decimal(digits, system.no_limit)
   Integer.from_sign_and_magnitude(text.starts_with("-"), magnitude)

@@ -88,7 +88,6 @@ fn find_word_start(text: Str, start: Size, end: Size) -> Size? {
 
   var word_start: Size? = none
   for at in start..end {
-    invariant if word_start is some(found) { start <= found < at }
     invariant every from in start..(word_start else at) {
       not takes_a_column(text, from) or any i in from..(word_start else at) { parts_words(text, i) }
     }

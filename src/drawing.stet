@@ -87,7 +87,6 @@ fn Sketch.add_row(edit self, line: Line) {
   var found = List<NamedBox>()
   for x in 0..row.size {
     invariant are_apart(found)
-    invariant if opening is some(left) { left < x }
     invariant every box in found {
       box.rect.top == @preprinted.size
         and box.rect.height == 1

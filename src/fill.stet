@@ -60,9 +60,7 @@ fn fill_page(layout: Layout, page: Size) -> Sheet {
   template = layout.form.template(page)
   var sheet = Sheet(template.preprinted)
   fill_slots(layout, edit sheet, page)
-  spec with_slots = sheet
   fill_item_area(layout, edit sheet, page)
-  prove sheet.imprints == with_slots.imprints + sheet.added(with_slots)
   sheet
 }
 
@@ -83,7 +81,6 @@ fn fill_slots(layout: Layout, edit sheet: Sheet, page: Size) {
   }
 
   for at, slot in layout.form.template(page).slots {
-    invariant sheet.preprinted == (old sheet).preprinted
     invariant every imprint in sheet.imprints {
       any done in 0..at { imprint.box == slots[done].rect }
     }
@@ -277,12 +274,7 @@ fn write_lines(edit sheet: Sheet, box: Rect, first_line: Size, lines: [Text], al
 
   claim if succeeds { sheet.shows(box, first_line, lines) }
 
-  for offset, line in lines {
-    invariant sheet.extends(old sheet) and sheet.is_free(box, first_line + offset)
-    invariant sheet.shows(box, first_line, lines[..offset])
-
-    sheet.write(box, first_line + offset, line, align)
-  }
+  for offset, line in lines { sheet.write(box, first_line + offset, line, align) }
 }
 
 fn too_wide(place: Str, page: Size, error: TooWide) -> Refusal {

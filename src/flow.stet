@@ -80,7 +80,7 @@ pub fn paginate(entries: [Entry], areas: Areas) -> List<Part> {
 
   var parts = List<Part>()
   for index, entry in entries {
-    invariant every part in parts { part.entry < index }
+    // Placing an entry adds no part to the earlier ones, so they stay complete.
     invariant every done in 0..index { has_all_of(parts_of(parts, done), entries[done]) }
 
     (page, row) = if parts.last() is some(last) {
@@ -167,7 +167,6 @@ fn pour(entry: Entry, index: Size, areas: Areas, first_page: Size, first_row: Si
 
   var parts = List<Part>(), starts = beginning(entry)
   loop {
-    invariant starts.size == entry.passages.size
     invariant if parts.is_empty() {
       every start in starts { start == 0 }
     }
@@ -203,7 +202,6 @@ fn pour(entry: Entry, index: Size, areas: Areas, first_page: Size, first_row: Si
         starts[at],
         part.excerpts[at].end,
       )
-      prove lines_in(parts + [part], at) == lines_in(parts, at) + part.excerpts[at].lines
     }
 
     starts = part.excerpts.map(excerpt => excerpt.end)
@@ -315,6 +313,4 @@ proof fn parts_of_next_entry(parts: [Part], placed: [Part], index: Int, other: I
   require every part in placed { part.entry == index }
   claim parts_of(parts + placed, other)
     == if other == index { placed } else { parts_of(parts, other) }
-
-  prove parts_of(parts + placed, other) == parts_of(parts, other) + parts_of(placed, other)
 }

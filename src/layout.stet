@@ -197,7 +197,6 @@ fn group_by_page(take parts: List<Part>) -> List<List<Part>> {
   for at, part in take parts {
     invariant are_by_page(page_parts) and all_parts(page_parts) == (old parts)[..at]
     invariant page_parts.size == if at == 0 { 1 } else { (old parts)[at - 1].page + 1 }
-    invariant page_parts[page_parts.size - 1].last() == (old parts)[..at].last()
 
     page = part.page
     spec before = page_parts
@@ -260,7 +259,6 @@ fn count_items_so_far(page_parts: [List<Part>], item_count: Size) -> List<Size> 
   for page, parts in page_parts {
     invariant counted == items_on(page_parts[..page], item_count)
 
-    prove all_parts(page_parts[..page + 1]) == all_parts(page_parts[..page]) + parts
     counted += parts.count(part => part.entry < item_count and not part.is_resumed)
     counts.push(counted)
   }

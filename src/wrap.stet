@@ -78,10 +78,6 @@ pub proof fn excerpts_join(passage: Passage, first: [Text], second: [Text], midd
   require passage.is_broken_into(first, 0, middle), passage.is_broken_into(second, middle, end)
   require middle < passage.text.size or second.is_empty()
   claim passage.is_broken_into(first + second, 0, end)
-
-  codes_join(passage, first, second, 0, middle, end)
-  prove passage.text.bytes[0..end]
-    == passage.text.bytes[0..middle] + passage.text.bytes[middle..end]
 }
 
 pub spec fn Passage.splits_code(self, at: Int) -> Bool { breaks.splits_code(@text, at) }

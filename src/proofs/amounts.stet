@@ -13,7 +13,6 @@ proof fn padding_keeps_value(whole: [u8], fraction: [u8], kept: [u8], places: In
   ascii_counts_bytes(kept)
   padding = repeated_byte('0', places - kept.size)
   prove whole + kept.pad_end(places, '0') == (whole + kept) + padding
-  prove whole + fraction == (whole + kept) + fraction[kept.size..]
   zeros_scale(whole + kept, padding)
   zeros_scale(whole + kept, fraction[kept.size..])
   power_of_sum(10, kept.size, places - kept.size)
@@ -26,10 +25,8 @@ proof fn padded_digits(number: Int, width: Int) {
   spec digits = decimal(number).pad_start(width, '0')
   claim are_digits(digits) and digits.size >= width and value_of_digits(digits, 10) == number
 
-  prove are_digits(decimal(number))
   ascii_counts_bytes(decimal(number))
   leading_zeros_add_nothing(repeated_byte('0', width - decimal(number).size), decimal(number))
-  decimal_back(number)
 }
 
 proof fn ascii_counts_bytes(text: [u8]) {
@@ -46,7 +43,6 @@ proof fn figure_has_its_parts(is_negative: Bool, whole: [u8], fraction: [u8]) {
   claim (text.first() == some('-')) == is_negative
 
   prove unsigned(text) == body
-  prove body.find('.') == if fraction.size == 0 { none } else { some(whole.size) }
 }
 
 proof fn zeros_scale(digits: [u8], zeros: [u8]) {

@@ -17,18 +17,6 @@ proof fn last_page_grows(before: [List<Part>], after: [List<Part>], part: Part) 
   require after[..last] == before[..last] and after[last] == before[last] + [part]
 
   claim all_parts(after) == all_parts(before) + [part]
-
-  pages_split(before, last)
-  pages_split(after, last)
-}
-
-proof fn pages_split(pages: [List<Part>], count: Int) {
-  require 0 <= count <= pages.size
-  claim all_parts(pages) == all_parts(pages[..count]) + all_parts(pages[count..])
-
-  prove pages == pages[..count] + pages[count..]
-
-  flat_map_join(pages[..count], pages[count..], parts => parts)
 }
 
 // The items that open on the first few pages are the first few of the shipment.
@@ -49,7 +37,6 @@ proof fn pages_hold_first_items(
   claim 0 <= opened <= items.size and (count < pages.size or opened == items.size)
   claim sum_on(pages[..count], items, column) == amounts.exact_sum(figures[..opened])
 
-  pages_split(pages, count)
   parts = all_parts(pages)
   size = all_parts(pages[..count]).size
   prove parts[..size] == all_parts(pages[..count])
