@@ -11,6 +11,8 @@
   even if an empty first page would have held it.
 - **On which page does a split item count?** On its first, where its figures are printed, so that
   each page adds up by itself.
+- **Should a value be refused if its only box is on a continuation sheet that isn't needed?** Today
+  it's left off the paper with no warning. That's the one exception to rule 5.
 
 ## Rules that must always hold
 1. Nothing prints outside its box.
@@ -39,6 +41,7 @@
 - In a narrow box a reference is shortened, as far as `>p.3`, `<p.2` or, for note 1, `*1`. If even
   that doesn't fit, the shipment is refused.
 - Splitting an item can take a continuation sheet with three item rows: one line and two references.
+- A box can't cover any part of a preprinted character, even the second half of a wide one.
 - A drawing can't show a square bracket, or start a row with `@`. Its last blank lines are dropped.
 - `fill` replaces an earlier preview and print, but a refused shipment leaves them as they were. If
   saving fails, there may be no print.txt, but never one that differs from the preview.

@@ -69,17 +69,25 @@ that would have to be rounded.
 
 ## What's checked
 
-Proved, for every input:
-- Writing a line in a box changes nothing outside it, and items and their references stay within
-  the item area. Finding the boxes in the drawing is only tested.
-- A code field is never wrapped, and a line is put in its box whole or not at all. Reading the codes
-  from the shipment, and keeping whole those inside a description, are only tested.
-- Items are placed in order without overlapping, and one that's measured to fit a continuation
-  sheet is kept together. Where its lines break, and so how tall it is, is only tested.
-- Each carried total is the exact sum of the items counted so far, and the next page opens with it.
-  Counting each page's items, and reading and printing the figures, are only tested.
-- Breaking a text into lines loses nothing but spaces and newlines. Resuming it on the next page is
-  only tested.
+The proofs run from a form and a shipment that have been read to the ink on each sheet, cell by
+cell. They hold for every input on which the program finishes without crashing.
 
-Notes, references, and that the print matches the preview are tested, partly by filling generated
-forms and reading the pages back. Saving is tested with disk faults, kills and two runs at once.
+| Rule | Proved | Only tested |
+|-|-|-|
+| Nothing prints outside its box | A form's boxes lie on blank paper, and don't overlap. All of a sheet's ink is in those boxes, and nothing is printed over. | That the boxes are where the clerk drew them, that each page uses the right drawing, and how many columns a character takes. |
+| Codes stay whole | A code field is never wrapped. No line or page break falls inside a word that has a digit or two capitals in a row, unless it's beside a Chinese, Japanese or Korean character. A line is printed whole, or refused. | Taking the values out of the JSON. |
+| Figures are exact | A figure is read and printed with exactly its value. Reading only refuses one that isn't a plain number or would have to be rounded. | Taking it out of the JSON. |
+| An item is kept together | It isn't split if each of its values, wrapped to its column, fits a continuation sheet. Items are placed in order. | That lines are as full as they can be, and so how tall an item is. That an item stays on the first page if it fits there. |
+| Totals carry exactly | `.bf` shows the sum of the figures that are printed on earlier pages, `.cf` adds its own page's, and `.total` is the sum of all the items. | Item and page numbers, and the counts. |
+| Nothing is lost | An item's values are printed in their columns once and in order, across any page breaks, apart from spaces and newlines. Any other box has all of its value, or refers to a note that has it. | Tidying a text's spaces before it's wrapped. The references between a split item's pages, and the wording of every reference. |
+| The print matches the preview | Laying a row of ink over a preprinted row changes just the inked cells. | Writing a sheet out as a preview and a print, and gathering and saving the pages. |
+
+Once it has been read, a shipment is only refused for a line that's wider than its box, or for
+continuation sheets with under three item rows. That's proved too. It's only tested that good forms
+and shipments are read, and that ordinary words are wrapped to fit. That a box which overflows was
+given a note is checked at run time.
+
+The tests fill generated forms and read the pages back. Those vary the order and width of the
+columns and the size of the boxes, and have cut words, wide characters, lists of codes, decimal
+figures, several notes and every wording of a reference. Saving is tested with disk faults, kills
+and two runs at once.

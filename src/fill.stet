@@ -13,6 +13,7 @@ pub data Page { preview: Text, print: Text }
 
 pub fn pages(form: Form, shipment: Shipment) -> List<Page> {
   proved require shipment.is_for(form)
+  claim if fails { lay_out failed _ or fill_page failed _ }
 
   var layout = lay_out(form, shipment, notes.needed([form.first], shipment))
 
