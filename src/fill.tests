@@ -167,9 +167,13 @@ test "a long note runs over pages, and its reference names the first" {
   ]
 }
 
-test "a box that's only on the continuation page is filled if there's such a sheet" {
+test "a value whose only box is on the continuation page gets such a sheet" {
   form = noted_form.replace("[sender            ]", "[seals             ]")
-  expect previews(filled(form, `{"sender": "Acme", "items": []}`))
+  expect filled(form, `{"sender": "Acme", "items": []}`).map(page => page.print)
+    == ["\n\n\n\n\n\n", "Acme\n\n\n\n\n"]
+  expect filled(form, `{"sender": "Acme\nLeeds", "items": []}`).map(page => page.print)
+    == ["\n\n Note 1 (sender):\n Acme\n Leeds\n\n", "(note 1, p.1)\n\n\n\n\n"]
+  expect previews(filled(form, `{"items": []}`))
     == "{" ".repeat(20)}|\n{" ".repeat(20)}|\n|\n|\n|\n|"
   shipment = `{"sender": "Acme", "items": [{"goods": "a\nb\nc\nd"}, {"goods": "e"}]}`
   expect filled(form, shipment)[1].print == "Acme\n e\n\n\n\n"
@@ -222,6 +226,15 @@ test "totals are carried, and a split item counts once, on its first page" {
 
     Out       -0.7
     """
+}
+
+test "totals are carried onto a sheet that has no items" {
+  form = "@code seal\n{totaled_form} [seal]"
+  shipment = `{"seal": "S-1", "items": [{"goods": "Tea", "kg": 2}]}`
+  expect filled(form, shipment).map(page => page.preview) == [
+    "Tea        2.0\n\nOut        2.0 of        2.0\n",
+    "In         2.0\n\n\n\nOut        2.0 S-1\n",
+  ]
 }
 
 test "a total that outgrows its box is refused" {
