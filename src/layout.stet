@@ -20,6 +20,13 @@ pub type Layout {
   claim are_by_page(@pages)
   claim every part in all_parts(@pages) { is_in_item_area(part, @form) }
 
+  // Each value outside the item area has a box on one of the pages.
+  claim every slot in @form.continuation.slots {
+    if slot.content is :field(field) and @shipment.details.get(field.name) is some(value) {
+      value is :blank or has_box_for(field, @form, @pages.size)
+    }
+  }
+
   // Each note starts on the page that its references name.
   claim @note_pages.size == @noted.size
   claim every note, page in @note_pages {
@@ -38,6 +45,11 @@ pub spec fn are_by_page(pages: [List<Part>]) -> Bool {
     (every part in parts { part.page == page })
       and every at in 1..parts.size { flow.follows(parts[at], parts[at - 1]) }
   }
+}
+
+spec fn has_box_for(field: Field, form: Form, page_count: Int) -> Bool {
+  (any slot in form.first.slots { slot.content == :field(field) })
+    or (page_count > 1 and any slot in form.continuation.slots { slot.content == :field(field) })
 }
 
 pub spec fn is_in_item_area(part: Part, form: Form) -> Bool {
