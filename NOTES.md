@@ -11,8 +11,6 @@
   even if an empty first page would have held it.
 - **On which page does a split item count?** On its first, where its figures are printed, so that
   each page adds up by itself.
-- **Should a value be refused if its only box is on a continuation sheet that isn't needed?** Today
-  it's left off the paper with no warning. That's the one exception to rule 5.
 
 ## Rules that must always hold
 1. Nothing prints outside its box.
@@ -32,7 +30,8 @@
 - A wide character takes two columns. Control characters and invisible ones, such as a soft hyphen,
   are refused. Right-to-left text is left in the order that it was typed.
 - A name in the shipment that has no box is refused, since it may be a misspelling.
-- A field whose only box is on the continuation page isn't printed if there's no such sheet.
+- A value whose only box is on the continuation page gets such a sheet, even with no items on it. A
+  blank field doesn't, and nor does a box that's filled for you, such as a total.
 - A figure may be negative, or in quotes, but has no exponent or commas. A blank one adds nothing.
 - The last page's carried total is printed too, and is the grand total.
 - A form that carries a column needs its `.cf` on both pages, and its `.bf` on the continuation page.

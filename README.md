@@ -79,7 +79,7 @@ cell. They hold for every input on which the program finishes without crashing.
 | Figures are exact | A figure is read and printed with exactly its value. Reading only refuses one that isn't a plain number or would have to be rounded. | Taking it out of the JSON. |
 | An item is kept together | It isn't split if each of its values, wrapped to its column, fits a continuation sheet. Items are placed in order. | That lines are as full as they can be, and so how tall an item is. That an item stays on the first page if it fits there. |
 | Totals carry exactly | `.bf` shows the sum of the figures that are printed on earlier pages, `.cf` adds its own page's, and `.total` is the sum of all the items. | Item and page numbers, and the counts. |
-| Nothing is lost | An item's values are printed in their columns once and in order, across any page breaks, apart from spaces and newlines. Any other box has all of its value, or refers to a note that has it. | Tidying a text's spaces before it's wrapped. The references between a split item's pages, and the wording of every reference. |
+| Nothing is lost | An item's values are printed in their columns once and in order, across any page breaks, apart from spaces and newlines. Any other value has a box on one of the pages, and each such box has all of it, or refers to a note that does. | Tidying a text's spaces before it's wrapped. The references between a split item's pages, and the wording of every reference. |
 | The print matches the preview | Laying a row of ink over a preprinted row changes just the inked cells. | Writing a sheet out as a preview and a print, and gathering and saving the pages. |
 
 Once it has been read, a shipment is only refused for a line that's wider than its box, or for

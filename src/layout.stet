@@ -165,7 +165,8 @@ pub fn lay_out(form: Form, shipment: Shipment, take noted: List<Field>) -> Layou
   }
 
   note_pages = find_note_pages(parts, shipment.items.size, entries.size)
-  page_parts = group_by_page(parts)
+  page_parts =
+    group_by_page(parts, min_pages: if needs_continuation(form, shipment) { 2 } else { 1 })
   balances = balance_columns(form, shipment, page_parts, entries.size)
   Layout { form, shipment, noted, note_pages, pages: page_parts, balances }
 }
@@ -200,10 +201,18 @@ fn find_note_pages(parts: [Part], item_count: Size, entry_count: Size) -> List<S
   note_pages
 }
 
-// There's a first page even if nothing goes on it.
-fn group_by_page(take parts: List<Part>) -> List<List<Part>> {
+// Some value's only box is on the continuation page.
+fn needs_continuation(form: Form, shipment: Shipment) -> Bool {
+  form.continuation.slots.any(slot => {
+    slot.content is :field(field)
+      and shipment.detail(field) is not :blank
+      and not form.first.slots.any(other => other.content == slot.content)
+  })
+}
+
+fn group_by_page(take parts: List<Part>, min_pages: Size) -> List<List<Part>> {
   proved require every at in 1..parts.size { flow.follows(parts[at], parts[at - 1]) }
-  claim are_by_page(result) and all_parts(result) == old parts
+  claim are_by_page(result) and all_parts(result) == old parts and result.size >= min_pages
 
   var page_parts: List<List<Part>> = [[]]
   for at, part in take parts {
@@ -219,6 +228,9 @@ fn group_by_page(take parts: List<Part>) -> List<List<Part>> {
     proof last_page_grows(grown, page_parts, (old parts)[at])
   }
 
+  spec used = page_parts
+  page_parts.grow_to(min_pages, [])
+  proof empty_pages_add_nothing(used, page_parts)
   page_parts
 }
 
