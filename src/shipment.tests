@@ -32,6 +32,10 @@ test "values are read by their fields' kinds" {
   expect read_changed(`"007 A"`, `["A", " B "]`).details.get("ref") == :codes(["A", "B"])
 }
 
+test "a code that was pasted with a no-break space after it loses that space" {
+  expect read_changed("007 A", "DE\u{a0}").details.get("ref") == :codes(["DE"])
+}
+
 test "only an optional field may be blank" {
   blank = each("null", `" "`, "[]")
   expect read_changed(`"items"`, `"seals": ` + blank + `, "items"`).details.get("seals") == :blank

@@ -10,6 +10,11 @@ test "prose breaks at spaces, and at its own line breaks" {
   expect prose(" \n").excerpt(0, 5, 3).lines.is_empty()
 }
 
+test "prose breaks at the spaces of other keyboards and word processors" {
+  expect wrapped(prose("stainless\u{2003}bolts"), 12) == "stainless|bolts"
+  expect wrapped(prose("SN-001\u{3000}SN-002\n\u{3000}\nSN-003"), 12) == "SN-001|SN-002|SN-003"
+}
+
 test "a no-break space holds two words together" {
   expect wrapped(prose("net 25\u{a0}kg"), 7) == "net|25\u{a0}kg"
 }
