@@ -287,3 +287,29 @@ test "text of odd characters is printed in full inside its box, or refused for a
   ink = if unicode.trim(goods).is_empty() { "" } else { goods.replace(" ", "") }
   expect boxes.join("").replace(" ", "") == ink
 }
+
+// Every character that Unicode calls a space.
+const spaces = " \u{a0}\u{1680}\u{2000}\u{2001}\u{2002}\u{2003}\u{2004}\u{2005}\u{2006}\u{2007}\u{2008}\u{2009}\u{200a}\u{202f}\u{205f}\u{3000}"
+
+fn print_of(goods: Str, code: Str) -> List<Text> {
+  item = "\{\"goods\": {json.quote(goods)}, \"hs\": {json.quote(code)}}"
+  with_items(item).map(page => page.print)
+}
+
+test "any space parts words as an ordinary one does, unless it's a no-break space" {
+  space = each(spaces.char_list())
+  if space is '\u{a0}' | '\u{2007}' | '\u{202f}' {
+    expect print_of("weighing 25{space}kg", "1")[0].contains("25{space}kg")
+    return
+  }
+
+  text = each("stainless bolts", "SN-001 SN-002", " a  b \n \nc", "茶 茶")
+  expect print_of(text.replace(" ", "{space}"), "1") == print_of(text, "1")
+  expect print_of("stainless{space}\u{301}bolts", "1") fails Refusal { place: "item 1, goods", .. }
+}
+
+test "a code loses any space at its ends, and none inside" {
+  space = each(spaces.char_list())
+  expect print_of("Tea", "{space}090210{space}") == print_of("Tea", "090210")
+  expect print_of("Tea", "09{space}02")[0].contains("09{space}02")
+}
