@@ -25,8 +25,9 @@
   the shipment is refused instead.
 - A line with no space in it may break beside any Chinese, Japanese or Korean character.
 - A code only has to fit the box that it lands in. An item isn't moved to find it a wider one.
-- Text keeps its line breaks, and loses its blank lines and extra spaces. A code only loses the
-  spaces at its ends.
+- Text keeps its line breaks, and loses its blank lines and extra spaces. A no-break space holds two
+  words together, and any other kind, such as a wide one, is printed as an ordinary space. A code
+  only loses the spaces at its ends, of whatever kind.
 - A wide character takes two columns. Control characters and invisible ones, such as a soft hyphen,
   are refused. Right-to-left text is left in the order that it was typed.
 - A name in the shipment that has no box is refused, since it may be a misspelling.

@@ -160,7 +160,7 @@ fn is_blank(node: json.Node) -> Bool {
 
 fn read_text(node: json.Node, place: Str) -> Text {
   text = node.as_text() else fail Refusal { place, problem: "expected text in quotes" }
-  for word in text.words() { check_printable(word, place) }
+  for word in wrap.split_words(text) { check_printable(word, place) }
   text
 }
 
@@ -173,8 +173,9 @@ fn read_codes(node: json.Node, place: Str) -> List<Text> {
 fn read_code(node: json.Node, place: Str) -> Text {
   code = node.as_text() else fail Refusal { place, problem: "expected a code in quotes" }
   if is_blank(node) { fail Refusal { place, problem: "one of the codes is blank" } }
-  check_printable(code.trim(), place)
-  code.trim()
+  trimmed = unicode.trim(code)
+  check_printable(trimmed, place)
+  trimmed
 }
 
 fn read_amount(node: json.Node, places: u8, place: Str) -> Integer {

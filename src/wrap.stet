@@ -7,8 +7,20 @@ pub data Passage { text: Text, is_verbatim: Bool }
 
 // Keeps the text's line breaks, but drops its blank lines and extra spaces.
 pub fn prose(text: Str) -> Passage {
-  lines = text.lines().map(line => line.words().list().join(" "))
+  lines = text.lines().map(line => split_words(line).join(" "))
   Passage { text: lines.filter(line => not line.is_empty()).join("\n"), is_verbatim: false }
+}
+
+pub fn split_words(text: Str) -> List<Str> {
+  unicode.split_where(text, is_breaking_space).filter(word => not word.is_empty())
+}
+
+fn is_breaking_space(char: Char) -> Bool {
+  match char {
+    '\t' | '\n' | '\u{c}' | '\r' => true
+    '\u{a0}' | '\u{2007}' | '\u{202f}' => false
+    else => unicode.category(char) is :space_separator
+  }
 }
 
 pub fn verbatim(text: Str) -> Passage { Passage { text, is_verbatim: true } }

@@ -75,5 +75,12 @@ test "only a code is too wide for its line, and no code is split" (
 }
 
 test "prose has the same words as its text" (text: Text) {
-  expect prose(text).text.words().list() == text.trim_prefix("\u{feff}").words().list()
+  var spaced = ""
+  for char in text.trim_prefix("\u{feff}").chars {
+    is_space = char is '\u{1680}' | '\u{2000}'..='\u{2006}' | '\u{2008}'..='\u{200a}' | '\u{205f}'
+      | '\u{3000}'
+    spaced.push_char(if is_space { ' ' } else { char })
+  }
+
+  expect prose(text).text.words().list() == spaced.words().list()
 }
