@@ -179,6 +179,19 @@ test "a value whose only box is on the continuation page gets such a sheet" {
   expect filled(form, shipment)[1].print == "Acme\n e\n\n\n\n"
 }
 
+// Gives the item area's lines, where a value overflows the box of the field with this name.
+fn note_for(name: Str, width: Size) -> List<Text> {
+  area = "@items\n[{"g".pad_end(width - 2)}]\n{"\n".repeat(24)}@end\n"
+  form = "@text g\n@text {name}\n@first\n[{name}]\n{area}@continuation\n{area}"
+  print = filled(form, "\{\"{name}\": \"x\\ny\", \"items\": []}")[0].print
+  print.trim_end().lines()[1..].map(line => "{line}")
+}
+
+test "a note's heading leaves out a name that can't be fitted" {
+  expect note_for("consignee2", 13) == ["Note 1", "(consignee2):", "x", "y"]
+  expect note_for("consignee2", 12) == ["Note 1:", "x", "y"]
+}
+
 test "a code isn't split in a note either" {
   shipment = `{"seals": ["a", "b", "one two three four five"], "items": []}`
   expect filled(noted_form, shipment) fails Refusal { place: "note 1, goods", .. }
