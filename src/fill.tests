@@ -192,6 +192,18 @@ test "a note's heading leaves out a name that can't be fitted" {
   expect note_for("consignee2", 12) == ["Note 1:", "x", "y"]
 }
 
+const name_chars: List<Text> = ["a", "B", "7", "_", "-", "é", "茶", "Ａ"]
+
+type NameChar = Int where 0 <= it < 8
+type Name = List<NameChar> where 1 <= it.size <= 16
+type ColumnWidth = Int where 3 <= it <= 24
+
+test "a note is printed whatever its field is called" (name: Name, width: ColumnWidth) {
+  lines = note_for(name.map(at => name_chars[at]).join(""), width)
+  expect lines.join("").replace(" ", "").starts_with("Note1")
+  expect lines.join("\n").ends_with(":\nx\ny")
+}
+
 test "a code isn't split in a note either" {
   shipment = `{"seals": ["a", "b", "one two three four five"], "items": []}`
   expect filled(noted_form, shipment) fails Refusal { place: "note 1, goods", .. }
