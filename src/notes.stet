@@ -1,4 +1,5 @@
 // A value that overflows a box outside the item area is printed in full as a note, after the items.
+import unicode
 import ./fields { Field }
 import ./flow { Entry }
 import ./form { Form, Template }
@@ -35,13 +36,22 @@ pub fn entry(number: Int, field: Field, form: Form, shipment: Shipment) -> Entry
 
   column = form.description_column
   body = shipment.detail(field).passage()
-
-  // The heading is wrapped here, because a passage of codes won't be.
   width = min(form.first.columns[column].width, form.continuation.columns[column].width)
-  heading =
-    wrap.prose("Note {number} ({field.name}):").excerpt(0, width, Size.largest()).lines.join("\n")
+  heading = heading_lines(number, field, width).join("\n")
 
   var passages = List.filled(form.columns.size, wrap.verbatim(""))
   passages[column] = Passage { ..body, text: "{heading}\n{body.text}" }
   Entry { passages }
+}
+
+// The heading is wrapped here, because a passage of codes won't be. A name that looks like a code
+// can't be cut, so it's left out if it's too wide.
+fn heading_lines(number: Int, field: Field, width: Size) -> List<Text> {
+  named = wrap_all("Note {number} ({field.name}):", width)
+  if named.all(line => unicode.display_width(line) <= width) { return named }
+  wrap_all("Note {number}:", width)
+}
+
+fn wrap_all(text: Str, width: Size) -> List<Text> {
+  wrap.prose(text).excerpt(0, width, Size.largest()).lines
 }
