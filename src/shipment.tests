@@ -56,6 +56,14 @@ test "a value that would be lost or changed is refused" {
   expect refusal("Tea", `T\u001bea`) == "item 1, goods: the character U+001B can't be printed"
 }
 
+test "an invisible character can't stand in for a value" {
+  expect refusal("007 A", "\u{3164}") == "ref: the character U+3164 can't be printed"
+  for code in 0..=0x10ffff {
+    char = Char.of(u32(code)) else continue
+    if unicode.is_default_ignorable(char) { expect cells.find_unprintable("{char}") is not none }
+  }
+}
+
 test "JSON of the wrong shape is refused" {
   expect refusal(sample, "[]") == "shipment: expected an object"
   expect refusal(sample, `{"ref": "A"}`) == "items: expected a list"
