@@ -29,7 +29,8 @@
   words together, and any other kind, such as a wide one, is printed as an ordinary space. A code
   only loses the spaces at its ends, of whatever kind.
 - A wide character takes two columns. Control characters and invisible ones, such as a soft hyphen,
-  are refused. Right-to-left text is left in the order that it was typed.
+  are refused, apart from joiners and marks that attach to a visible one.
+- Right-to-left text is left in the order that it was typed.
 - A name in the shipment that has no box is refused, since it may be a misspelling.
 - A value whose only box is on the continuation page gets such a sheet, even with no items on it. A
   blank field doesn't, and nor does a box that's filled for you, such as a total.

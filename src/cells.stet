@@ -43,6 +43,9 @@ pub fn find_unprintable(text: Str) -> Text? {
 }
 
 fn is_printable(char: Char) -> Bool {
+  // An invisible character may change how its neighbor looks, but can't take a column of its own.
+  if unicode.is_default_ignorable(char) and unicode.char_width(char) > 0 { return false }
+
   is_joiner = char is '\u{200c}' | '\u{200d}'
   unicode.is_printable(char) or is_joiner or unicode.category(char) is :space_separator
 }
