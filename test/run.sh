@@ -48,5 +48,12 @@ test "$(tr ' ' '\n' < pages/print.txt | grep -c '^SN-')" = 200000
 expect_exit 2 "$PROGRAM" measure missing
 expect_text err 'no such file or folder'
 
+if [ -w /dev/full ]; then
+  to_full_disk() { "$PROGRAM" "$@" > /dev/full; }
+  expect_exit 3 to_full_disk measure "$examples/declaration.form"
+  expect_exit 3 to_full_disk fill "$examples/declaration.form" "$examples/shipment.json" --out pages
+  diff "$examples/preview.txt" pages/preview.txt
+fi
+
 expect_exit 0 "$PROGRAM" --help
 expect_text out usage
