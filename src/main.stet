@@ -20,11 +20,18 @@ data FillOptions {
 Command is cli.Cli
 FillOptions is cli.Cli { out as "-o --out FOLDER" }
 
-// The ways that a run can fail, each with its message.
-type Failure = refused(Text) | read_failed(Text) | write_failed(Text)
+// The ways that a run can fail, with their messages.
+type Failure = refused(Text) | read_failed(Text) | write_failed(Text) | pipe_closed
 
 fn read_input(path: Path) -> Text {
   io.read_text(path) catch error { fail Failure.read_failed(error.unquoted()) }
+}
+
+fn print_line(text: Str) {
+  io.write_stdout("{text}\n") catch error {
+    if error.reason is :closed { fail Failure.pipe_closed }
+    fail Failure.write_failed(error.unquoted())
+  }
 }
 
 fn read_form(path: Path) -> Form {
@@ -52,12 +59,12 @@ fn fill_form(form_path: Path, shipment_path: Path, folder: Path) {
   }
 
   sheets = (pages.size - 1).with_noun("continuation sheet", "continuation sheets")
-  Console.print("Filled the first page and {sheets}.")
+  print_line("Filled the first page and {sheets}.")
 }
 
 fn run(command: Command) {
   match command {
-    :measure(form) => Console.print(measure.report(read_form(form.path())).trim_end())
+    :measure(form) => print_line(measure.report(read_form(form.path())).trim_end())
     :fill(form, shipment, options) => fill_form(form.path(), shipment.path(), options.out.path())
   }
 }
@@ -73,6 +80,7 @@ fn main() -> u8 {
       :refused(message) => report(1, message)
       :read_failed(message) => report(2, message)
       :write_failed(message) => report(3, message)
+      :pipe_closed => 141  // Other commands end as quietly after `| head`.
     }
   }
 
