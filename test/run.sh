@@ -45,14 +45,19 @@ tail -n 2 pages/preview.txt > last
 expect_text last 'Carried forward |     50.000|     5000.00|'
 test "$(tr ' ' '\n' < pages/print.txt | grep -c '^SN-')" = 200000
 
-# A list of 200,000 codes, whose box is on each of the 18,000 sheets that its note takes.
+# Each kind of value that can overflow, with 200,000 lines. Its box is on each of the 18,000 sheets
+# that its note takes, so a sheet mustn't cost time for all of it.
 awk 'BEGIN {
   printf "{\"consignor\": \"A\", \"consignee\": \"B\", \"items\": [], \"reference\": [\"SN-1\""
   for (i = 2; i <= 200000; i++) printf ", \"SN-%d\"", i
   print "]}"
-}' > codes.json
-expect_exit 0 timeout 20 "$PROGRAM" fill large.form codes.json --out pages
-test "$(grep -c SN- pages/print.txt)" = 200000
+}' > code.json
+sed 's/", "SN/\\nSN/g; s/\["SN/"SN/; s/]}$/}/' code.json > text.json
+for kind in text code; do
+  sed "s/^@code reference/@$kind reference/" large.form > noted.form
+  expect_exit 0 timeout 20 "$PROGRAM" fill noted.form $kind.json --out pages
+  test "$(grep -c SN- pages/print.txt)" = 200000
+done
 
 expect_exit 2 "$PROGRAM" measure missing
 expect_text err 'no such file or folder'
