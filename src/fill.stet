@@ -1,12 +1,13 @@
 // Inks each page of a shipment's layout.
 import ./amounts
+import ./fields { Field }
 import ./flow { Part }
 import ./form as forms { Form, Slot, Template }
 import ./layout as layouts { Layout, end_row, is_in_item_area, lay_out, subject, top_row }
 import ./notes
 import ./references
 import ./sheet { Align, Imprint, Rect, Sheet, TooWide }
-import ./shipment { Refusal, Shipment, Value, whole_number }
+import ./shipment { Refusal, Shipment }
 
 // A page as it will look, and the characters that the printer adds to make it so.
 pub data Page { preview: Text, print: Text }
@@ -151,8 +152,7 @@ fn fill_slot(layout: Layout, edit sheet: Sheet, slot: Slot, page: Size) {
   claim if succeeds { shows_total(layout, sheet, slot, page) }
   claim if succeeds { sheet.shows(slot.rect, 0, slot_lines(layout, slot, page)) }
 
-  align = slot_value(layout, slot, page).align()
-  write_lines(edit sheet, slot.rect, 0, slot_lines(layout, slot, page), align)
+  write_lines(edit sheet, slot.rect, 0, slot_lines(layout, slot, page), slot.align())
 }
 
 fn slot_lines(layout: Layout, slot: Slot, page: Size) -> List<Text> {
@@ -171,12 +171,20 @@ fn slot_lines(layout: Layout, slot: Slot, page: Size) -> List<Text> {
     }
   }
 
-  passage = slot_value(layout, slot, page).passage()
-  box = slot.rect
+  match slot.content {
+    :field(field) => field_lines(layout, field, slot.rect)
+    :total(total, column, places) => [amounts.format(layout.figure(total, column, page), places)]
+    :page_number => ["{page + 1}"]
+    :page_count => ["{layout.pages.size}"]
+    :item_count => ["{layout.shipment.items.size}"]
+  }
+}
 
+fn field_lines(layout: Layout, field: Field, box: Rect) -> List<Text> {
+  passage = layout.detail(field)
   var lines = passage.excerpt(0, box.width, box.height).lines
   if notes.overflows(passage, box) {
-    note = layout.noted.find_where(field => field.name == slot.name)
+    note = layout.noted.find_where(noted => noted.name == field.name)
       else panic("what overflows has a note")
     lines[box.height - 1] = references.see_note(note + 1, layout.note_pages[note] + 1, box.width)
   }
@@ -187,23 +195,6 @@ fn slot_lines(layout: Layout, slot: Slot, page: Size) -> List<Text> {
 spec fn is_slot_on(layout: Layout, slot: Slot, page: Int) -> Bool {
   0 <= page < layout.pages.size
     and forms.is_bound_as_named(slot.name, slot.content, layout.form.columns)
-}
-
-fn slot_value(layout: Layout, slot: Slot, page: Size) -> Value {
-  proved require is_slot_on(layout, slot, page)
-  claim if slot.content is :total(total, column, places) {
-    result is :number(amount, shown_places)
-      and shown_places == places
-      and amount.value() == layout.total_due(total, column, page)
-  }
-
-  match slot.content {
-    :field(field) => layout.shipment.detail(field)
-    :total(total, column, places) => :number(layout.figure(total, column, page), places)
-    :page_number => whole_number(page + 1)
-    :page_count => whole_number(layout.pages.size)
-    :item_count => whole_number(layout.shipment.items.size)
-  }
 }
 
 fn fill_part(layout: Layout, edit sheet: Sheet, part: Part) {

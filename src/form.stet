@@ -106,6 +106,10 @@ pub fn Column.align(self) -> Align {
   if self is :field(field) and field.kind is :text | :code { :left } else { :right }
 }
 
+pub fn Slot.align(self) -> Align {
+  if @content is :field(field) and field.kind is :text | :code { :left } else { :right }
+}
+
 pub fn read(text: Str) -> Form {
   lines = drawing.number_lines(text)
   first_at = find_heading(lines, "@first")

@@ -8,6 +8,7 @@ import ./flow { Area, Areas, Entry, Part }
 import ./form { Column, Form, Template, Total }
 import ./notes
 import ./shipment { Refusal, Shipment, Value, figure_in }
+import ./wrap { Passage }
 
 pub type Layout {
   pub readonly form: read Form,
@@ -16,7 +17,12 @@ pub type Layout {
   pub readonly note_pages: List<Size>,   // The page on which each note starts.
   pub readonly pages: List<List<Part>>,  // What goes in each page's item area.
   balances: Map<Size, List<Balance>>,    // For each column of numbers, each page's totals.
+  details: Map<Text, Passage>,           // These are made once, since every sheet may have them.
 }
+  claim every name, passage in @details {
+    @shipment.details.get(name) is some(value) and passage == value.passage()
+  }
+
   claim are_by_page(@pages)
   claim every part in all_parts(@pages) { is_in_item_area(part, @form) }
 
@@ -168,7 +174,10 @@ pub fn lay_out(form: Form, shipment: Shipment, take noted: List<Field>) -> Layou
   page_parts =
     group_by_page(parts, min_pages: if needs_continuation(form, shipment) { 2 } else { 1 })
   balances = balance_columns(form, shipment, page_parts, entries.size)
-  Layout { form, shipment, noted, note_pages, pages: page_parts, balances }
+
+  var details = Map<Text, Passage>()
+  for name, value in shipment.details { details[name] = value.passage() }
+  Layout { form, shipment, noted, note_pages, pages: page_parts, balances, details }
 }
 
 spec fn lines_of(pages: [List<Part>], entry: Int, column: Int) -> [Text] {
@@ -296,6 +305,12 @@ spec fn items_on(pages: [List<Part>], item_count: Int) -> Int {
 
 fn item_area(template: Template) -> Area {
   Area { rows: template.columns[0].height, widths: template.columns.map(column => column.width) }
+}
+
+pub fn Layout.detail(self, field: Field) -> read Passage {
+  claim result == @shipment.detail(field).passage()
+
+  @details.get(field.name) else panic("a shipment has a value for each field of its form")
 }
 
 pub fn Layout.figure(self, total: Total, column: Size, page: Size) -> Integer {

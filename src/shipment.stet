@@ -6,7 +6,6 @@ import ./amounts
 import ./cells
 import ./fields { Field }
 import ./form { Column, Form }
-import ./sheet { Align }
 import ./wrap { Passage }
 
 pub type Value = blank | text(Text) | codes(List<Text>) | number(amount: Integer, places: u8)
@@ -18,7 +17,7 @@ pub data Shipment { details: Map<Text, Value>, items: List<List<Value>> }
 // Why a shipment can't be printed on a form. `place` names the value, as in "item 3, tariff".
 pub data Refusal { place: Text, problem: Text }
 
-pub fn whole_number(number: Int) -> Value { :number(Integer.from_int(number), 0) }
+fn whole_number(number: Int) -> Value { :number(Integer.from_int(number), 0) }
 
 pub fn Value.passage(self) -> Passage {
   // Only text is ever wrapped.
@@ -34,10 +33,6 @@ pub fn Value.passage(self) -> Passage {
     :codes(codes) => wrap.verbatim(codes.join("\n"))
     :number(amount, places) => wrap.verbatim(amounts.format(amount, places))
   }
-}
-
-pub fn Value.align(self) -> Align {
-  if self is :number(_, _) { :right } else { :left }
 }
 
 pub fn Shipment.detail(self, field: Field) -> read Value {
