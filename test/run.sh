@@ -59,6 +59,14 @@ for kind in text code; do
   test "$(grep -c SN- pages/print.txt)" = 200000
 done
 
+# One word of a million letters.
+awk 'BEGIN {
+  printf "{\"reference\": \"R1\", \"consignor\": \"A\", \"items\": [], \"consignee\": \""
+  for (i = 0; i < 1000000; i++) printf "z"
+  print "\"}"
+}' > word.json
+expect_exit 0 timeout 20 "$PROGRAM" fill large.form word.json --out pages
+
 expect_exit 2 "$PROGRAM" measure missing
 expect_text err 'no such file or folder'
 
