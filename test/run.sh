@@ -59,13 +59,16 @@ for kind in text code; do
   test "$(grep -c SN- pages/print.txt)" = 200000
 done
 
-# One word of a million letters.
-awk 'BEGIN {
-  printf "{\"reference\": \"R1\", \"consignor\": \"A\", \"items\": [], \"consignee\": \""
-  for (i = 0; i < 1000000; i++) printf "z"
-  print "\"}"
-}' > word.json
-expect_exit 0 timeout 20 "$PROGRAM" fill large.form word.json --out pages
+# Text with no spaces, of plain letters, accented ones, Thai, Chinese or flags.
+for letter in z z̈ กิ 茶 🇩🇪; do
+  awk -v letter="$letter" 'BEGIN {
+    printf "{\"reference\": \"R1\", \"consignor\": \"A\", \"items\": [], \"consignee\": \"B\\nC\\n"
+    for (i = 0; i < 500000; i++) printf "%s", letter
+    print "\"}"
+  }' > word.json
+  expect_exit 0 timeout 20 "$PROGRAM" fill large.form word.json --out pages
+  test "$(LC_ALL=C grep -oF "$letter" pages/print.txt | wc -l)" -eq 500000
+done
 
 expect_exit 2 "$PROGRAM" measure missing
 expect_text err 'no such file or folder'
