@@ -8,10 +8,14 @@ pub fn line_end(text: Str, start: Size, width: Size) -> Size {
   claim if not splits_code(text, start) { not splits_code(text, result) }
 
   end = start + first_line_size(text[start..], width)
-  word_end = find_word_end(text, end)
-  if word_end == end { return end }
+  if end == text.size or is_word_end(text, end) { return end }
 
-  word_start = find_word_start(text, start, end) else return end
+  word_start = find_word_start(text, find_previous_column(text, start), end) else return end
+
+  // A word that has been cut already is no code, so the rest of it needn't be read again.
+  if word_start < start { return end }
+
+  word_end = find_word_end(text, end)
   if looks_like_code(text, word_start, word_end) { word_end } else { end }
 }
 
@@ -78,16 +82,38 @@ fn first_line_size(text: Str, width: Size) -> Size {
   text.size
 }
 
+// Finds the last character before `end` that takes a column, or else the start of the text.
+fn find_previous_column(text: Str, end: Size) -> Size {
+  claim result <= end
+
+  for at in reverse 0..end {
+    if text.bytes.decode_char(at) is some((char, _)) and unicode.char_width(char) > 0 { return at }
+  }
+
+  0
+}
+
 // Finds where the word that reaches `end` begins, looking no further back than `start`.
 fn find_word_start(text: Str, start: Size, end: Size) -> Size? {
   require start <= end <= text.size
-  claim if result is some(found) { start <= found < end }
+  claim if result is some(found) {
+    start <= found < end
+      and takes_a_column(text, found)
+      and every at in found..end { not parts_words(text, at) }
+  }
+
   claim every from in start..(result else end) {
     not takes_a_column(text, from) or any at in from..(result else end) { parts_words(text, at) }
   }
 
   var word_start: Size? = none
   for at in start..end {
+    invariant if word_start is some(found) {
+      start <= found < at
+        and takes_a_column(text, found)
+        and every i in found..at { not parts_words(text, i) }
+    }
+
     invariant every from in start..(word_start else at) {
       not takes_a_column(text, from) or any i in from..(word_start else at) { parts_words(text, i) }
     }
@@ -109,10 +135,14 @@ fn find_word_end(text: Str, start: Size) -> Size {
   claim result == text.size or parts_words(text, result)
 
   for at in start..text.size {
-    if text.bytes.decode_char(at) is some((char, _)) and ends_word(char) { return at }
+    if is_word_end(text, at) { return at }
   }
 
   text.size
+}
+
+fn is_word_end(text: Str, at: Size) -> Bool {
+  text.bytes.decode_char(at) is some((char, _)) and ends_word(char)
 }
 
 fn ends_word(char: Char) -> Bool { char is ' ' | '\n' or is_unspaced(char) }
