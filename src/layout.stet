@@ -237,9 +237,7 @@ fn group_by_page(take parts: List<Part>, min_pages: Size) -> List<List<Part>> {
     proof last_page_grows(grown, page_parts, (old parts)[at])
   }
 
-  spec used = page_parts
   page_parts.grow_to(min_pages, [])
-  proof empty_pages_add_nothing(used, page_parts)
   page_parts
 }
 

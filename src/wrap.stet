@@ -60,10 +60,7 @@ pub fn Passage.excerpt(self, start: Size, width: Size, max_lines: Size) -> Excer
     line = @line_at(end, width)
     line_end = end + line.size
     next = if @text.get(line_end) is some(' ' | '\n') { line_end + 1 } else { line_end }
-    proof if not @splits_code(start) {
-      line_has_its_codes(self, line, end, next)
-      codes_join(self, lines, [line], start, end, next)
-    }
+    proof if not @splits_code(start) { line_has_its_codes(self, line, end, next) }
 
     lines.push(line)
     end = next
@@ -150,18 +147,4 @@ proof fn line_has_its_codes(passage: Passage, line: Text, start: Int, next: Int)
       }
     }
   }
-}
-
-proof fn codes_join(
-  passage: Passage,
-  first: [Text],
-  second: [Text],
-  start: Int,
-  middle: Int,
-  end: Int,
-) {
-  require 0 <= start <= middle <= end <= passage.text.size
-  require passage.has_codes_whole(first, start, middle),
-    passage.has_codes_whole(second, middle, end)
-  claim passage.has_codes_whole(first + second, start, end)
 }
