@@ -171,6 +171,15 @@ fn slot_lines(layout: Layout, slot: Slot, page: Size) -> List<Text> {
     }
   }
 
+  // Above a reference is the start of the value, which doesn't stop inside a code.
+  claim if slot.content is :field(field) {
+    value = layout.shipment.detail(field).passage()
+    value.is_broken_into(result, 0, value.text.size)
+      or (result.size > 0 and any end in 0..value.text.size + 1 {
+        value.is_broken_into(result[..result.size - 1], 0, end) and not value.splits_code(end)
+      })
+  }
+
   match slot.content {
     :field(field) => field_lines(layout, field, slot.rect)
     :total(total, column, places) => [amounts.format(layout.figure(total, column, page), places)]
@@ -182,14 +191,12 @@ fn slot_lines(layout: Layout, slot: Slot, page: Size) -> List<Text> {
 
 fn field_lines(layout: Layout, field: Field, box: Rect) -> List<Text> {
   passage = layout.detail(field)
-  var lines = passage.excerpt(0, box.width, box.height).lines
-  if notes.overflows(passage, box) {
-    note = layout.noted.find_where(noted => noted.name == field.name)
-      else panic("what overflows has a note")
-    lines[box.height - 1] = references.see_note(note + 1, layout.note_pages[note] + 1, box.width)
-  }
+  if not notes.overflows(passage, box) { return passage.excerpt(0, box.width, box.height).lines }
 
-  lines
+  note = layout.noted.find_where(noted => noted.name == field.name)
+    else panic("what overflows has a note")
+  reference = references.see_note(note + 1, layout.note_pages[note] + 1, box.width)
+  passage.excerpt(0, box.width, box.height - 1).lines + [reference]
 }
 
 spec fn is_slot_on(layout: Layout, slot: Slot, page: Int) -> Bool {
