@@ -4,8 +4,18 @@
 - **Is the item area a table?** It's taken to be columns, in which each item uses as many lines as
   it needs. A form with a fixed, ruled block of boxes for each item can't be drawn.
 - **Which words of a description are identifying codes?** Any word with a digit or two capitals in
-  a row is taken for one. A code with spaces in it, or in small letters alone, is only safe in a
-  field that's declared as a code. A word in capitals that's wider than its box is refused.
+  a row is taken for one. A code is only safe in a field that's declared as a code if it has spaces,
+  is in small letters alone, or has a Chinese, Japanese or Korean character, as `京A12345` does. A
+  word in capitals that's wider than its box is refused.
+- **Should a code that's too wide where it lands go somewhere wider?** Today the shipment is refused,
+  even if the item would fit a continuation sheet's wider column, or the value would fit a note.
+- **Should Chinese or Japanese fill the rest of a line after a space?** A line ends at its last
+  space, which keeps `京A12345` and Korean words whole. So `M8 不锈钢…` can leave `M8` on a line by
+  itself, and an item may be split that would fit a sheet if it were packed tighter.
+- **Which printer is this for?** It's taken to print characters in the order given. One that reorders
+  Arabic or Hebrew would move text out of its box, and such text could be refused instead. Each row
+  ends with a newline, and there's no form feed after the last page. So a form that uses the paper's
+  very last line may feed a blank sheet, and the last sheet may stay in the printer.
 - **Does "fits on one page" include a first page that's partly used?** Items are never reordered.
   So one that's too tall for a continuation sheet, and for what's left of the first page, is split
   even if an empty first page would have held it.

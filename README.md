@@ -77,15 +77,16 @@ cell. They hold for every input on which the program finishes without crashing.
 | Nothing prints outside its box | A form's boxes lie on blank paper, and don't overlap. All of a sheet's ink is in those boxes, and nothing is printed over. | That the boxes are where the clerk drew them, that each page uses the right drawing, and how many columns a character takes. |
 | Codes stay whole | A code field is never wrapped. No line or page break falls inside a word that has a digit or two capitals in a row, unless it's beside a Chinese, Japanese or Korean character. A line is printed whole, or refused. | Taking the values out of the JSON. |
 | Figures are exact | A figure is read and printed with exactly its value. Reading only refuses one that isn't a plain number or would have to be rounded. | Taking it out of the JSON. |
-| An item is kept together | It isn't split if each of its values, wrapped to its column, fits a continuation sheet. Items are placed in order. | That lines are as full as they can be, and so how tall an item is. That an item stays on the first page if it fits there. |
+| An item is kept together | It isn't split if each of its values, wrapped to its column, fits a continuation sheet. Items are placed in order. | That a line takes as many whole words as fit, and so how tall an item is. That an item stays on the first page if it fits there. |
 | Totals carry exactly | `.bf` shows the sum of the figures that are printed on earlier pages, `.cf` adds its own page's, and `.total` is the sum of all the items. | Item and page numbers, and the counts. |
-| Nothing is lost | An item's values are printed in their columns once and in order, across any page breaks, apart from spaces and newlines. Any other value has a box on one of the pages, and each such box has all of it, or refers to a note that does. | Tidying a text's spaces before it's wrapped. The references between a split item's pages, and the wording of every reference. |
+| Nothing is lost | An item's values are printed in their columns once and in order, across any page breaks, apart from spaces and newlines. Any other value that the form has a box for gets one on a printed page. Each such box has all of the value, or its start and a reference to a note that has it all. | That a value with no box is refused, and that one which fits gets no note. Tidying a text's spaces before it's wrapped. The references between a split item's pages, and the wording of every reference. |
 | The print matches the preview | Laying a row of ink over a preprinted row changes just the inked cells. | Writing a sheet out as a preview and a print, and gathering and saving the pages. |
 
 Once it has been read, a shipment is only refused for a line that's wider than its box, or for
-continuation sheets with under three item rows. That's proved too. It's only tested that good forms
-and shipments are read, and that ordinary words are wrapped to fit. That a box which overflows was
-given a note is checked at run time.
+continuation sheets with under three item rows. That's proved too, but the line may be one that the
+program adds, such as a reference. It's only tested that good forms and shipments are read, and that
+ordinary words and notes' headings are wrapped to fit. That a box which overflows was given a note
+is checked at run time.
 
 The tests fill generated forms and read the pages back. Those vary the order and width of the
 columns and the size of the boxes, and have cut words, wide characters, lists of codes, decimal
