@@ -1,26 +1,12 @@
 # Notes
 
 ## Open questions
-- **Is the item area a table?** It's taken to be columns, in which each item uses as many lines as
-  it needs. A form with a fixed, ruled block of boxes for each item can't be drawn.
 - **Which words of a description are identifying codes?** Any word with a digit or two capitals in
   a row is taken for one. A code is only safe in a field that's declared as a code if it has spaces,
   is in small letters alone, or has a Chinese, Japanese or Korean character, as `京A12345` does. A
   word in capitals that's wider than its box is refused.
 - **Should a code that's too wide where it lands go somewhere wider?** Today the shipment is refused,
   even if the item would fit a continuation sheet's wider column, or the value would fit a note.
-- **Should Chinese or Japanese fill the rest of a line after a space?** A line ends at its last
-  space, which keeps `京A12345` and Korean words whole. So `M8 不锈钢…` can leave `M8` on a line by
-  itself, and an item may be split that would fit a sheet if it were packed tighter.
-- **Which printer is this for?** It's taken to print characters in the order given. One that reorders
-  Arabic or Hebrew would move text out of its box, and such text could be refused instead. Each row
-  ends with a newline, and there's no form feed after the last page. So a form that uses the paper's
-  very last line may feed a blank sheet, and the last sheet may stay in the printer.
-- **Does "fits on one page" include a first page that's partly used?** Items are never reordered.
-  So one that's too tall for a continuation sheet, and for what's left of the first page, is split
-  even if an empty first page would have held it.
-- **On which page does a split item count?** On its first, where its figures are printed, so that
-  each page adds up by itself.
 
 ## Rules that must always hold
 1. Nothing prints outside its box.
@@ -31,16 +17,23 @@
 6. What goes on the blank forms is exactly what the preview shows in the boxes.
 
 ## Other rules
+- The item area is a table, in which each item uses as many lines as it needs. A form with a fixed
+  block of boxes for each item can't be drawn.
+- Items are never reordered. So one that's too tall for a continuation sheet, and for what's left of
+  the first page, is split even if an empty first page would have held it.
+- A split item counts on its first page, where its figures are printed.
 - A word of text is cut, with no hyphen, only if it's wider than its box. If it looks like a code,
   the shipment is refused instead.
-- A line with no space in it may break beside any Chinese, Japanese or Korean character.
+- A line ends at its last space, in Chinese too. One with no space in it may break beside any
+  Chinese, Japanese or Korean character.
 - A code only has to fit the box that it lands in. An item isn't moved to find it a wider one.
 - Text keeps its line breaks, and loses its blank lines and extra spaces. A no-break space holds two
   words together, and any other kind, such as a wide one, is printed as an ordinary space. A code
   only loses the spaces at its ends, of whatever kind.
 - A wide character takes two columns. Control characters and invisible ones, such as a soft hyphen,
   are refused, apart from joiners and marks that attach to a visible one.
-- Right-to-left text is left in the order that it was typed.
+- The printer prints characters in the order given, so right-to-left text is left as it was typed.
+  Each row ends with a newline, and there's no form feed after the last page.
 - A name in the shipment that has no box is refused, since it may be a misspelling.
 - A value whose only box is on the continuation page gets such a sheet, even with no items on it. A
   blank field doesn't, and nor does a box that's filled for you, such as a total.
