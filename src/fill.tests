@@ -206,7 +206,24 @@ test "a note is printed whatever its field is called" (name: Name, width: Column
 
 test "a code isn't split in a note either" {
   shipment = `{"seals": ["a", "b", "one two three four five"], "items": []}`
-  expect filled(noted_form, shipment) fails Refusal { place: "note 1, goods", .. }
+  expect filled(noted_form, shipment) fails Refusal { place: "seals", .. }
+}
+
+test "a refusal in a note names the field that the note holds" {
+  shipment = `{"sender": "Acme\nLeeds\nimports2@acme-pumps.co.uk", "items": [{"goods": "Tea"}]}`
+  expect filled(noted_form, shipment) fails Refusal {
+    place: "sender",
+    problem: `"imports2@acme-pumps.co.uk" can't be split, and needs 25 columns, `
+      + "but the space for its overflow on page 2 has 21",
+  }
+}
+
+test "so does one for a note that the sheets are too short to split" {
+  short_form = noted_form.replace(":\n:\n:\n", "")
+  expect filled(short_form, `{"sender": "a\nb\nc\nd", "items": []}`) fails Refusal {
+    place: "sender",
+    ..,
+  }
 }
 
 const totaled_form = """
