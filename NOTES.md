@@ -44,6 +44,7 @@
   may be on the first page, if it has room.
 - A note's heading names its field, unless the name looks like a code and is too wide for that
   column on either page.
+- A refusal that arises in a note names the field that the note holds.
 - In a narrow box a reference is shortened, as far as `>p.3`, `<p.2` or, for note 1, `*1`. If even
   that doesn't fit, the shipment is refused.
 - Splitting an item can take a continuation sheet with three item rows: one line and two references.

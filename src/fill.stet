@@ -224,6 +224,10 @@ fn fill_part(layout: Layout, edit sheet: Sheet, part: Part) {
     }
 
     fill_column(layout, edit sheet, part, at, box) catch error {
+      if layouts.noted_name(part.entry, layout.shipment, layout.noted) is some(name) {
+        fail too_wide(name, part.page, error, box: "the space for its overflow")
+      }
+
       fail too_wide(
         "{subject(part.entry, layout.shipment)}, {layout.form.columns[at].name()}",
         part.page,
@@ -276,10 +280,10 @@ fn write_lines(edit sheet: Sheet, box: Rect, first_line: Size, lines: [Text], al
   for offset, line in lines { sheet.write(box, first_line + offset, line, align) }
 }
 
-fn too_wide(place: Str, page: Size, error: TooWide) -> Refusal {
+fn too_wide(place: Str, page: Size, error: TooWide, box: Str = "its box") -> Refusal {
   Refusal {
     place,
     problem: "\"{error.text}\" can't be split, and needs {error.needed} columns, "
-      + "but its box on page {page + 1} has {error.width}",
+      + "but {box} on page {page + 1} has {error.width}",
   }
 }

@@ -165,7 +165,7 @@ pub fn lay_out(form: Form, shipment: Shipment, take noted: List<Field>) -> Layou
 
   parts = flow.paginate(entries, areas) catch error {
     fail Refusal {
-      place: subject(error.entry, shipment),
+      place: noted_name(error.entry, shipment, noted) else subject(error.entry, shipment),
       problem: "it has to be split, which takes a continuation sheet with at least 3 item rows",
     }
   }
@@ -338,4 +338,10 @@ pub spec fn Layout.total_due(self, total: Total, column: Int, page: Int) -> Int 
 pub fn subject(entry: Size, shipment: Shipment) -> Text {
   items = shipment.items.size
   if entry < items { "item {entry + 1}" } else { "note {entry - items + 1}" }
+}
+
+// If the entry is a note, names the field that it holds, since that's what the clerk wrote.
+pub fn noted_name(entry: Size, shipment: Shipment, noted: [Field]) -> Text? {
+  items = shipment.items.size
+  if entry < items { none } else { noted[entry - items].name }
 }
