@@ -355,3 +355,81 @@ test "a code loses any space at its ends, and none inside" {
   expect print_of("Tea", "{space}090210{space}") == print_of("Tea", "090210")
   expect print_of("Tea", "09{space}02")[0].contains("09{space}02")
 }
+
+// Its description column is 14 wide on the first page, and 20 on the continuation page.
+const widening_form = """
+  @text consignee optional
+  @text goods
+  @number kg 0
+  @first
+  [consignee   ]
+  [            ]
+  @items
+  |[goods       ]|[kg ]|
+  |              |     |
+  @end
+  [kg.cf]
+  @continuation
+  [kg.bf]
+  @items
+  |[goods             ]|[kg ]|
+  |                    |     |
+  |                    |     |
+  |                    |     |
+  @end
+  [kg.cf]
+  """
+
+// Gives what's printed on each page, with a slash between lines and single spaces between boxes.
+fn printed_lines(form_text: Str, shipment_json: Str) -> List<Text> {
+  filled(form_text, shipment_json).map(page => {
+    lines = page.print.lines().map(line => line.words().list().join(" "))
+    lines.filter(line => not line.is_empty()).join(" / ")
+  })
+}
+
+test "an item with a code that's too wide for the first page starts page 2" {
+  shipment = `{"items": [{"goods": "Tea", "kg": 1}, {"goods": "SN-2026-0044171-AB", "kg": 2}, `
+    + `{"goods": "Rice", "kg": 4}]}`
+  expect printed_lines(widening_form, shipment)
+    == ["Tea 1 / 1", "1 / SN-2026-0044171-AB 2 / Rice 4 / 7"]
+}
+
+test "so does one with a figure that's too wide" {
+  form = "@text a\n@number kg 0\n@first\n@items\n[a ] [kg]\n@end\n"
+    + "@continuation\n@items\n[a ] [kg ]\n@end"
+  expect printed_lines(form, `{"items": [{"a": "Coal", "kg": 12345}]}`) == ["", "Coal 12345"]
+}
+
+test "so does a note, and its reference follows it" {
+  shipment = `{"sender": "Acme\nLeeds\nimports2@acme-pumps.co.uk", "items": []}`
+  form = noted_form.replace(":[goods              ]", ":[goods                  ]")
+  expect printed_lines(form, shipment) == [
+    "Acme / (see note 1, page 2)",
+    "(note 1, p.2) / Note 1 (sender): / Acme / Leeds / imports2@acme-pumps.co.uk",
+  ]
+}
+
+test "so does a split item whose reference is too wide for the first page" {
+  form = "@text a\n@first\n@items\n[a]\n\n@end\n@continuation\n@items\n[a ]\n\n\n@end"
+  expect printed_lines(form, `{"items": [{"a": "a\nb\nc\nd"}]}`)
+    == ["", "a / b / >p.3", "<p.2 / c / d"]
+}
+
+test "a split item stays on the first page if its wide code doesn't land there" {
+  shipment = `{"items": [{"goods": "a\nSN-2026-0044171-AB\nc\nd\ne", "kg": 1}]}`
+  expect printed_lines(widening_form, shipment)[0] == "a 1 / (see p.2) / 1"
+}
+
+test "an item isn't moved unless a continuation sheet is wide enough for all of it" {
+  expect with_items(`{"goods": "SN-2026-0044171-AB", "hs": "090210"}`) fails Refusal {
+    place: "item 1, goods",
+    problem: `"SN-2026-0044171-AB" can't be split, and needs 18 columns, `
+      + "but its box on page 1 has 12",
+  }
+}
+
+test "a code that's too wide for a box outside the item area isn't moved to a note" {
+  shipment = `{"consignee": "SN-2026-0044171-AB", "items": []}`
+  expect filled(widening_form, shipment) fails Refusal { place: "consignee", .. }
+}
