@@ -1,4 +1,5 @@
 // Decides where the pages break.
+import ./cells
 import ./wrap { Excerpt, Passage }
 
 // An item or a note, with a passage for each column of the item area.
@@ -38,6 +39,16 @@ pub fn paginate(entries: [Entry], areas: Areas) -> List<Part> {
 
   // Every entry is placed, in order, and no part overlaps another.
   claim if succeeds { runs_through(result, 0, entries.size) }
+
+  // No line is too wide for the first page, if a continuation sheet is wide enough for its entry.
+  claim if succeeds {
+    every part in result {
+      part.entry < entries.size
+        and if part.page == 0 and is_wide_enough(areas.continuation, entries[part.entry]) {
+          are_within(part.excerpts, areas.first.widths)
+        }
+    }
+  }
 
   // An entry that fits on one sheet is kept together.
   claim if succeeds {
@@ -225,6 +236,18 @@ fn fits_one_sheet(entry: Entry, areas: Areas) -> Bool {
 // Even an entry that's all blank takes a row.
 fn fits(entry: Entry, widths: [Size], rows: Int) -> Bool {
   rows >= 1 and reaches_end(cut(entry, beginning(entry), widths, rows), entry)
+}
+
+// However many pages the entry took, each of its lines would be within its column.
+fn is_wide_enough(area: Area, entry: Entry) -> Bool {
+  are_within(cut(entry, beginning(entry), area.widths, Size.largest()), area.widths)
+}
+
+// This counts cells, as a sheet does when it refuses a line.
+fn are_within(excerpts: [Excerpt], widths: [Size]) -> Bool {
+  every at, excerpt in excerpts {
+    excerpt.lines.all(line => cells.from_text(line).size <= widths[at])
+  }
 }
 
 fn beginning(entry: Entry) -> List<Size> { List.filled(entry.passages.size, 0) }

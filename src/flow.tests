@@ -44,19 +44,32 @@ type Height = Int where 1 <= it <= 20
 type FirstRows = Int where 1 <= it <= 9
 type LaterRows = Int where 3 <= it <= 9
 
+// At a width of 4 or 5, each word takes a line. One of them may be 5 wide.
+data Item { height: Height, wide_line: Height? }
+
+fn Item.words(self) -> List<Text> {
+  List.filled_by(@height, at => "w{at.zero_pad(if @wide_line == at + 1 { 4 } else { 2 })}")
+}
+
 // Deals out the lines one by one. Each is given as its page, its row and its text.
-fn deal_lines(heights: [Height], first_rows: Int, later_rows: Int) -> List<(Int, Int, Text)> {
+fn deal_lines(items: [Item], first_rows: Int, later: Area) -> List<(Int, Int, Text)> {
   var dealt = List<(Int, Int, Text)>(), page = 0, row = 0, rows = first_rows
-  for height in heights {
-    for line in 0..height {
-      overflows = row + height - line > rows
-      if overflows and (height <= later_rows or row + 2 > rows) {
+  for item in items {
+    words = item.words()
+    room = if row + item.height <= rows { item.height } else { max(rows - row - 1, 0) }
+    moves = page == 0
+      and words[..room].any(word => word.size > 4)
+      and words.all(word => word.size <= later.widths[0])
+
+    for line, word in words {
+      overflows = row + item.height - line > rows
+      if (moves and line == 0) or (overflows and (item.height <= later.rows or row + 2 > rows)) {
         page += 1
         row = if line == 0 { 0 } else { 1 }
-        rows = later_rows
+        rows = later.rows
       }
 
-      dealt.push((page, row, "w{line.zero_pad(2)}"))
+      dealt.push((page, row, word))
       row += 1
     }
   }
@@ -65,14 +78,17 @@ fn deal_lines(heights: [Height], first_rows: Int, later_rows: Int) -> List<(Int,
 }
 
 test "every line lands where a simple model puts it" (
-  heights: List<Height>,
+  items: List<Item>,
   first_rows: FirstRows,
   later_rows: LaterRows,
+  widens: Bool,
 ) {
+  areas = areas_of(first_rows, later_rows, later_width: if widens { 5 } else { 4 })
+  entries = items.map(item => Entry { passages: [wrap.prose(item.words().join(" "))] })
   var placed = List<(Int, Int, Text)>()
-  for part in paginate(heights.map(height => entry_of(height)), areas_of(first_rows, later_rows)) {
+  for part in paginate(entries, areas) {
     for at, line in part.excerpts[0].lines { placed.push((part.page, part.row + at, line)) }
   }
 
-  expect placed == deal_lines(heights, first_rows, later_rows)
+  expect placed == deal_lines(items, first_rows, areas.continuation)
 }
