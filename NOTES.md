@@ -5,8 +5,6 @@
   a row is taken for one. A code is only safe in a field that's declared as a code if it has spaces,
   is in small letters alone, or has a Chinese, Japanese or Korean character, as `京A12345` does. A
   word in capitals that's wider than its box is refused.
-- **Should a code that's too wide where it lands go somewhere wider?** Today the shipment is refused,
-  even if the item would fit a continuation sheet's wider column, or the value would fit a note.
 
 ## Rules that must always hold
 1. Nothing prints outside its box.
@@ -15,6 +13,8 @@
 4. Each carried total is the exact sum of the items before it, and the next page opens with it.
 5. Nothing in the shipment is lost: what overflows is printed elsewhere, and a reference says where.
 6. What goes on the blank forms is exactly what the preview shows in the boxes.
+7. An item isn't refused for the first page's narrower columns when a continuation sheet can hold it.
+8. A shipment that printed with an earlier version prints exactly as it did.
 
 ## Other rules
 - The item area is a table, in which each item uses as many lines as it needs. A form with a fixed
@@ -26,7 +26,10 @@
   the shipment is refused instead.
 - A line ends at its last space, in Chinese too. One with no space in it may break beside any
   Chinese, Japanese or Korean character.
-- A code only has to fit the box that it lands in. An item isn't moved to find it a wider one.
+- An item or a note is only moved for width if what it would put on the first page is too wide, which
+  includes the reference below a split one. Nothing is moved back to a first page that's wider.
+- Outside the item area, a code that's too wide is refused if it lands in the box. If it only comes
+  after the box has overflowed, it just has to fit the note.
 - Text keeps its line breaks, and loses its blank lines and extra spaces. A no-break space holds two
   words together, and any other kind, such as a wide one, is printed as an ordinary space. A code
   only loses the spaces at its ends, of whatever kind.

@@ -64,8 +64,11 @@ A code goes in quotes, and a list of codes is printed one to a line.
 An item that doesn't fit in what's left of a page moves whole to the next. One that's taller than a
 continuation sheet is split, with `(continued on page 3)` and `(item 2, from page 2)`. A box outside
 the item area that overflows ends with `(see note 1, page 3)`, and that note, after the last item,
-has the whole value. A code or a figure that's too wide for its box is refused, and so is a figure
-that would have to be rounded.
+has the whole value.
+
+An item or a note with a code or a figure that's too wide for the first page starts at the top of
+page 2, if the columns there are wide enough for all of it. Otherwise a code or a figure that's too
+wide for its box is refused, and so is a figure that would have to be rounded.
 
 ## What's checked
 

@@ -72,7 +72,7 @@ test "an item that's taller than a sheet has references both ways" {
     """
 }
 
-test "a code that's too wide where it lands is refused" {
+test "a code that's too wide for every box that it could go in is refused" {
   expect with_items(
     `{"goods": "a\nb\nc", "hs": "1"}, {"goods": "Tea", "hs": "09 02"}`
   ) fails Refusal {
@@ -80,7 +80,7 @@ test "a code that's too wide where it lands is refused" {
     problem: `"09 02" can't be split, and needs 5 columns, but its box on page 2 has 4`,
   }
 
-  expect with_items(`{"goods": "lot 1234567890123", "hs": "1"}`) fails Refusal {
+  expect with_items(`{"goods": "lot 1234567890123456789012", "hs": "1"}`) fails Refusal {
     place: "item 1, goods",
     ..,
   }

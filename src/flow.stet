@@ -1,5 +1,6 @@
 // Decides where the pages break.
 import ./cells
+import ./references
 import ./wrap { Excerpt, Passage }
 
 // An item or a note, with a passage for each column of the item area.
@@ -8,8 +9,8 @@ pub data Entry { passages: List<Passage> }
 // The size of an item area, and of each of its columns.
 pub data Area { rows: Size, widths: List<Size> } where rows >= 1
 
-pub data Areas { first: Area, continuation: Area }
-  where first.widths.size == continuation.widths.size
+pub data Areas { first: Area, continuation: Area, reference_column: Size }
+  where first.widths.size == continuation.widths.size and reference_column < first.widths.size
 
 fn Areas.on(self, page: Size) -> read Area {
   if page == 0 { @first } else { @continuation }
@@ -134,6 +135,12 @@ fn place(entry: Entry, index: Size, areas: Areas, page: Size, row: Size) -> List
     has_all_of(result, entry) and every part in result { has_its_figures(part, entry) }
   }
 
+  claim if succeeds and is_wide_enough(areas.continuation, entry) {
+    every part in result {
+      part.page > 0 or are_within(part.excerpts, areas.first.widths)
+    }
+  }
+
   claim if fails NoRoom { entry: failed } { failed == index and areas.continuation.rows < 3 }
 
   rows_left = areas.on(page).rows - row
@@ -141,10 +148,21 @@ fn place(entry: Entry, index: Size, areas: Areas, page: Size, row: Size) -> List
     or (not fits_one_sheet(entry, areas) and rows_left >= min_split_rows)
 
   if starts_here {
-    pour(entry, index, areas, page, row)
-  } else {
-    pour(entry, index, areas, page + 1, 0)
+    parts = pour(entry, index, areas, page, row)
+    needs_wider_sheet = page == 0
+      and not suits_first_page(parts[0], areas)
+      and is_wide_enough(areas.continuation, entry)
+    if not needs_wider_sheet { return parts }
   }
+
+  pour(entry, index, areas, page + 1, 0)
+}
+
+// The part's lines, and any reference below them, are within the first page's columns.
+fn suits_first_page(part: Part, areas: Areas) -> Bool {
+  width = areas.first.widths[areas.reference_column]
+  are_within(part.excerpts, areas.first.widths)
+    and (not part.is_continued or is_within(references.continued_on(2, width), width))
 }
 
 // One line of the entry, and the reference to the rest.
@@ -243,12 +261,12 @@ fn is_wide_enough(area: Area, entry: Entry) -> Bool {
   are_within(cut(entry, beginning(entry), area.widths, Size.largest()), area.widths)
 }
 
-// This counts cells, as a sheet does when it refuses a line.
 fn are_within(excerpts: [Excerpt], widths: [Size]) -> Bool {
-  every at, excerpt in excerpts {
-    excerpt.lines.all(line => cells.from_text(line).size <= widths[at])
-  }
+  every at, excerpt in excerpts { excerpt.lines.all(line => is_within(line, widths[at])) }
 }
+
+// This counts cells, as a sheet does when it refuses a line.
+fn is_within(line: Str, width: Size) -> Bool { cells.from_text(line).size <= width }
 
 fn beginning(entry: Entry) -> List<Size> { List.filled(entry.passages.size, 0) }
 

@@ -2,6 +2,7 @@ fn areas_of(first_rows: Size, later_rows: Size, later_width: Size = 4) -> Areas 
   Areas {
     first: Area { rows: first_rows, widths: [4] },
     continuation: Area { rows: later_rows, widths: [later_width] },
+    reference_column: 0,
   }
 }
 

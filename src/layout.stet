@@ -161,7 +161,11 @@ pub fn lay_out(form: Form, shipment: Shipment, take noted: List<Field>) -> Layou
 
   var entries = shipment.items.map(item => Entry { passages: item.map(value => value.passage()) })
   for at, field in noted { entries.push(notes.entry(at + 1, field, form, shipment)) }
-  areas = Areas { first: item_area(form.first), continuation: item_area(form.continuation) }
+  areas = Areas {
+    first: item_area(form.first),
+    continuation: item_area(form.continuation),
+    reference_column: form.description_column,
+  }
 
   parts = flow.paginate(entries, areas) catch error {
     fail Refusal {
