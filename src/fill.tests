@@ -433,3 +433,40 @@ test "a code that's too wide for a box outside the item area isn't moved to a no
   shipment = `{"consignee": "SN-2026-0044171-AB", "items": []}`
   expect filled(widening_form, shipment) fails Refusal { place: "consignee", .. }
 }
+
+fn with_codes(text: Str, codes: [Str]) -> Text {
+  "\{\"text\": {json.quote(text)}, \"codes\": [{codes.map(code => json.quote(code)).join(", ")}]}"
+}
+
+fn print_goods(text: Str, codes: [Str]) -> List<Text> {
+  printed_lines(widening_form, `{"items": [{"kg": 1, "goods": ` + with_codes(text, codes) + "}]}")
+}
+
+test "a named code stays on one line, even if it has a space or a Chinese character" {
+  expect print_goods("Red paints UN 1263 in drums", ["UN 1263"])
+    == ["0", "0 / Red paints UN 1263 1 / in drums / 1"]
+  expect print_goods("卡车运输车牌京A12345已经到达", ["京A12345"])
+    == ["0", "0 / 卡车运输车牌京A12345 1 / 已经到达 / 1"]
+}
+
+test "text that names no codes wraps as plain text does" {
+  expect print_goods("Red paints UN 1263 in drums", []) == ["Red paints UN 1 / 1263 in drums / 1"]
+}
+
+test "a named code stays whole above a reference, and in the note" {
+  consignee = with_codes("Acme Ltd LS11  5PS Leeds UK", ["LS11 5PS"])
+  shipment = `{"consignee": ` + consignee + `, "items": [{"goods": "Tea", "kg": 1}]}`
+  expect printed_lines(widening_form, shipment) == [
+    "Acme Ltd / (note 1, p.2) / Tea 1 / 1",
+    "1 / Note 1 / (consignee): / Acme Ltd LS11 5PS / Leeds UK / 1",
+  ]
+}
+
+test "a named code that's too wide is moved or refused, as any other is" {
+  expect print_goods("abcdefghijklmnopqrst", ["abc"]) == ["0", "0 / abcdefghijklmnopqrst 1 / 1"]
+  expect print_goods("Lot abcdefghijklmnopqrstu", ["abcdefghijklmnopqrstu"]) fails Refusal {
+    place: "item 1, goods",
+    problem: `"abcdefghijklmnopqrstu" can't be split, and needs 21 columns, `
+      + "but its box on page 1 has 14",
+  }
+}
