@@ -17,7 +17,7 @@ pub table Detail | box_name: Str {
   seals          | "ids"
 }
 
-// A word of a description, and the code that's in it.
+// A word of a description, and the code that's in it. The last few have to be named.
 pub table Word | text: Str                   | code: Str {
   short        | "a"                         | ""
   plain        | "bolts"                     | ""
@@ -30,6 +30,19 @@ pub table Word | text: Str                   | code: Str {
   capital      | "DEUTx"                     | "DEUTx"
   wide         | "ＡＢ"                      | "ＡＢ"
   inner        | "镀M8x40锌"                 | "M8x40"
+  spaced       | "(u  n)"                    | "(u n)"
+  plate        | "车京A12牌"                 | "京A12"
+  overlapping  | "p q r"                     | "p q r"
+}
+
+// What the clerk names, for a word whose code wouldn't be guessed.
+fn Word.named_codes(self) -> List<Text> {
+  match self {
+    :spaced => ["u n"]
+    :plate => ["京A12"]
+    :overlapping => ["q r", " p\tq"]
+    else => []
+  }
 }
 
 // Each is at most 5 columns wide.
@@ -139,17 +152,23 @@ pub fn figure(units: Int, places: Places) -> Text {
   "{sign}{units.abs() / scale}{fraction}"
 }
 
+fn write_text(words: [Word]) -> Text {
+  text = json.quote(prose(words))
+  codes = words.flat_map(word => word.named_codes()).map(code => json.quote(code))
+  if codes.is_empty() { text } else { "\{\"text\": {text}, \"codes\": [{codes.join(", ")}]}" }
+}
+
 fn write_codes(codes: [Code]) -> Text { "[{codes.map(code => json.quote(code.text)).join(", ")}]" }
 
 fn write_item(item: Item, kg_places: Places) -> Text {
   kg = if item.kg is some(units) { figure(units, kg_places) } else { "null" }
-  "\{\"des\": {json.quote(prose(item.goods))}, \"mks\": {json.quote(prose(item.marks))}, "
+  "\{\"des\": {write_text(item.goods)}, \"mks\": {write_text(item.marks)}, "
     + "\"hs\": {write_codes(item.tariffs)}, \"kg\": {kg}, \"eur\": \"{figure(item.cents, 2)}\"}"
 }
 
 pub fn write_shipment(consignment: Consignment, shape: Shape) -> Text {
   Consignment { consignee, remarks, seals, items } = consignment
-  "\{\"to\": {json.quote(prose(consignee))}, \"rem\": {json.quote(prose(remarks))}, "
+  "\{\"to\": {write_text(consignee)}, \"rem\": {write_text(remarks)}, "
     + "\"ids\": {write_codes(seals)}, "
     + "\"items\": [{items.map(item => write_item(item, shape.kg_places)).join(", ")}]}"
 }

@@ -1,5 +1,5 @@
 // Reads generated paperwork back as audit.tests does, but over forms of many shapes, and with cut
-// words, wide characters, lists of codes, decimal figures and several notes.
+// words, wide characters, named codes, lists of codes, decimal figures and several notes.
 import unicode
 import ./fill { Page }
 import ./form as forms
@@ -257,6 +257,7 @@ fn check_details(papers: [Paper], notes: [Entry], consignment: Consignment, shap
       in_full = read_note(notes[number - 1], number, detail, shape)
       check_detail(in_full, detail, consignment, narrowest(shape, description_column(shape)))
       expect squeezed(in_full.join("")).starts_with(squeezed(lines[..lines.size - 1].join("")))
+      expect not lines.any(line => ["(u", "京", "p", "p q"].any(half => line.ends_with(half)))
     }
   }
 
