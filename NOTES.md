@@ -1,14 +1,12 @@
 # Notes
 
 ## Open questions
-- **Which words of a description are identifying codes?** Any word with a digit or two capitals in
-  a row is taken for one. A code is only safe in a field that's declared as a code if it has spaces,
-  is in small letters alone, or has a Chinese, Japanese or Korean character, as `京A12345` does. A
-  word in capitals that's wider than its box is refused.
+There are none.
 
 ## Rules that must always hold
 1. Nothing prints outside its box.
-2. An identifying code is never split or shortened, and a figure is never rounded.
+2. An identifying code, named or guessed, is never split or shortened, wherever it's printed. A
+   figure is never rounded.
 3. An item that fits on one page is kept together.
 4. Each carried total is the exact sum of the items before it, and the next page opens with it.
 5. Nothing in the shipment is lost: what overflows is printed elsewhere, and a reference says where.
@@ -23,7 +21,10 @@
   the first page, is split even if an empty first page would have held it.
 - A split item counts on its first page, where its figures are printed.
 - A word of text is cut, with no hyphen, only if it's wider than its box. If it looks like a code,
-  the shipment is refused instead.
+  or holds any of a named one, it's treated as a code that's too wide. A word ends at a space, or at
+  a Chinese, Japanese or Korean character.
+- A code is only named for its own value, and its note's heading isn't searched for it.
+- An object whose "text" is blank, with no codes, is a blank value. A "text" that's null is refused.
 - A line ends at its last space, in Chinese too. One with no space in it may break beside any
   Chinese, Japanese or Korean character.
 - An item or a note is only moved for width if what it would put on the first page is too wide, which

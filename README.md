@@ -61,6 +61,18 @@ A form is one UTF-8 file, with its fields and then its two pages.
 
 A code goes in quotes, and a list of codes is printed one to a line.
 
+In text, a word with a digit or two capitals in a row is guessed to be a code, and is never cut. The
+guess misses a code that has a space (`UN 1263`), has a Chinese, Japanese or Korean character
+(`京A12345`), or has neither a digit nor two capitals in a row (`abc-Def`). To keep those whole, name
+them. Any text can be given like this, in an item or outside:
+
+    {"goods": {"text": "Paint, UN 1263, in drums", "codes": ["UN 1263"]}, "kg": 12.5}
+
+No line or page then breaks inside any occurrence of a named code, or in a word that holds one.
+Matching is exact, capitals included, once extra spaces have been dropped from both. The list may be
+empty. A code that's blank, has a line break or isn't in the text is refused, and so is an object
+with anything but both `text` and `codes`.
+
 An item that doesn't fit in what's left of a page moves whole to the next. One that's taller than a
 continuation sheet is split, with `(continued on page 3)` and `(item 2, from page 2)`. A box outside
 the item area that overflows ends with `(see note 1, page 3)`, and that note, after the last item,

@@ -1,13 +1,16 @@
 // Chooses where a line of prose ends.
+//
+// A text's `ties` keep its named codes whole. They say of each byte whether it has to stay on the
+// same line as the one before it, and a byte past their end doesn't.
 import unicode
 
-// Returns the byte at which the line that begins at `start` ends. A word that looks like a code is
-// never cut, so its line may be wider than `width`.
-pub fn line_end(text: Str, start: Size, width: Size) -> Size {
+// Returns the byte at which the line that begins at `start` ends. A named code, or a word that
+// looks like a code, is never cut, so its line may be wider than `width`.
+pub fn line_end(text: Str, ties: [Bool], start: Size, width: Size) -> Size {
   claim start <= result
-  claim if not splits_code(text, start) { not splits_code(text, result) }
+  claim if not splits_code(text, ties, start) { not splits_code(text, ties, result) }
 
-  end = start + first_line_size(text[start..], width)
+  end = find_break(text, ties, start, width)
   if end == text.size or is_word_end(text, end) { return end }
 
   word_start = find_word_start(text, find_previous_column(text, start), end) else return end
@@ -15,19 +18,31 @@ pub fn line_end(text: Str, start: Size, width: Size) -> Size {
   // A word that has been cut already is no code, so the rest of it needn't be read again.
   if word_start < start { return end }
 
-  word_end = find_word_end(text, end)
+  word_end = find_word_end(text, ties, end)
   if looks_like_code(text, word_start, word_end) { word_end } else { end }
 }
 
 // Some code begins before the byte `at`, and ends after it.
-pub spec fn splits_code(text: Str, at: Int) -> Bool {
+pub spec fn splits_code(text: Str, ties: [Bool], at: Int) -> Bool {
   any from in 0..at {
-    any to in at + 1..text.size + 1 { is_code(text, from, to) }
+    any to in at + 1..text.size + 1 { is_code(text, ties, from, to) }
   }
 }
 
+pub spec fn is_code(text: Str, ties: [Bool], from: Int, to: Int) -> Bool {
+  is_named_code(text, ties, from, to) or is_guessed_code(text, from, to)
+}
+
+// These bytes are tied together, and are on one line of the text.
+pub spec fn is_named_code(text: Str, ties: [Bool], from: Int, to: Int) -> Bool {
+  0 <= from < to <= text.size
+    and text[from] != ' '
+    and (every at in from..to { text[at] != '\n' })
+    and every at in from + 1..to { at < ties.size and ties[at] }
+}
+
 // These bytes are all or part of one word, and have a digit or two capitals in a row.
-pub spec fn is_code(text: Str, from: Int, to: Int) -> Bool {
+spec fn is_guessed_code(text: Str, from: Int, to: Int) -> Bool {
   0 <= from < to <= text.size
     and takes_a_column(text, from)
     and (every at in from..to { not parts_words(text, at) })
@@ -60,26 +75,49 @@ spec fn has_code_mark(text: Str, at: Int) -> Bool {
       and unicode.is_upper(next))
 }
 
-// If the text's first line is too wide, it ends at its last space, or failing that beside an
-// ideograph, or failing that inside a word.
-fn first_line_size(text: Str, width: Size) -> Size {
-  var at = 0, used = 0
-  var last_space: Size? = none, last_boundary: Size? = none
+// If the line is too wide, it ends at its last space, or failing that beside an ideograph, or
+// failing that inside a word. If all of those places are tied, it runs on to the next that isn't.
+fn find_break(text: Str, ties: [Bool], start: Size, width: Size) -> Size {
+  var at = start, used = 0
+  var last_space: Size? = none, last_boundary: Size? = none, last_cut: Size? = none
   var previous: Str = ""
-  for grapheme in unicode.graphemes(text) {
-    if grapheme == "\n" { return at }
+  for grapheme in unicode.graphemes(text[start..]) {
+    if text[at] == '\n' { return at }
 
     // A space may share its grapheme with a mark that begins the next word.
-    if grapheme.find(' ') is some(offset) { last_space = at + offset }
-    if at > 0 and is_boundary(previous, grapheme) { last_boundary = at }
+    if grapheme.find(' ') is some(offset) and not is_tied(ties, at + offset) {
+      last_space = at + offset
+    }
+
+    if at > start and not is_tied(ties, at) {
+      last_cut = at
+      if is_boundary(previous, grapheme) { last_boundary = at }
+    }
 
     used += unicode.display_width(grapheme)
-    if at > 0 and used > width { return last_space else last_boundary else at }
+    if at > start and used > width and (last_space else last_boundary else last_cut) is some(end) {
+      return end
+    }
+
     at += grapheme.size
     previous = grapheme
   }
 
   text.size
+}
+
+fn is_tied(ties: [Bool], at: Size) -> Bool { at < ties.size and ties[at] }
+
+// Gives the bytes at which each word starts and ends.
+pub fn find_words(text: Str) -> List<(Size, Size)> {
+  var words = List<(Size, Size)>(), at = 0
+  while at < text.size {
+    end = find_word_end(text, [], at)
+    if find_word_start(text, at, end) is some(start) { words.push((start, end)) }
+    at = end + 1
+  }
+
+  words
 }
 
 // Finds the last character before `end` that takes a column, or else the start of the text.
@@ -129,13 +167,13 @@ fn find_word_start(text: Str, start: Size, end: Size) -> Size? {
   word_start
 }
 
-fn find_word_end(text: Str, start: Size) -> Size {
+fn find_word_end(text: Str, ties: [Bool], start: Size) -> Size {
   require start <= text.size
   claim start <= result <= text.size
-  claim result == text.size or parts_words(text, result)
+  claim result == text.size or (parts_words(text, result) and not is_tied(ties, result))
 
   for at in start..text.size {
-    if is_word_end(text, at) { return at }
+    if is_word_end(text, at) and not is_tied(ties, at) { return at }
   }
 
   text.size

@@ -40,7 +40,7 @@ pub fn entry(number: Int, field: Field, form: Form, shipment: Shipment) -> Entry
   heading = heading_lines(number, field, width).join("\n")
 
   var passages = List.filled(form.columns.size, wrap.verbatim(""))
-  passages[column] = Passage { ..body, text: "{heading}\n{body.text}" }
+  passages[column] = body.under(heading)
   Entry { passages }
 }
 

@@ -36,7 +36,7 @@ pub table Word | text: Str                   | code: Str {
 }
 
 // What the clerk names, for a word whose code wouldn't be guessed.
-fn Word.named_codes(self) -> List<Text> {
+pub fn Word.named_codes(self) -> List<Text> {
   match self {
     :spaced => ["u n"]
     :plate => ["京A12"]
@@ -82,7 +82,7 @@ pub data Shape {
   where max(later.goods, later.marks) >= 6  // This is room for a reference to page 999.
 
 // Few enough that there are under 1,000 pages.
-pub type Words = List<Word> where it.size <= 12
+pub type Words = List<Word> where it.size <= 14
 pub type Codes = List<Code> where it.size <= 9
 
 // A figure is a count of its last decimal place.

@@ -6,9 +6,14 @@ import ./amounts
 import ./cells
 import ./fields { Field }
 import ./form { Column, Form }
+import ./named
 import ./wrap { Passage }
 
-pub type Value = blank | text(Text) | codes(List<Text>) | number(amount: Integer, places: u8)
+pub type Value =
+  | blank
+  | text(Text, codes: List<named.Code>)
+  | codes(List<Text>)
+  | number(amount: Integer, places: u8)
 
 // `details` fill the boxes outside the item area. An item has a value for each of the form's
 // columns.
@@ -21,7 +26,8 @@ fn whole_number(number: Int) -> Value { :number(Integer.from_int(number), 0) }
 
 pub fn Value.passage(self) -> Passage {
   // Only text is ever wrapped.
-  claim self is :text(_) or result.is_verbatim
+  claim self is :text(_, _) or result.is_verbatim
+  claim if self is :text(_, codes) { result.has_as_codes(codes) }
   claim if self is :codes(codes) { result.text == codes.join("\n") }
   claim if self is :number(amount, places) {
     result.is_one_line() and amounts.means(result.text.bytes, amount.value(), places)
@@ -29,7 +35,7 @@ pub fn Value.passage(self) -> Passage {
 
   match self {
     :blank => wrap.verbatim("")
-    :text(text) => wrap.prose(text)
+    :text(text, codes) => wrap.prose(text, codes)
     :codes(codes) => wrap.verbatim(codes.join("\n"))
     :number(amount, places) => wrap.verbatim(amounts.format(amount, places))
   }
@@ -47,7 +53,7 @@ pub fn Shipment.figures(self, column: Size) -> List<Integer> {
   @items.map(item => match item[column] {
     :number(amount, _) => amount
     :blank => Integer.from_int(0)
-    :text(_) | :codes(_) => panic("a form only totals columns of numbers")
+    :text(_, _) | :codes(_) => panic("a form only totals columns of numbers")
   })
 }
 
@@ -70,7 +76,7 @@ pub spec fn is_row_of(item: [Value], columns: [Column]) -> Bool {
 pub spec fn Value.suits(self, field: Field) -> Bool {
   match self {
     :blank => field.is_optional
-    :text(_) => field.kind is :text
+    :text(_, _) => field.kind is :text
     :codes(_) => field.kind is :code
     :number(_, places) => field.kind == :number(places)
   }
@@ -131,14 +137,17 @@ fn check_names(object: json.Node, place: Str, names: [Text]) {
 fn read_value(object: json.Node, field: Field, place: Str) -> Value {
   claim if succeeds { result.suits(field) }
 
-  node = object.at(field.name)
+  given = object.at(field.name)
+  names_codes = field.kind is :text and given.as_object() is not none
+  codes = if names_codes { read_named_codes(given, place) } else { List<named.Code>() }
+  node = if names_codes { given.at("text") } else { given }
   if is_blank(node) {
     if field.is_optional { return :blank }
     fail Refusal { place, problem: "a value is needed" }
   }
 
   match field.kind {
-    :text => :text(read_text(node, place))
+    :text => :text(read_text(node, place), codes)
     :code => :codes(read_codes(node, place))
     :number(places) => :number(read_amount(node, places, place), places)
   }
@@ -159,18 +168,49 @@ fn read_text(node: json.Node, place: Str) -> Text {
   text
 }
 
+// Checks an object such as {"text": "Paint, UN 1263", "codes": ["UN 1263"]}, and returns its codes.
+fn read_named_codes(object: json.Node, place: Str) -> List<named.Code> {
+  object.deny_unknown_names(["text", "codes"]) catch _ {
+    fail Refusal { place, problem: `expected only "text" and "codes"` }
+  }
+
+  text = object.at("text").as_text()
+    else fail Refusal { place, problem: `expected "text", in quotes` }
+  nodes = object.at("codes").as_list()
+    else fail Refusal { place, problem: `expected "codes", as a list` }
+  codes = nodes.map(node => read_named_code(node, place))
+  if named.first_missing(wrap.tidy(text), codes) is some(code) {
+    fail Refusal { place, problem: "the code {json.quote(code)} isn't in the text" }
+  }
+
+  codes
+}
+
+fn read_named_code(node: json.Node, place: Str) -> named.Code {
+  code = read_quoted_code(node, place)
+  if code.has('\n') {
+    fail Refusal { place, problem: "the code {json.quote(code)} has a line break" }
+  }
+
+  named.Code(wrap.tidy_line(code))
+}
+
 fn read_codes(node: json.Node, place: Str) -> List<Text> {
   nodes = node.as_list() else return [read_code(node, place)]
   nodes.map(code => read_code(code, place))
 }
 
-// A code that arrives as a JSON number may already have lost its leading zeros, so it's refused.
 fn read_code(node: json.Node, place: Str) -> Text {
-  code = node.as_text() else fail Refusal { place, problem: "expected a code in quotes" }
-  if is_blank(node) { fail Refusal { place, problem: "one of the codes is blank" } }
-  trimmed = unicode.trim(code)
+  trimmed = unicode.trim(read_quoted_code(node, place))
   check_printable(trimmed, place)
   trimmed
+}
+
+// A code that arrives as a JSON number may already have lost its leading zeros, so it's refused.
+fn read_quoted_code(node: json.Node, place: Str) -> Text {
+  code = node.as_text() else fail Refusal { place, problem: "expected a code in quotes" }
+  if is_blank(node) { fail Refusal { place, problem: "one of the codes is blank" } }
+  code
 }
 
 fn read_amount(node: json.Node, places: u8, place: Str) -> Integer {

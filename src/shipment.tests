@@ -28,7 +28,7 @@ fn refusal(from: Str, to: Str) -> Text {
 test "values are read by their fields' kinds" {
   shipment = read_changed("2.5", each("2.5", `"2.50"`))
   expect shipment.details.get("ref") == :codes(["007 A"])
-  expect shipment.items == [[whole_number(1), :text("Tea"), :number(Integer.from_int(25), 1)]]
+  expect shipment.items == [[whole_number(1), :text("Tea", []), :number(Integer.from_int(25), 1)]]
   expect read_changed(`"007 A"`, `["A", " B "]`).details.get("ref") == :codes(["A", "B"])
 }
 
@@ -71,4 +71,46 @@ test "JSON of the wrong shape is refused" {
   expect refusal(`"Tea"`, "true") == "item 1, goods: expected text in quotes"
   expect refusal("2.5", "[2]") == "item 1, kg: expected a number"
   expect refusal(`"007 A"`, `["A", ""]`) == "ref: one of the codes is blank"
+}
+
+test "a text may name its codes, whose spaces are tidied" {
+  shipment = read_changed(`"Tea"`, `{"codes": [" UN\u3000 1263\t"], "text": "Paint UN  1263"}`)
+  expect shipment.items[0][1] == :text("Paint UN  1263", ["UN 1263"])
+  expect read_changed(`"Tea"`, `{"text": "Tea", "codes": []}`).items[0][1] == :text("Tea", [])
+}
+
+fn refusal_of_codes(text: Str, codes: Str) -> Text {
+  refusal(`"Tea"`, "\{\"text\": {json.quote(text)}, \"codes\": [{codes}]}")
+}
+
+test "a named code has to be in its text, exactly and on one line" {
+  code = each("UN 1236", "un 1263", "UN1263", "UN\u{a0}1263", "Paint UN", "Paint UN 1263 in drums")
+  expect refusal_of_codes("Paint\nUN 1263", `"UN", ` + json.quote(code))
+    == "item 1, goods: the code {json.quote(code)} isn't in the text"
+}
+
+test "a named code can't be blank, have a line break or be a number" {
+  expect refusal_of_codes("a\u{a0}b", each(`""`, `" "`, `"\u00a0"`))
+    == "item 1, goods: one of the codes is blank"
+  code = json.quote(each("UN\n1263", "UN\r\n1263", "1263\n"))
+  expect refusal_of_codes("UN 1263\nUN\n1263\na", code)
+    == "item 1, goods: the code {code} has a line break"
+  expect refusal_of_codes("UN 1263", "1263") == "item 1, goods: expected a code in quotes"
+}
+
+test "a text with named codes is checked as any other is" {
+  expect refusal_of_codes(" ", "") == "item 1, goods: a value is needed"
+  expect refusal_of_codes("", `"a"`) == `item 1, goods: the code "a" isn't in the text`
+  expect refusal_of_codes("a\u{1b}", `"a"`)
+    == "item 1, goods: the character U+001B can't be printed"
+}
+
+test "only a text can be an object, and that has just its text and its codes" {
+  expect refusal(`"Tea"`, each("\{}", `{"codes": []}`, `{"text": null, "codes": []}`))
+    == `item 1, goods: expected "text", in quotes`
+  expect refusal(`"Tea"`, each(`{"text": "Tea"}`, `{"text": "Tea", "codes": "Tea"}`))
+    == `item 1, goods: expected "codes", as a list`
+  expect refusal(`"Tea"`, `{"text": "Tea", "codes": [], "code": []}`)
+    == `item 1, goods: expected only "text" and "codes"`
+  expect refusal(`"007 A"`, `{"text": "A", "codes": []}`) == "ref: expected a code in quotes"
 }

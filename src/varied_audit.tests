@@ -3,6 +3,7 @@
 import unicode
 import ./fill { Page }
 import ./form as forms
+import ./named
 import ./samples {
   BoxShape, Code, Column, Consignment, Detail, Item, PageShape, Shape, Word, figure, figure_width,
 }
@@ -159,7 +160,8 @@ fn check_item(entry: Entry, item: Item, number: Int, shape: Shape) {
 }
 
 fn count_lines(words: [Word], width: Size) -> Size {
-  wrap.prose(samples.prose(words)).excerpt(0, width, 999).lines.size
+  codes = words.flat_map(word => word.named_codes()).map(code => named.Code(wrap.tidy_line(code)))
+  wrap.prose(samples.prose(words), codes).excerpt(0, width, 999).lines.size
 }
 
 fn longest_to_fit(width: Size, wordings: [Text]) -> Text {

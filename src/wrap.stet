@@ -1,15 +1,36 @@
 // Wraps a value into lines, as many at a time as there's room for.
 import unicode
 import ./breaks
+import ./named
 
 // A value's text. A verbatim one, such as a list of codes or a figure, only breaks at its newlines.
-pub data Passage { text: Text, is_verbatim: Bool }
+// `ties` keep its named codes whole.
+pub data Passage { text: Text, is_verbatim: Bool, ties: List<Bool> }
+
+pub fn prose(text: Str, codes: [named.Code] = []) -> Passage {
+  claim result.has_as_codes(codes)
+
+  tidied = tidy(text)
+  Passage { text: tidied, is_verbatim: false, ties: named.find_ties(tidied, codes) }
+}
+
+// Each occurrence of each of these counts as a code, and so is never split.
+pub spec fn Passage.has_as_codes(self, codes: [named.Code]) -> Bool {
+  every code in codes {
+    every from in 0..@text.size {
+      if appears_at(@text.bytes, code.bytes, from) {
+        breaks.is_code(@text, @ties, from, from + code.size)
+      }
+    }
+  }
+}
 
 // Keeps the text's line breaks, but drops its blank lines and extra spaces.
-pub fn prose(text: Str) -> Passage {
-  lines = text.lines().map(line => split_words(line).join(" "))
-  Passage { text: lines.filter(line => not line.is_empty()).join("\n"), is_verbatim: false }
+pub fn tidy(text: Str) -> Text {
+  text.lines().map(line => tidy_line(line)).filter(line => not line.is_empty()).join("\n")
 }
+
+pub fn tidy_line(line: Str) -> Text { split_words(line).join(" ") }
 
 pub fn split_words(text: Str) -> List<Str> {
   unicode.split_where(text, is_breaking_space).filter(word => not word.is_empty())
@@ -23,7 +44,16 @@ fn is_breaking_space(char: Char) -> Bool {
   }
 }
 
-pub fn verbatim(text: Str) -> Passage { Passage { text, is_verbatim: true } }
+pub fn verbatim(text: Str) -> Passage { Passage { text, is_verbatim: true, ties: [] } }
+
+// Puts a heading on the lines above the passage.
+pub fn Passage.under(self, heading: Str) -> Passage {
+  Passage {
+    text: "{heading}\n{@text}",
+    is_verbatim: @is_verbatim,
+    ties: List.filled(heading.size + 1, false) + @ties,
+  }
+}
 
 // Some of a passage's lines, and the byte at which the rest of it starts.
 pub data Excerpt { lines: List<Text>, end: Size }
@@ -89,13 +119,13 @@ pub proof fn excerpts_join(passage: Passage, first: [Text], second: [Text], midd
   claim passage.is_broken_into(first + second, 0, end)
 }
 
-pub spec fn Passage.splits_code(self, at: Int) -> Bool { breaks.splits_code(@text, at) }
+pub spec fn Passage.splits_code(self, at: Int) -> Bool { breaks.splits_code(@text, @ties, at) }
 
 // Each code that begins in this stretch of the text is whole, on one of the lines.
 spec fn Passage.has_codes_whole(self, lines: [Text], start: Int, end: Int) -> Bool {
   every from in start..end {
     every to in from..@text.size + 1 {
-      if breaks.is_code(@text, from, to) {
+      if breaks.is_code(@text, @ties, from, to) {
         any line in lines { line.bytes.contains(@text.bytes[from..to]) }
       }
     }
@@ -126,7 +156,7 @@ fn Passage.line_at(self, start: Size, width: Size) -> Str {
   if @is_verbatim {
     @text[start..].cut('\n').0
   } else {
-    @text[start..breaks.line_end(@text, start, width)]
+    @text[start..breaks.line_end(@text, @ties, start, width)]
   }
 }
 
@@ -141,7 +171,7 @@ proof fn line_has_its_codes(passage: Passage, line: Text, start: Int, next: Int)
 
   prove every from in start..next {
     every to in from..passage.text.size + 1 {
-      if breaks.is_code(passage.text, from, to) {
+      if breaks.is_code(passage.text, passage.ties, from, to) {
         to <= start + line.size
           and appears_at(line.bytes, passage.text.bytes[from..to], from - start)
       }

@@ -84,3 +84,73 @@ test "prose has the same words as its text" (text: Text) {
 
   expect prose(text).text.words().list() == spaced.words().list()
 }
+
+test "no occurrence of a named code is split, even where two overlap" {
+  expect wrapped(prose("a UN 1 b UN 1", ["UN 1"]), 4) == "a|UN 1|b|UN 1"
+  expect wrapped(prose("x a b c y", ["a b", "b c"]), 5) == "x|a b c|y"
+  expect wrapped(prose("x a a a y", ["a a"]), 5) == "x|a a a|y"
+  expect wrapped(prose("차량12가3456입니다", ["12가3456"]), 8) == "차량|12가3456|입니다"
+}
+
+test "a word that holds any of a named code isn't cut, and others still are" {
+  expect wrapped(prose("Polyethylene polystyrene", ["h"]), 6) == "Polyethylene|polyst|yrene"
+  expect wrapped(prose("(grade a/b) x", ["e a"]), 6) == "(grade a/b)|x"
+  expect wrapped(prose("abcdef京ghijkl", ["京"]), 4) == "abcd|ef京|ghij|kl"
+}
+
+test "a line may end on either side of a named code" {
+  expect wrapped(prose("京A1京A2，茶", ["京A1", "京A2"]), 4) == "京A1|京A2|，茶"
+  expect wrapped(prose("abc，de", ["，de"]), 6) == "abc|，de"
+}
+
+table Letter | text: Str {
+  a          | "a"
+  b          | "b"
+  digit      | "7"
+  space      | " "
+  chinese    | "京"
+  comma      | "，"
+  accent     | "\u{301}"
+  newline    | "\n"
+}
+
+fn spell(letters: [Letter]) -> Text { letters.map(letter => letter.text).join("") }
+
+type ShortCode = List<Letter> where 1 <= it.size <= 3
+type NarrowWidth = Int where 1 <= it <= 8
+
+test "every occurrence of a named code is on one line, and no line ends early for it" (
+  letters: List<Letter>,
+  spellings: List<ShortCode>,
+  width: NarrowWidth,
+) {
+  codes = spellings.filter_map(spelling => named.Code.of(tidy_line(spell(spelling))))
+  passage = prose(spell(letters), codes)
+  text = passage.text
+  plain = prose(text)
+  var start = 0
+  while start < text.size {
+    excerpt = passage.excerpt(start, width, 1)
+    end = start + excerpt.lines[0].size
+    expect not is_inside_any(codes, text, end)
+
+    // It ends where it would with no codes named, unless that's inside one or cuts a word.
+    plain_end = start + plain.excerpt(start, width, 1).lines[0].size
+    if text.get(plain_end) is none | some(' ' | '\n')
+        and not is_inside_any(codes, text, plain_end) {
+      expect end == plain_end
+    }
+
+    start = excerpt.end
+  }
+}
+
+fn is_inside_any(codes: [named.Code], text: Str, at: Size) -> Bool {
+  for from in 0..at {
+    if codes.any(code => text.bytes[from..].starts_with(code.bytes) and at < from + code.size) {
+      return true
+    }
+  }
+
+  false
+}
