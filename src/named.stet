@@ -37,8 +37,12 @@ fn tie(edit ties: List<Bool>, start: Size, end: Size) {
 }
 
 pub fn first_missing(text: Str, codes: [Code]) -> Code? {
-  found = Set.of(find_occurrences(text, codes).map(span => copy text.bytes[span.start..span.end]))
-  codes.first_where(code => not found.has(code.bytes))
+  var missing = Set.of(codes.map(code => copy code.bytes))
+  for span in find_occurrences(text, codes) {
+    _ = missing.swap_remove(text.bytes[span.start..span.end])
+  }
+
+  codes.first_where(code => missing.has(code.bytes))
 }
 
 // Includes those that overlap. A text may list thousands of codes, so it's read once for each size

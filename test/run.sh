@@ -59,6 +59,17 @@ for kind in text code; do
   test "$(grep -c SN- pages/print.txt)" = 200000
 done
 
+# A text that names 200,000 codes, each with a space, mustn't be read once for each of them.
+awk 'BEGIN {
+  printf "{\"reference\": \"R1\", \"consignor\": \"A\", \"items\": [], \"consignee\": {\"text\": \""
+  for (i = 1; i <= 200000; i++) printf "SN %d ", i
+  printf "\", \"codes\": [\"SN 1\""
+  for (i = 2; i <= 200000; i++) printf ", \"SN %d\"", i
+  print "]}}"
+}' > named.json
+expect_exit 0 timeout 20 "$PROGRAM" fill large.form named.json --out pages
+test "$(grep -o 'SN [0-9][0-9]*' pages/print.txt | sort -u | wc -l)" -eq 200000
+
 # Text with no spaces, of plain letters, accented ones, Thai, Chinese or flags.
 for letter in z z̈ กิ 茶 🇩🇪; do
   awk -v letter="$letter" 'BEGIN {
