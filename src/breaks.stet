@@ -78,10 +78,19 @@ spec fn has_code_mark(text: Str, at: Int) -> Bool {
 // If the line is too wide, it ends at its last space, or failing that beside an ideograph, or
 // failing that inside a word. If all of those places are tied, it runs on to the next that isn't.
 fn find_break(text: Str, ties: [Bool], start: Size, width: Size) -> Size {
+  require start <= text.size
+  claim start <= result
+  claim result >= text.size or text[result] == '\n' or not is_tied(ties, result)
+
   var at = start, used = 0
   var last_space: Size? = none, last_boundary: Size? = none, last_cut: Size? = none
   var previous: Str = ""
   for grapheme in unicode.graphemes(text[start..]) {
+    invariant start <= at
+    invariant if last_space is some(end) { start <= end and not is_tied(ties, end) }
+    invariant if last_boundary is some(end) { start <= end and not is_tied(ties, end) }
+    invariant if last_cut is some(end) { start <= end and not is_tied(ties, end) }
+
     if text[at] == '\n' { return at }
 
     // A space may share its grapheme with a mark that begins the next word.

@@ -135,6 +135,17 @@ fn place(entry: Entry, index: Size, areas: Areas, page: Size, row: Size) -> List
     has_all_of(result, entry) and every part in result { has_its_figures(part, entry) }
   }
 
+  claim if succeeds {
+    every part in result {
+      if part.is_resumed or part.is_continued {
+        any at, passage in entry.passages {
+          passage.excerpt(0, areas.continuation.widths[at], areas.continuation.rows).end
+            < passage.text.size
+        }
+      }
+    }
+  }
+
   claim if succeeds and is_wide_enough(areas.continuation, entry) {
     every part in result {
       part.page > 0 or are_within(part.excerpts, areas.first.widths)
@@ -190,6 +201,11 @@ fn pour(entry: Entry, index: Size, areas: Areas, first_page: Size, first_row: Si
     has_all_of(result, entry) and every part in result { has_its_figures(part, entry) }
   }
 
+  // `place` needs this for an entry that it moves without asking whether it fits one sheet.
+  claim if succeeds {
+    fits(entry, areas.on(first_page).widths, areas.on(first_page).rows - first_row) returns _
+  }
+
   claim if fails NoRoom { entry: failed } {
     failed == index and (areas.continuation.rows < 3 or areas.on(first_page).rows - first_row < 2)
   }
@@ -200,6 +216,8 @@ fn pour(entry: Entry, index: Size, areas: Areas, first_page: Size, first_row: Si
       every start in starts { start == 0 }
     }
 
+    invariant parts.is_empty()
+      or fits(entry, areas.on(first_page).widths, areas.on(first_page).rows - first_row) returns _
     invariant every part in parts { has_its_figures(part, entry) }
     invariant every at, passage in entry.passages {
       passage.is_broken_into(lines_in(parts, at), 0, starts[at])

@@ -33,6 +33,7 @@ pub fn entry(number: Int, field: Field, form: Form, shipment: Shipment) -> Entry
   spec value = shipment.detail(field).passage()
   claim result.passages[form.description_column].text.bytes.ends_with(['\n'] + value.text.bytes)
   claim result.passages[form.description_column].is_verbatim == value.is_verbatim
+  claim result.passages[form.description_column].ends_with_codes_of(value)
 
   column = form.description_column
   body = shipment.detail(field).passage()

@@ -19,7 +19,7 @@ pub spec fn Passage.has_as_codes(self, codes: [named.Code]) -> Bool {
   every code in codes {
     every from in 0..@text.size {
       if appears_at(@text.bytes, code.bytes, from) {
-        breaks.is_code(@text, @ties, from, from + code.size)
+        breaks.is_named_code(@text, @ties, from, from + code.size)
       }
     }
   }
@@ -48,10 +48,24 @@ pub fn verbatim(text: Str) -> Passage { Passage { text, is_verbatim: true, ties:
 
 // Puts a heading on the lines above the passage.
 pub fn Passage.under(self, heading: Str) -> Passage {
+  claim result.ends_with_codes_of(self)
+
   Passage {
     text: "{heading}\n{@text}",
     is_verbatim: @is_verbatim,
     ties: List.filled(heading.size + 1, false) + @ties,
+  }
+}
+
+// The codes that were named in `body` are named here too, where it's the end of this passage.
+pub spec fn Passage.ends_with_codes_of(self, body: Passage) -> Bool {
+  offset = @text.size - body.text.size
+  every from in 0..body.text.size {
+    every to in from..body.text.size + 1 {
+      if breaks.is_named_code(body.text, body.ties, from, to) {
+        breaks.is_named_code(@text, @ties, offset + from, offset + to)
+      }
+    }
   }
 }
 
