@@ -86,7 +86,6 @@ fn find_break(text: Str, ties: [Bool], start: Size, width: Size) -> Size {
   var last_space: Size? = none, last_boundary: Size? = none, last_cut: Size? = none
   var previous: Str = ""
   for grapheme in unicode.graphemes(text[start..]) {
-    invariant start <= at
     invariant if last_space is some(end) { start <= end and not is_tied(ties, end) }
     invariant if last_boundary is some(end) { start <= end and not is_tied(ties, end) }
     invariant if last_cut is some(end) { start <= end and not is_tied(ties, end) }

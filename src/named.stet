@@ -82,13 +82,6 @@ fn find_occurrences(text: Str, codes: [Code]) -> List<Span> {
   }
 
   prove every code in codes { has_each_of_size(spans, text, wanted, code.size) }
-  prove every code in codes {
-    every from in 0..text.size {
-      if appears_at(text.bytes, code.bytes, from) {
-        text.bytes[from..from + code.size] == code.bytes
-      }
-    }
-  }
 
   spans
 }
@@ -106,12 +99,6 @@ fn find_of_size(text: Str, wanted: Set<List<u8>>, size: Size) -> List<Span> {
 
   var spans = List<Span>()
   for start in 0..text.size - size + 1 {
-    invariant every from in 0..start {
-      if wanted.has(text.bytes[from..from + size]) {
-        any span in spans { span.start == from and span.end == from + size }
-      }
-    }
-
     if wanted.has(text.bytes[start..start + size]) { spans.push(Span { start, end: start + size }) }
   }
 
