@@ -470,3 +470,13 @@ test "a named code that's too wide is moved or refused, as any other is" {
       + "but its box on page 1 has 14",
   }
 }
+
+test "a refusal names the value at fault, and any item" {
+  paint = with_codes("Paint UN 1263", ["UN 1236"])
+  shipment = `{"items": [{"goods": "Tea", "kg": 1}, {"kg": 2, "goods": ` + paint + "}]}"
+  expect filled(widening_form, shipment) fails Refusal { place: "item 2, goods", .. }
+  expect filled(
+    widening_form,
+    `{"consignee": "Acme\nLeeds\nimports2@acme-pumps.co.uk", "items": [{"goods": "Tea", "kg": 1}]}`,
+  ) fails Refusal { place: "consignee", .. }
+}
