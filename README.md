@@ -90,7 +90,8 @@ cell. They hold for every input on which the program finishes without crashing.
 | Rule | Proved | Only tested |
 |-|-|-|
 | Nothing prints outside its box | A form's boxes lie on blank paper, and don't overlap. All of a sheet's ink is in those boxes, and nothing is printed over. | That the boxes are where the clerk drew them, that each page uses the right drawing, and how many columns a character takes. |
-| Codes stay whole | A code field is never wrapped. No line or page break falls inside a word that has a digit or two capitals in a row, unless it's beside a Chinese, Japanese or Korean character. A line is printed whole, or refused. | Taking the values out of the JSON. |
+| Codes stay whole | A code field is never wrapped. No line or page break falls inside any occurrence of a named code, in a box, an item or a note. Nor does one fall inside a word that has a digit or two capitals in a row, unless it's beside a Chinese, Japanese or Korean character. A line is printed whole, or refused. | Taking the values and the named codes out of the JSON, and tidying their spaces. That the rest of a word which holds a named code isn't cut. |
+| The first page's width doesn't get an item refused | When the pages are broken, an item or a note puts no line on the first page that's too wide for it, if all of its lines would fit a continuation sheet's columns. | That it then starts page 2 and prints there, that it's moved for a reference that's too wide, and that nothing else is moved. |
 | Figures are exact | A figure is read and printed with exactly its value. Reading only refuses one that isn't a plain number or would have to be rounded. | Taking it out of the JSON. |
 | An item is kept together | It isn't split if each of its values, wrapped to its column, fits a continuation sheet. Items are placed in order. | That a line takes as many whole words as fit, and so how tall an item is. That an item stays on the first page if it fits there. |
 | Totals carry exactly | `.bf` shows the sum of the figures that are printed on earlier pages, `.cf` adds its own page's, and `.total` is the sum of all the items. | Item and page numbers, and the counts. |
@@ -99,11 +100,11 @@ cell. They hold for every input on which the program finishes without crashing.
 
 Once it has been read, a shipment is only refused for a line that's wider than its box, or for
 continuation sheets with under three item rows. That's proved too, but the line may be one that the
-program adds, such as a reference. It's only tested that good forms and shipments are read, and that
-ordinary words and notes' headings are wrapped to fit. That a box which overflows was given a note
-is checked at run time.
+program adds, such as a reference. It's only tested that good forms and shipments are read, that
+ordinary words and notes' headings are wrapped to fit, and that a refusal names the value at fault.
+That a box which overflows was given a note is checked at run time.
 
 The tests fill generated forms and read the pages back. Those vary the order and width of the
-columns and the size of the boxes, and have cut words, wide characters, lists of codes, decimal
-figures, several notes and every wording of a reference. Saving is tested with disk faults, kills
-and two runs at once.
+columns and the size of the boxes, and have cut words, wide characters, named codes, lists of codes,
+decimal figures, several notes and every wording of a reference. Saving is tested with disk faults,
+kills and two runs at once.
