@@ -11,7 +11,8 @@ There are none.
 4. Each carried total is the exact sum of the items before it, and the next page opens with it.
 5. Nothing in the shipment is lost: what overflows is printed elsewhere, and a reference says where.
 6. What goes on the blank forms is exactly what the preview shows in the boxes.
-7. An item isn't refused for the first page's narrower columns when a continuation sheet can hold it.
+7. An item isn't refused for the first page's narrower columns when a continuation sheet can hold
+   it.
 8. A shipment that printed with an earlier version prints exactly as it did.
 
 ## Other rules
@@ -27,8 +28,8 @@ There are none.
 - An object whose "text" is blank, with no codes, is a blank value. A "text" that's null is refused.
 - A line ends at its last space, in Chinese too. One with no space in it may break beside any
   Chinese, Japanese or Korean character.
-- An item or a note is only moved for width if what it would put on the first page is too wide, which
-  includes the reference below a split one. Nothing is moved back to a first page that's wider.
+- An item or a note is only moved for width if what it would put on the first page is too wide,
+  which includes the reference below a split one. Nothing is moved back to a wider first page.
 - Outside the item area, a code that's too wide is refused if it lands in the box. If it only comes
   after the box has overflowed, it just has to fit the note.
 - Text keeps its line breaks, and loses its blank lines and extra spaces. A no-break space holds two

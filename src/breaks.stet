@@ -98,7 +98,7 @@ fn find_break(text: Str, ties: [Bool], start: Size, width: Size) -> Size {
     }
 
     if at > start and not is_tied(ties, at) {
-      last_cut = at
+      if used > 0 { last_cut = at }
       if is_boundary(previous, grapheme) { last_boundary = at }
     }
 

@@ -37,6 +37,7 @@ test "Chinese breaks between characters, but not in a code or before a comma" {
 
 test "an accent at the start of a code isn't left on a line by itself" {
   expect wrapped(prose("\u{301}\u{93e}7\u{d4e}茶"), 3) == "\u{301}\u{93e}7\u{d4e}|茶"
+  expect wrapped(prose("\u{301}a7", ["7"]), 1) == "\u{301}a7"
 }
 
 test "codes keep their spaces, and don't break at them" {
