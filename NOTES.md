@@ -9,15 +9,22 @@ There are none.
    figure is never rounded.
 3. An item that fits on one page is kept together.
 4. Each carried total is the exact sum of the items before it, and the next page opens with it.
-5. Nothing in the shipment is lost: what overflows is printed elsewhere, and a reference says where.
+5. Nothing in the shipment is lost: what overflows is printed elsewhere, and a reference says where,
+   unless it just runs on in the page's next block.
 6. What goes on the blank forms is exactly what the preview shows in the boxes.
-7. An item isn't refused for the first page's narrower columns when a continuation sheet can hold
-   it.
+7. An item isn't refused for the first page's narrower columns or blocks when a continuation sheet
+   can hold it.
 8. A shipment that printed with an earlier version prints exactly as it did.
+9. No block holds parts of two items or notes.
+10. Each item's figures print exactly once. On a form with blocks, that's in the first block with its
+    number.
 
 ## Other rules
-- The item area is a table, in which each item uses as many lines as it needs. A form with a fixed
-  block of boxes for each item can't be drawn.
+- Nothing may come between `@items` and the first `@block`, not even a blank line or carets. Carets
+  below a later `@block` mark the row above them, which is in the block before.
+- A box that's filled for you, other than `item`, can't be in a block.
+- A split item takes every block down to its "continued" reference, so a block may have only its
+  number and a reference. A split is refused if that number is too wide for a later page's box.
 - Items are never reordered. So one that's too tall for a continuation sheet, and for what's left of
   the first page, is split even if an empty first page would have held it.
 - A split item counts on its first page, where its figures are printed.
@@ -45,14 +52,16 @@ There are none.
 - A figure may be negative, or in quotes, but has no exponent or commas. A blank one adds nothing.
 - The last page's carried total is printed too, and is the grand total.
 - A form that carries a column needs its `.cf` on both pages, and its `.bf` on the continuation page.
-- References and notes go in the continuation page's widest column of text, or else of codes. Notes
-  may be on the first page, if it has room.
+- In a table, references and notes go in the continuation page's widest column of text, or else of
+  codes, and a reference has its row to itself.
+- Notes may be on the first page, if it has room.
 - A note's heading names its field, unless the name looks like a code and is too wide for that
   column on either page.
 - A refusal that arises in a note names the field that the note holds.
 - In a narrow box a reference is shortened, as far as `>p.3`, `<p.2` or, for note 1, `*1`. If even
   that doesn't fit, the shipment is refused.
-- Splitting an item can take a continuation sheet with three item rows: one line and two references.
+- Splitting an item in a table can take a continuation sheet with three item rows: one line and two
+  references.
 - A box can't cover any part of a preprinted character, even the second half of a wide one.
 - A drawing can't show a square bracket, or start a row with `@`. Its last blank lines are dropped.
 - `fill` replaces an earlier preview and print, but a refused shipment leaves them as they were. If
