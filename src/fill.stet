@@ -3,7 +3,7 @@ import ./amounts
 import ./fields { Field }
 import ./flow { Part }
 import ./form as forms { Form, Slot, Template }
-import ./layout as layouts { Layout, end_row, is_in_item_area, lay_out, subject, top_row }
+import ./layout as layouts { Layout, lay_out, subject }
 import ./notes
 import ./references
 import ./sheet { Align, Imprint, Rect, Sheet, TooWide }
@@ -110,7 +110,7 @@ fn fill_item_area(layout: Layout, edit sheet: Sheet, page: Size) {
   for at, part in layout.pages[page] {
     invariant sheet.extends(old sheet)
     invariant every box in template.columns {
-      sheet.is_free(box, if at == 0 { 0 } else { end_row(layout.pages[page][at - 1]) })
+      sheet.is_free(box, if at == 0 { 0 } else { layout.pages[page][at - 1].end_block() })
     }
 
     invariant every imprint in sheet.added(old sheet) {
@@ -124,12 +124,13 @@ fn fill_item_area(layout: Layout, edit sheet: Sheet, page: Size) {
 }
 
 spec fn is_on_rows_of(imprint: Imprint, part: Part, template: Template) -> Bool {
-  template.columns.has(imprint.box) and top_row(part) <= imprint.line < end_row(part)
+  template.columns.has(imprint.box) and part.first_block <= imprint.line < part.end_block()
 }
 
 spec fn shows_part(sheet: Sheet, part: Part, template: Template) -> Bool {
-  part.excerpts.size == template.columns.size
-    and every at, box in template.columns { sheet.shows(box, part.row, part.excerpts[at].lines) }
+  part.excerpts.size == template.columns.size and every at, box in template.columns {
+    sheet.shows(box, part.first_block + part.references_above(), part.excerpts[at].lines)
+  }
 }
 
 spec fn shows_total(layout: Layout, sheet: Sheet, slot: Slot, page: Int) -> Bool {
@@ -206,8 +207,8 @@ spec fn is_slot_on(layout: Layout, slot: Slot, page: Int) -> Bool {
 
 fn fill_part(layout: Layout, edit sheet: Sheet, part: Part) {
   spec template = layout.form.template(part.page)
-  proved require is_in_item_area(part, layout.form)
-  proved require every box in template.columns { sheet.is_free(box, top_row(part)) }
+  proved require flow.is_inside_area(part, layout.areas)
+  proved require every box in template.columns { sheet.is_free(box, part.first_block) }
   claim sheet.extends(old sheet)
   claim every imprint in sheet.added(old sheet) { is_on_rows_of(imprint, part, template) }
   claim if succeeds { shows_part(sheet, part, template) }
@@ -216,11 +217,15 @@ fn fill_part(layout: Layout, edit sheet: Sheet, part: Part) {
     invariant sheet.extends(old sheet)
     invariant every imprint in sheet.added(old sheet) { is_on_rows_of(imprint, part, template) }
     invariant every later in at..template.columns.size {
-      sheet.is_free(template.columns[later], top_row(part))
+      sheet.is_free(template.columns[later], part.first_block)
     }
 
     invariant every done in 0..at {
-      sheet.shows(template.columns[done], part.row, part.excerpts[done].lines)
+      sheet.shows(
+        template.columns[done],
+        part.first_block + part.references_above(),
+        part.excerpts[done].lines,
+      )
     }
 
     fill_column(layout, edit sheet, part, at, box) catch error {
@@ -238,33 +243,35 @@ fn fill_part(layout: Layout, edit sheet: Sheet, part: Part) {
 }
 
 fn fill_column(layout: Layout, edit sheet: Sheet, part: Part, column: Size, box: Rect) {
-  proved require column < part.excerpts.size and part.excerpts[column].lines.size <= part.height
-  proved require sheet.is_free(box, top_row(part))
+  proved require column < part.excerpts.size and part.excerpts[column].lines.size <= part.blocks
+  proved require sheet.is_free(box, part.first_block)
   claim sheet.extends(old sheet)
   claim every imprint in sheet.added(old sheet) {
-    imprint.box == box and top_row(part) <= imprint.line < end_row(part)
+    imprint.box == box and part.first_block <= imprint.line < part.end_block()
   }
 
-  claim if succeeds { sheet.shows(box, part.row, part.excerpts[column].lines) }
+  claim if succeeds {
+    sheet.shows(box, part.first_block + part.references_above(), part.excerpts[column].lines)
+  }
 
   page_number = part.page + 1
   has_references = column == layout.form.description_column
   if has_references and part.is_resumed {
     reference =
       references.continued_from(subject(part.entry, layout.shipment), page_number - 1, box.width)
-    sheet.write(box, part.row - 1, reference, :left)
+    sheet.write(box, part.first_block, reference, :left)
   }
 
   write_lines(
     edit sheet,
     box,
-    part.row,
+    part.first_block + part.references_above(),
     part.excerpts[column].lines,
     layout.form.columns[column].align(),
   )
   if has_references and part.is_continued {
     reference = references.continued_on(page_number + 1, box.width)
-    sheet.write(box, part.row + part.height, reference, :left)
+    sheet.write(box, part.end_block() - 1, reference, :left)
   }
 }
 

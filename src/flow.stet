@@ -1,4 +1,7 @@
 // Decides where the pages break.
+//
+// An item area is dealt out in blocks, each with a box for every column. A table's blocks are its
+// rows.
 import ./cells
 import ./references
 import ./wrap { Excerpt, Passage }
@@ -6,26 +9,54 @@ import ./wrap { Excerpt, Passage }
 // An item or a note, with a passage for each column of the item area.
 pub data Entry { passages: List<Passage> }
 
-// The size of an item area, and of each of its columns.
-pub data Area { rows: Size, widths: List<Size> } where rows >= 1
+// How many blocks an item area has, and the size of each column's box in them.
+pub data Area { blocks: Size, widths: List<Size>, heights: List<Size> }
+  where blocks >= 1 and heights.size == widths.size and every height in heights { height >= 1 }
 
-pub data Areas { first: Area, continuation: Area, reference_column: Size }
-  where first.widths.size == continuation.widths.size and reference_column < first.widths.size
+pub data Areas { first: Area, continuation: Area, reference_column: Size, is_table: Bool }
+  where first.widths.size == continuation.widths.size
+    and reference_column < first.widths.size
+    and (not is_table or (has_rows(first) and has_rows(continuation)))
+
+fn Area.lines(self, column: Size) -> Size { @blocks * @heights[column] }
+
+fn has_rows(area: Area) -> Bool { area.heights.all(height => height == 1) }
 
 fn Areas.on(self, page: Size) -> read Area {
   if page == 0 { @first } else { @continuation }
 }
 
-// As much of an entry as goes on one page. Its lines take `height` rows of the item area, from
-// `row`. The row above a resumed part, and the one below a continued part, is kept for a reference.
+// How many lines a column has from `block` to the end of the page, beside that many references.
+fn Areas.room(self, column: Size, page: Size, block: Size, reference_count: Size) -> Int {
+  area = @on(page)
+  (area.blocks - block) * area.heights[column] - @lines_lost(column, reference_count)
+}
+
+// A reference takes a whole row of a table. In a block, it only takes a line of its own column.
+pub fn Areas.lines_lost(self, column: Size, reference_count: Size) -> Size {
+  if @is_table or column == @reference_column { reference_count } else { 0 }
+}
+
+// As much of an entry as goes on one page, where it takes `blocks` blocks from `first_block`. The
+// first line of a resumed part, and the last of a continued part, is kept for a reference.
 pub data Part {
   entry: Size,
   page: Size,
-  row: Size,
-  height: Size,
+  first_block: Size,
+  blocks: Size,
   excerpts: List<Excerpt>,
   is_resumed: Bool,
   is_continued: Bool,
+}
+
+pub fn Part.end_block(self) -> Int { @first_block + @blocks }
+
+pub fn Part.references_above(self) -> Size {
+  if @is_resumed { 1 } else { 0 }
+}
+
+pub fn Part.references_below(self) -> Size {
+  if @is_continued { 1 } else { 0 }
 }
 
 // An entry has to be split, but a continuation sheet has no room for it beside its references.
@@ -64,7 +95,7 @@ pub fn paginate(entries: [Entry], areas: Areas) -> List<Part> {
     every part in result {
       if part.is_resumed or part.is_continued {
         part.entry < entries.size and any at, passage in entries[part.entry].passages {
-          passage.excerpt(0, areas.continuation.widths[at], areas.continuation.rows).end
+          passage.excerpt(0, areas.continuation.widths[at], areas.continuation.lines(at)).end
             < passage.text.size
         }
       }
@@ -87,7 +118,7 @@ pub fn paginate(entries: [Entry], areas: Areas) -> List<Part> {
   claim if fails NoRoom { entry } {
     entry < entries.size
       and not fits_one_sheet(entries[entry], areas)
-      and areas.continuation.rows < 3
+      and is_too_short_to_split(areas)
   }
 
   var parts = List<Part>()
@@ -95,13 +126,9 @@ pub fn paginate(entries: [Entry], areas: Areas) -> List<Part> {
     // Placing an entry adds no part to the earlier ones, so they stay complete.
     invariant every done in 0..index { has_all_of(parts_of(parts, done), entries[done]) }
 
-    (page, row) = if parts.last() is some(last) {
-      (last.page, last.row + last.height)
-    } else {
-      (0, 0)
-    }
+    (page, block) = if parts.last() is some(last) { (last.page, last.end_block()) } else { (0, 0) }
 
-    placed = place(entry, index, areas, page, row)
+    placed = place(entry, index, areas, page, block)
     prove every other in 0..index + 1 {
       parts_of(parts + placed, other)
         == if other == index { placed } else { parts_of(parts, other) }
@@ -115,16 +142,16 @@ pub fn paginate(entries: [Entry], areas: Areas) -> List<Part> {
   parts
 }
 
-// Places an entry at the next free row, or else at the top of a new sheet.
-fn place(entry: Entry, index: Size, areas: Areas, page: Size, row: Size) -> List<Part> {
-  proved require has_every_column(entry, areas)
+// Places an entry at the next free block, or else at the top of a new sheet.
+fn place(entry: Entry, index: Size, areas: Areas, page: Size, block: Size) -> List<Part> {
+  proved require has_every_column(entry, areas) and block <= areas.on(page).blocks
 
   claim if succeeds {
     every part in result { part.entry == index and is_inside_area(part, areas) }
   }
 
   claim if succeeds {
-    runs_through(result, index, index + 1) and starts_after(result[0], page, row)
+    runs_through(result, index, index + 1) and starts_after(result[0], page, block)
   }
 
   claim if fits_one_sheet(entry, areas) {
@@ -139,7 +166,7 @@ fn place(entry: Entry, index: Size, areas: Areas, page: Size, row: Size) -> List
     every part in result {
       if part.is_resumed or part.is_continued {
         any at, passage in entry.passages {
-          passage.excerpt(0, areas.continuation.widths[at], areas.continuation.rows).end
+          passage.excerpt(0, areas.continuation.widths[at], areas.continuation.lines(at)).end
             < passage.text.size
         }
       }
@@ -152,14 +179,13 @@ fn place(entry: Entry, index: Size, areas: Areas, page: Size, row: Size) -> List
     }
   }
 
-  claim if fails NoRoom { entry: failed } { failed == index and areas.continuation.rows < 3 }
+  claim if fails NoRoom { entry: failed } { failed == index and is_too_short_to_split(areas) }
 
-  rows_left = areas.on(page).rows - row
-  starts_here = fits(entry, areas.on(page).widths, rows_left)
-    or (not fits_one_sheet(entry, areas) and rows_left >= min_split_rows)
+  starts_here = fits(entry, areas, page, block)
+    or (not fits_one_sheet(entry, areas) and can_split(areas, page, block, 0))
 
   if starts_here {
-    parts = pour(entry, index, areas, page, row)
+    parts = pour(entry, index, areas, page, block)
     needs_wider_sheet = page == 0
       and not suits_first_page(parts[0], areas)
       and is_wide_enough(areas.continuation, entry)
@@ -176,12 +202,24 @@ fn suits_first_page(part: Part, areas: Areas) -> Bool {
     and (not part.is_continued or is_within(references.continued_on(2, width), width))
 }
 
-// One line of the entry, and the reference to the rest.
-const min_split_rows = 2
+// There's room for one line of the entry, and the reference to the rest.
+fn can_split(areas: Areas, page: Size, block: Size, references_above: Size) -> Bool {
+  areas.room(areas.reference_column, page, block, references_above) >= 2
+}
 
-// Runs an entry over as many pages as it needs, from the given row.
-fn pour(entry: Entry, index: Size, areas: Areas, first_page: Size, first_row: Size) -> List<Part> {
-  proved require has_every_column(entry, areas)
+spec fn is_too_short_to_split(areas: Areas) -> Bool {
+  areas.continuation.blocks * areas.continuation.heights[areas.reference_column] < 3
+}
+
+// Runs an entry over as many pages as it needs, from the given block.
+fn pour(
+  entry: Entry,
+  index: Size,
+  areas: Areas,
+  first_page: Size,
+  first_block: Size,
+) -> List<Part> {
+  proved require has_every_column(entry, areas) and first_block < areas.on(first_page).blocks
 
   claim if succeeds {
     every part in result { part.entry == index and is_inside_area(part, areas) }
@@ -190,10 +228,10 @@ fn pour(entry: Entry, index: Size, areas: Areas, first_page: Size, first_row: Si
   claim if succeeds {
     runs_through(result, index, index + 1)
       and result[0].page == first_page
-      and result[0].row == first_row
+      and result[0].first_block == first_block
   }
 
-  claim if fits(entry, areas.on(first_page).widths, areas.on(first_page).rows - first_row) {
+  claim if fits(entry, areas, first_page, first_block) {
     succeeds and result.size == 1 and is_whole(result[0], entry)
   }
 
@@ -202,12 +240,11 @@ fn pour(entry: Entry, index: Size, areas: Areas, first_page: Size, first_row: Si
   }
 
   // `place` needs this for an entry that it moves without asking whether it fits one sheet.
-  claim if succeeds {
-    fits(entry, areas.on(first_page).widths, areas.on(first_page).rows - first_row) returns _
-  }
+  claim if succeeds { fits(entry, areas, first_page, first_block) returns _ }
 
   claim if fails NoRoom { entry: failed } {
-    failed == index and (areas.continuation.rows < 3 or areas.on(first_page).rows - first_row < 2)
+    failed == index
+      and (is_too_short_to_split(areas) or not can_split(areas, first_page, first_block, 0))
   }
 
   var parts = List<Part>(), starts = beginning(entry)
@@ -216,29 +253,16 @@ fn pour(entry: Entry, index: Size, areas: Areas, first_page: Size, first_row: Si
       every start in starts { start == 0 }
     }
 
-    invariant parts.is_empty()
-      or fits(entry, areas.on(first_page).widths, areas.on(first_page).rows - first_row) returns _
+    invariant parts.is_empty() or fits(entry, areas, first_page, first_block) returns _
     invariant every part in parts { has_its_figures(part, entry) }
     invariant every at, passage in entry.passages {
       passage.is_broken_into(lines_in(parts, at), 0, starts[at])
         and not passage.splits_code(starts[at])
     }
 
-    page = first_page + parts.size
     is_resumed = not parts.is_empty()
-    row = if is_resumed { 1 } else { first_row }
-    area = areas.on(page)
-    rows_left = area.rows - row
-
-    var excerpts = cut(entry, starts, area.widths, rows_left)
-    is_continued = rows_left == 0 or not reaches_end(excerpts, entry)
-    if is_continued {
-      if rows_left < min_split_rows { fail NoRoom { entry: index } }
-      excerpts = cut(entry, starts, area.widths, rows_left - 1)
-    }
-
-    height = max(1, excerpts.map(excerpt => excerpt.lines.size).max() else 0)
-    part = Part { entry: index, page, row, height, excerpts, is_resumed, is_continued }
+    block = if is_resumed { 0 } else { first_block }
+    part = next_part(entry, index, starts, areas, first_page + parts.size, block, is_resumed)
     prove every at, passage in entry.passages {
       passage.is_broken_into(lines_in(parts + [part], at), 0, part.excerpts[at].end)
     } by {
@@ -252,31 +276,74 @@ fn pour(entry: Entry, index: Size, areas: Areas, first_page: Size, first_row: Si
     }
 
     starts = part.excerpts.map(excerpt => excerpt.end)
+    is_last = not part.is_continued
     parts.push(part)
-    if not is_continued { return parts }
+    if is_last { return parts }
   }
+}
+
+// Takes as much of the entry as the page has room for, from each column's byte in `starts`.
+fn next_part(
+  entry: Entry,
+  index: Size,
+  starts: [Size],
+  areas: Areas,
+  page: Size,
+  block: Size,
+  is_resumed: Bool,
+) -> Part {
+  above = if is_resumed { 1 } else { 0 }
+  var excerpts = cut(entry, starts, areas, page, block, reference_count: above)
+  is_continued = not reaches_end(excerpts, entry)
+  if is_continued {
+    if not can_split(areas, page, block, above) { fail NoRoom { entry: index } }
+    excerpts = cut(entry, starts, areas, page, block, reference_count: above + 1)
+  }
+
+  blocks = if is_continued {
+    areas.on(page).blocks - block
+  } else {
+    count_blocks(excerpts, areas, page, above)
+  }
+
+  Part { entry: index, page, first_block: block, blocks, excerpts, is_resumed, is_continued }
+}
+
+// As many as the longest excerpt needs. Even an entry that's all blank takes a block.
+fn count_blocks(excerpts: [Excerpt], areas: Areas, page: Size, reference_count: Size) -> Size {
+  var blocks = 1
+  for at, excerpt in excerpts {
+    lines = excerpt.lines.size + areas.lines_lost(at, reference_count)
+    blocks = max(blocks, lines.ceil_div(areas.on(page).heights[at]))
+  }
+
+  blocks
 }
 
 fn fits_one_sheet(entry: Entry, areas: Areas) -> Bool {
   proved require has_every_column(entry, areas)
 
-  // Each column, wrapped to its width on a continuation sheet, takes no more rows than that has.
+  // Each column, wrapped to its width on a continuation sheet, takes no more lines than that has.
   claim result == every at, passage in entry.passages {
-    passage.excerpt(0, areas.continuation.widths[at], areas.continuation.rows).end
+    passage.excerpt(0, areas.continuation.widths[at], areas.continuation.lines(at)).end
       == passage.text.size
   }
 
-  fits(entry, areas.continuation.widths, areas.continuation.rows)
+  fits(entry, areas, page: 1, block: 0)
 }
 
-// Even an entry that's all blank takes a row.
-fn fits(entry: Entry, widths: [Size], rows: Int) -> Bool {
-  rows >= 1 and reaches_end(cut(entry, beginning(entry), widths, rows), entry)
+fn fits(entry: Entry, areas: Areas, page: Size, block: Size) -> Bool {
+  block < areas.on(page).blocks
+    and reaches_end(cut(entry, beginning(entry), areas, page, block, reference_count: 0), entry)
 }
 
 // However many pages the entry took, each of its lines would be within its column.
 fn is_wide_enough(area: Area, entry: Entry) -> Bool {
-  are_within(cut(entry, beginning(entry), area.widths, Size.largest()), area.widths)
+  excerpts = List.filled_by(
+    entry.passages.size,
+    at => entry.passages[at].excerpt(0, area.widths[at], Size.largest()),
+  )
+  are_within(excerpts, area.widths)
 }
 
 fn are_within(excerpts: [Excerpt], widths: [Size]) -> Bool {
@@ -288,11 +355,23 @@ fn is_within(line: Str, width: Size) -> Bool { cells.from_text(line).size <= wid
 
 fn beginning(entry: Entry) -> List<Size> { List.filled(entry.passages.size, 0) }
 
-// Takes up to `rows` lines from each column, beginning at its byte in `starts`.
-fn cut(entry: Entry, starts: [Size], widths: [Size], rows: Size) -> List<Excerpt> {
+// Takes as many lines as each column has room for, beginning at its byte in `starts`.
+fn cut(
+  entry: Entry,
+  starts: [Size],
+  areas: Areas,
+  page: Size,
+  block: Size,
+  reference_count: Size,
+) -> List<Excerpt> {
+  widths = areas.on(page).widths
   List.filled_by(
     entry.passages.size,
-    at => entry.passages[at].excerpt(starts[at], widths[at], rows),
+    at => entry.passages[at].excerpt(
+      starts[at],
+      widths[at],
+      areas.room(at, page, block, reference_count),
+    ),
   )
 }
 
@@ -329,12 +408,16 @@ pub spec fn has_every_column(entry: Entry, areas: Areas) -> Bool {
   entry.passages.size == areas.first.widths.size
 }
 
-// The part's lines and its references are all within the page's item area.
+// The part's blocks are in the page's item area, and hold its lines and its references.
 pub spec fn is_inside_area(part: Part, areas: Areas) -> Bool {
-  rows = if part.page == 0 { areas.first.rows } else { areas.continuation.rows }
-  part.row >= (if part.is_resumed { 1 } else { 0 })
-    and part.row + part.height + (if part.is_continued { 1 } else { 0 }) <= rows
-    and every excerpt in part.excerpts { excerpt.lines.size <= part.height }
+  area = areas.on(part.page)
+  part.blocks >= 1
+    and part.first_block + part.blocks <= area.blocks
+    and part.excerpts.size == area.heights.size
+    and every at, excerpt in part.excerpts {
+      excerpt.lines.size + areas.lines_lost(at, part.references_above() + part.references_below())
+        <= part.blocks * area.heights[at]
+    }
 }
 
 spec fn is_whole(part: Part, entry: Entry) -> Bool {
@@ -359,12 +442,13 @@ pub spec fn follows(part: Part, before: Part) -> Bool {
     and if before.is_continued {
       part.entry == before.entry and part.page == before.page + 1
     } else {
-      part.entry == before.entry + 1 and starts_after(part, before.page, before.row + before.height)
+      part.entry == before.entry + 1 and starts_after(part, before.page, before.end_block())
     }
 }
 
-spec fn starts_after(part: Part, page: Int, row: Int) -> Bool {
-  (part.page == page and part.row == row) or (part.page == page + 1 and part.row == 0)
+spec fn starts_after(part: Part, page: Int, block: Int) -> Bool {
+  (part.page == page and part.first_block == block)
+    or (part.page == page + 1 and part.first_block == 0)
 }
 
 proof fn parts_of_next_entry(parts: [Part], placed: [Part], index: Int, other: Int) {

@@ -1,8 +1,9 @@
 fn areas_of(first_rows: Size, later_rows: Size, later_width: Size = 4) -> Areas {
   Areas {
-    first: Area { rows: first_rows, widths: [4] },
-    continuation: Area { rows: later_rows, widths: [later_width] },
+    first: Area { blocks: first_rows, widths: [4], heights: [1] },
+    continuation: Area { blocks: later_rows, widths: [later_width], heights: [1] },
     reference_column: 0,
+    is_table: true,
   }
 }
 
@@ -11,9 +12,13 @@ fn entry_of(words: Size) -> Entry {
   Entry { passages: [wrap.prose(List.filled_by(words, at => "w{at.zero_pad(2)}").join(" "))] }
 }
 
-// Gives each part's entry, page, row and height.
+fn Part.row(self) -> Size { @first_block + @references_above() }
+fn Part.height(self) -> Size { @blocks - @references_above() - @references_below() }
+
+// Gives each part's entry and page, and the row and height of what's between its references.
 fn plan(heights: [Size], areas: Areas) -> List<(Size, Size, Size, Size)> {
-  paginate(heights.map(entry_of), areas).map(part => (part.entry, part.page, part.row, part.height))
+  paginate(heights.map(entry_of), areas)
+    .map(part => (part.entry, part.page, part.row(), part.height()))
 }
 
 test "items fill a page exactly, and one that doesn't fit moves whole" {
@@ -64,10 +69,10 @@ fn deal_lines(items: [Item], first_rows: Int, later: Area) -> List<(Int, Int, Te
 
     for line, word in words {
       overflows = row + item.height - line > rows
-      if (moves and line == 0) or (overflows and (item.height <= later.rows or row + 2 > rows)) {
+      if (moves and line == 0) or (overflows and (item.height <= later.blocks or row + 2 > rows)) {
         page += 1
         row = if line == 0 { 0 } else { 1 }
-        rows = later.rows
+        rows = later.blocks
       }
 
       dealt.push((page, row, word))
@@ -88,8 +93,51 @@ test "every line lands where a simple model puts it" (
   entries = items.map(item => Entry { passages: [wrap.prose(item.words().join(" "))] })
   var placed = List<(Int, Int, Text)>()
   for part in paginate(entries, areas) {
-    for at, line in part.excerpts[0].lines { placed.push((part.page, part.row + at, line)) }
+    for at, line in part.excerpts[0].lines { placed.push((part.page, part.row() + at, line)) }
   }
 
   expect placed == deal_lines(items, first_rows, areas.continuation)
+}
+
+// Each entry is its lines of description and of codes, whose boxes are 2 lines and 1 line high.
+// Gives each part's page, first block and number of blocks, and its lines of each.
+fn plan_blocks(
+  entries: [(Size, Size)],
+  first_height: Size = 2,
+) -> List<(Size, Size, Size, Int, Int)> {
+  areas = Areas {
+    first: Area { blocks: 1, widths: [4, 4], heights: [first_height, 1] },
+    continuation: Area { blocks: 3, widths: [4, 4], heights: [2, 1] },
+    reference_column: 0,
+    is_table: false,
+  }
+
+  both = entries.map(((text, codes)) => Entry {
+    passages: entry_of(text).passages + entry_of(codes).passages,
+  })
+
+  paginate(both, areas).map(part => {
+    (
+      part.page,
+      part.first_block,
+      part.blocks,
+      part.excerpts[0].lines.size,
+      part.excerpts[1].lines.size,
+    )
+  })
+}
+
+test "an item takes as many blocks as its longest value needs, or else moves whole" {
+  expect plan_blocks([(2, 1), (3, 1), (0, 0)])
+    == [(0, 0, 1, 2, 1), (1, 0, 2, 3, 1), (1, 2, 1, 0, 0)]
+  expect plan_blocks([(1, 2), (6, 3)]) == [(1, 0, 2, 1, 2), (2, 0, 3, 6, 3)]
+}
+
+test "in blocks, a reference takes a line from the description alone" {
+  expect plan_blocks([(7, 5)]) == [(0, 0, 1, 1, 1), (1, 0, 3, 4, 3), (2, 0, 2, 2, 1)]
+  expect plan_blocks([(2, 4)]) == [(0, 0, 1, 1, 1), (1, 0, 3, 1, 3)]
+}
+
+test "a split item starts on the next page if only one line of description is free" {
+  expect plan_blocks([(1, 4)], first_height: 1) == [(1, 0, 3, 1, 3), (2, 0, 1, 0, 1)]
 }

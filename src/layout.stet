@@ -13,6 +13,7 @@ import ./wrap { Passage }
 pub type Layout {
   pub readonly form: read Form,
   pub readonly shipment: read Shipment,
+  pub readonly areas: Areas,
   pub readonly noted: List<Field>,       // The field that each note holds.
   pub readonly note_pages: List<Size>,   // The page on which each note starts.
   pub readonly pages: List<List<Part>>,  // What goes in each page's item area.
@@ -24,7 +25,8 @@ pub type Layout {
   }
 
   claim are_by_page(@pages)
-  claim every part in all_parts(@pages) { is_in_item_area(part, @form) }
+  claim are_areas_of(@areas, @form)
+  claim every part in all_parts(@pages) { flow.is_inside_area(part, @areas) }
 
   // Each value outside the item area has a box on one of the pages.
   claim every slot in @form.continuation.slots {
@@ -58,20 +60,17 @@ spec fn has_box_for(field: Field, form: Form, page_count: Int) -> Bool {
     or (page_count > 1 and any slot in form.continuation.slots { slot.content == :field(field) })
 }
 
-pub spec fn is_in_item_area(part: Part, form: Form) -> Bool {
-  part.excerpts.size == form.columns.size
-    and (every excerpt in part.excerpts { excerpt.lines.size <= part.height })
-    and 0 <= top_row(part)
-    and end_row(part) <= form.template(part.page).columns[0].height
+spec fn are_areas_of(areas: Areas, form: Form) -> Bool {
+  is_area_of(areas.first, form.first)
+    and is_area_of(areas.continuation, form.continuation)
+    and areas.reference_column == form.description_column
+    and areas.is_table
 }
 
-// A part's rows, with those of its references, run from `top_row` up to `end_row`.
-pub spec fn top_row(part: Part) -> Int {
-  part.row - (if part.is_resumed { 1 } else { 0 })
-}
-
-pub spec fn end_row(part: Part) -> Int {
-  part.row + part.height + (if part.is_continued { 1 } else { 0 })
+spec fn is_area_of(area: Area, template: Template) -> Bool {
+  area.widths.size == template.columns.size and every at, column in template.columns {
+    area.blocks == column.height and area.widths[at] == column.width
+  }
 }
 
 pub spec fn is_numbers(column: Column) -> Bool {
@@ -165,6 +164,7 @@ pub fn lay_out(form: Form, shipment: Shipment, take noted: List<Field>) -> Layou
     first: item_area(form.first),
     continuation: item_area(form.continuation),
     reference_column: form.description_column,
+    is_table: true,
   }
 
   parts = flow.paginate(entries, areas) catch error {
@@ -181,7 +181,7 @@ pub fn lay_out(form: Form, shipment: Shipment, take noted: List<Field>) -> Layou
 
   var details = Map<Text, Passage>()
   for name, value in shipment.details { details[name] = value.passage() }
-  Layout { form, shipment, noted, note_pages, pages: page_parts, balances, details }
+  Layout { form, shipment, areas, noted, note_pages, pages: page_parts, balances, details }
 }
 
 spec fn lines_of(pages: [List<Part>], entry: Int, column: Int) -> [Text] {
@@ -306,7 +306,11 @@ spec fn items_on(pages: [List<Part>], item_count: Int) -> Int {
 }
 
 fn item_area(template: Template) -> Area {
-  Area { rows: template.columns[0].height, widths: template.columns.map(column => column.width) }
+  Area {
+    blocks: template.columns[0].height,
+    widths: template.columns.map(column => column.width),
+    heights: List.filled(template.columns.size, 1),
+  }
 }
 
 pub fn Layout.detail(self, field: Field) -> read Passage {
