@@ -8,24 +8,37 @@ pub data FormError { line: Size, message: Text }
 
 pub data NamedBox { name: Text, line: Size, rect: Rect }
 
-// Each of the columns is as tall as the item area.
+// A box for each column, by row and then from the left, in the rows from `top` up to `bottom`.
+pub data Block { top: Size, bottom: Size, boxes: List<NamedBox> }
+
+// `boxes` are those outside the item area. A table has a block for each of its rows.
 pub type Drawing {
   pub readonly preprinted: List<List<Cell>>,
   pub readonly boxes: List<NamedBox>,
-  pub readonly columns: List<NamedBox>,
+  pub readonly blocks: List<Block>,
 }
-  // No box or column lies over preprinted text, or over another.
-  claim are_on_blank_paper(@boxes, @preprinted) and are_on_blank_paper(@columns, @preprinted)
-  claim are_apart(@boxes) and are_apart(@columns)
-  claim every box in @boxes {
-    every column in @columns { box.rect.is_apart_from(column.rect) }
+  // No box lies over preprinted text, or over another.
+  claim are_on_blank_paper(@boxes, @preprinted) and are_apart(@boxes)
+  claim every block in @blocks {
+    are_on_blank_paper(block.boxes, @preprinted) and are_apart(block.boxes)
   }
 
-  // The columns stand side by side.
-  claim not @columns.is_empty()
-  claim every column in @columns {
-    column.rect.top == @columns[0].rect.top and column.rect.height == @columns[0].rect.height
+  // The blocks stand one below another, and each has its rows to itself.
+  claim not @blocks.is_empty() and are_in_order(@blocks)
+  claim every block in @blocks {
+    (every box in block.boxes {
+      block.top <= box.rect.top and box.rect.top + box.rect.height <= block.bottom
+    })
+      and every box in @boxes {
+        box.rect.top + box.rect.height <= block.top or block.bottom <= box.rect.top
+      }
   }
+
+pub spec fn are_in_order(blocks: [Block]) -> Bool {
+  every i in 0..blocks.size {
+    every j in 0..i { blocks[j].bottom <= blocks[i].top }
+  }
+}
 
 // The rows that have been read so far, and the boxes in them.
 type Sketch { preprinted: List<List<Cell>> = [], boxes: List<NamedBox> = [] }
@@ -211,7 +224,16 @@ fn Sketch.find_columns(self, top: Size, bottom: Size) -> Drawing? {
 
   if columns.is_empty() { return none }
   columns.sort_by(column => column.rect.left)
-  Drawing { preprinted, boxes, columns }
+  Drawing {
+    preprinted,
+    boxes,
+    blocks: List.filled_by(bottom - top, row => table_row(columns, top + row)),
+  }
+}
+
+fn table_row(columns: [NamedBox], top: Size) -> Block {
+  boxes = columns.map(column => NamedBox { ..column, rect: Rect { ..column.rect, top, height: 1 } })
+  Block { top, bottom: top + 1, boxes }
 }
 
 // Checks that the paper under a box is blank, and lengthens any row that stops short of it.

@@ -9,6 +9,19 @@ fn measured(box: NamedBox) -> Text {
   "{box.name} {box.rect.width}x{box.rect.height} at {box.rect.left},{box.rect.top}"
 }
 
+// Puts a table's rows back together.
+fn Drawing.columns(self) -> List<NamedBox> {
+  var columns = @blocks[0].boxes
+  for row in @blocks[1..] {
+    for at, box in row.boxes {
+      expect box.name == columns[at].name and is_directly_above(columns[at].rect, box.rect)
+      columns[at].rect.height += box.rect.height
+    }
+  }
+
+  columns
+}
+
 test "boxes are measured in cells, and rubbed off the paper" {
   drawing = drawn("""
     发货 [sender  ]|  | |
@@ -25,13 +38,13 @@ test "boxes are measured in cells, and rubbed off the paper" {
     """)
   expect drawing.boxes.map(measured)
     == ["sender 10x2 at 5,0", "origin 2x1 at 16,0", "urgent 1x1 at 19,0"]
-  expect drawing.columns.map(measured) == ["item 2x3 at 1,2", "goods 9x3 at 4,2"]
+  expect drawing.columns().map(measured) == ["item 2x3 at 1,2", "goods 9x3 at 4,2"]
   expect drawing.preprinted.map(row => cells.to_text(row))
     == ["发货           |  | |", "               |", "|  |         |", "|  |         |", ""]
 }
 
 test "one line of carets can mark several boxes" {
-  expect drawn("@items\n|\n@^ a ^^ b\n@end").columns.map(measured)
+  expect drawn("@items\n|\n@^ a ^^ b\n@end").columns().map(measured)
     == ["a 1x1 at 1,0", "b 2x1 at 5,0"]
 }
 

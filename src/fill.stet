@@ -8,6 +8,7 @@ import ./notes
 import ./references
 import ./sheet { Align, Imprint, Rect, Sheet, TooWide }
 import ./shipment { Refusal, Shipment }
+import ./stack as stacks { Stack }
 
 // A page as it will look, and the characters that the printer adds to make it so.
 pub data Page { preview: Text, print: Text }
@@ -32,12 +33,12 @@ fn fill_page(layout: Layout, page: Size) -> Sheet {
   proved require page < layout.pages.size
   spec template_due = layout.form.template(page)
 
-  // All of the ink is in the boxes and columns of this page of the form. In the item area, it's on
-  // the rows of this page's parts.
+  // All of the ink is in the boxes and columns of this page of the form. In the item area, it's in
+  // the blocks of this page's parts.
   claim if succeeds {
     result.preprinted == template_due.preprinted and every imprint in result.imprints {
       (any slot in template_due.slots { imprint.box == slot.rect })
-        or any part in layout.pages[page] { is_on_rows_of(imprint, part, template_due) }
+        or any part in layout.pages[page] { is_in_blocks_of(imprint, part, template_due) }
     }
   }
 
@@ -54,9 +55,9 @@ fn fill_page(layout: Layout, page: Size) -> Sheet {
     every slot in template_due.slots { result.shows(slot.rect, 0, slot_lines(layout, slot, page)) }
   }
 
-  // Each part's lines are in their columns, on its rows.
+  // Each part's lines are in their columns, from the top of its first block.
   claim if succeeds {
-    every part in layout.pages[page] { shows_part(result, part, template_due) }
+    every part in layout.pages[page] { shows_part(layout, result, part) }
   }
 
   template = layout.form.template(page)
@@ -99,38 +100,51 @@ fn fill_slots(layout: Layout, edit sheet: Sheet, page: Size) {
 fn fill_item_area(layout: Layout, edit sheet: Sheet, page: Size) {
   spec template = layout.form.template(page)
   proved require page < layout.pages.size
-    and every box in template.columns { sheet.is_free(box, 0) }
+    and every stack in template.columns { stack.is_free(sheet, 0, 0) }
   claim sheet.extends(old sheet)
   claim if succeeds {
     (every imprint in sheet.added(old sheet) {
-      any part in layout.pages[page] { is_on_rows_of(imprint, part, template) }
-    }) and every part in layout.pages[page] { shows_part(sheet, part, template) }
+      any part in layout.pages[page] { is_in_blocks_of(imprint, part, template) }
+    }) and every part in layout.pages[page] { shows_part(layout, sheet, part) }
   }
 
   for at, part in layout.pages[page] {
     invariant sheet.extends(old sheet)
-    invariant every box in template.columns {
-      sheet.is_free(box, if at == 0 { 0 } else { layout.pages[page][at - 1].end_block() })
+    invariant every stack in template.columns {
+      stack.is_free(sheet, if at == 0 { 0 } else { layout.pages[page][at - 1].end_block() }, 0)
     }
 
     invariant every imprint in sheet.added(old sheet) {
-      any placed in layout.pages[page] { is_on_rows_of(imprint, placed, template) }
+      any placed in layout.pages[page] { is_in_blocks_of(imprint, placed, template) }
     }
 
-    invariant every done in 0..at { shows_part(sheet, layout.pages[page][done], template) }
+    invariant every done in 0..at { shows_part(layout, sheet, layout.pages[page][done]) }
 
     fill_part(layout, edit sheet, part)
   }
 }
 
-spec fn is_on_rows_of(imprint: Imprint, part: Part, template: Template) -> Bool {
-  template.columns.has(imprint.box) and part.first_block <= imprint.line < part.end_block()
+spec fn is_in_blocks_of(imprint: Imprint, part: Part, template: Template) -> Bool {
+  any stack in template.columns { is_in_boxes_of(imprint, part, stack) }
 }
 
-spec fn shows_part(sheet: Sheet, part: Part, template: Template) -> Bool {
-  part.excerpts.size == template.columns.size and every at, box in template.columns {
-    sheet.shows(box, part.first_block + part.references_above(), part.excerpts[at].lines)
+spec fn is_in_boxes_of(imprint: Imprint, part: Part, stack: Stack) -> Bool {
+  any block, box in stack.boxes {
+    imprint.box == box and part.first_block <= block < part.end_block()
   }
+}
+
+spec fn shows_part(layout: Layout, sheet: Sheet, part: Part) -> Bool {
+  part.excerpts.size == layout.form.columns.size
+    and every column in 0..part.excerpts.size { shows_excerpt(layout, sheet, part, column) }
+}
+
+spec fn shows_excerpt(layout: Layout, sheet: Sheet, part: Part, column: Size) -> Bool {
+  require column < part.excerpts.size and column < layout.form.columns.size
+
+  stack = layout.form.template(part.page).columns[column]
+  first_line = layout.areas.lines_lost(column, part.references_above())
+  stack.shows(sheet, part.first_block, first_line, part.excerpts[column].lines)
 }
 
 spec fn shows_total(layout: Layout, sheet: Sheet, slot: Slot, page: Int) -> Bool {
@@ -208,70 +222,57 @@ spec fn is_slot_on(layout: Layout, slot: Slot, page: Int) -> Bool {
 fn fill_part(layout: Layout, edit sheet: Sheet, part: Part) {
   spec template = layout.form.template(part.page)
   proved require flow.is_inside_area(part, layout.areas)
-  proved require every box in template.columns { sheet.is_free(box, part.first_block) }
+  proved require every stack in template.columns { stack.is_free(sheet, part.first_block, 0) }
   claim sheet.extends(old sheet)
-  claim every imprint in sheet.added(old sheet) { is_on_rows_of(imprint, part, template) }
-  claim if succeeds { shows_part(sheet, part, template) }
+  claim every imprint in sheet.added(old sheet) { is_in_blocks_of(imprint, part, template) }
+  claim if succeeds { shows_part(layout, sheet, part) }
 
-  for at, box in layout.form.template(part.page).columns {
+  for at, column in layout.form.columns {
     invariant sheet.extends(old sheet)
-    invariant every imprint in sheet.added(old sheet) { is_on_rows_of(imprint, part, template) }
+    invariant every imprint in sheet.added(old sheet) { is_in_blocks_of(imprint, part, template) }
     invariant every later in at..template.columns.size {
-      sheet.is_free(template.columns[later], part.first_block)
+      template.columns[later].is_free(sheet, part.first_block, 0)
     }
 
-    invariant every done in 0..at {
-      sheet.shows(
-        template.columns[done],
-        part.first_block + part.references_above(),
-        part.excerpts[done].lines,
-      )
-    }
+    invariant every done in 0..at { shows_excerpt(layout, sheet, part, done) }
 
-    fill_column(layout, edit sheet, part, at, box) catch error {
+    fill_column(layout, edit sheet, part, at) catch error {
       if layouts.noted_name(part.entry, layout.shipment, layout.noted) is some(name) {
         fail too_wide(name, part.page, error, box: "the space for its overflow")
       }
 
-      fail too_wide(
-        "{subject(part.entry, layout.shipment)}, {layout.form.columns[at].name()}",
-        part.page,
-        error,
-      )
+      fail too_wide("{subject(part.entry, layout.shipment)}, {column.name()}", part.page, error)
     }
   }
 }
 
-fn fill_column(layout: Layout, edit sheet: Sheet, part: Part, column: Size, box: Rect) {
-  proved require column < part.excerpts.size and part.excerpts[column].lines.size <= part.blocks
-  proved require sheet.is_free(box, part.first_block)
+fn fill_column(layout: Layout, edit sheet: Sheet, part: Part, column: Size) {
+  proved require flow.is_inside_area(part, layout.areas) and column < layout.form.columns.size
+  spec boxes = layout.form.template(part.page).columns[column]
+  proved require boxes.is_free(sheet, part.first_block, 0)
   claim sheet.extends(old sheet)
-  claim every imprint in sheet.added(old sheet) {
-    imprint.box == box and part.first_block <= imprint.line < part.end_block()
-  }
+  claim every imprint in sheet.added(old sheet) { is_in_boxes_of(imprint, part, boxes) }
+  claim if succeeds { shows_excerpt(layout, sheet, part, column) }
 
-  claim if succeeds {
-    sheet.shows(box, part.first_block + part.references_above(), part.excerpts[column].lines)
-  }
-
+  stack = layout.form.template(part.page).columns[column]
   page_number = part.page + 1
   has_references = column == layout.form.description_column
   if has_references and part.is_resumed {
     reference =
-      references.continued_from(subject(part.entry, layout.shipment), page_number - 1, box.width)
-    sheet.write(box, part.first_block, reference, :left)
+      references.continued_from(subject(part.entry, layout.shipment), page_number - 1, stack.width)
+    stack.write(edit sheet, part.first_block, 0, [reference], :left)
   }
 
-  write_lines(
+  stack.write(
     edit sheet,
-    box,
-    part.first_block + part.references_above(),
+    part.first_block,
+    layout.areas.lines_lost(column, part.references_above()),
     part.excerpts[column].lines,
     layout.form.columns[column].align(),
   )
   if has_references and part.is_continued {
-    reference = references.continued_on(page_number + 1, box.width)
-    sheet.write(box, part.end_block() - 1, reference, :left)
+    reference = references.continued_on(page_number + 1, stack.width)
+    stack.write(edit sheet, part.first_block, part.blocks * stack.height - 1, [reference], :left)
   }
 }
 

@@ -1,8 +1,9 @@
 // A form: its two drawn pages, and what goes in each of their boxes.
 import ./cells { Cell }
-import ./drawing { Drawing, FormError, Line, NamedBox }
+import ./drawing { Block, Drawing, FormError, Line, NamedBox }
 import ./fields { Field }
 import ./sheet { Align, Rect }
+import ./stack { Stack }
 
 // References and notes are printed in `description_column`.
 pub type Form {
@@ -23,27 +24,29 @@ pub type Form {
 pub type Template {
   pub readonly preprinted: List<List<Cell>>,
   pub readonly slots: List<Slot>,
-  pub readonly columns: List<Rect>,
+  pub readonly columns: List<Stack>,
 }
   // No box or column lies over preprinted text, or over another.
   claim every slot in @slots { slot.rect.height > 0 and slot.rect.is_blank_on(@preprinted) }
-  claim every column in @columns { column.height > 0 and column.is_blank_on(@preprinted) }
+  claim every column in @columns {
+    every box in column.boxes { box.is_blank_on(@preprinted) }
+  }
   claim every i in 0..@slots.size {
     every j in 0..@slots.size { i == j or @slots[i].rect.is_apart_from(@slots[j].rect) }
   }
 
   claim every i in 0..@columns.size {
-    every j in 0..@columns.size { i == j or @columns[i].is_apart_from(@columns[j]) }
+    every j in 0..@columns.size {
+      i == j or every box in @columns[j].boxes { @columns[i].is_apart_from(box) }
+    }
   }
 
   claim every slot in @slots {
-    every column in @columns { slot.rect.is_apart_from(column) }
+    every column in @columns { column.is_apart_from(slot.rect) }
   }
 
-  // The columns stand side by side.
-  claim every column in @columns {
-    column.top == @columns[0].top and column.height == @columns[0].height
-  }
+  // Every block has a box for every column.
+  claim every column in @columns { column.boxes.size == @columns[0].boxes.size }
 
 pub type Column = item_number | field(Field)
 
@@ -121,11 +124,11 @@ pub fn read(text: Str) -> Form {
   declared = fields.read(lines[..first_at])
   first = drawing.read(lines[first_at], lines[first_at + 1..later_at])
   later = drawing.read(lines[later_at], lines[later_at + 1..])
-  check_columns(first, later)
-  check_columns(later, first)
+  check_columns(first.blocks[0], later.blocks[0])
+  check_columns(later.blocks[0], first.blocks[0])
 
-  columns = later.columns.map(box => read_column(box, declared))
-  description_column = choose_description_column(columns, later)
+  columns = later.blocks[0].boxes.map(box => read_column(box, declared))
+  description_column = choose_description_column(columns, later.blocks[0])
     else fail lines[later_at].error("the item area needs a column of text or codes")
 
   form = Form {
@@ -144,19 +147,19 @@ fn find_heading(lines: [Line], heading: Str) -> Size {
     else fail FormError { line: max(lines.size, 1), message: "the form has no {heading} page" }
 }
 
-fn check_columns(page: Drawing, other: Drawing) {
+fn check_columns(block: Block, other: Block) {
   claim if succeeds {
-    every i in 0..page.columns.size {
-      every j in 0..i { page.columns[i].name != page.columns[j].name }
+    every i in 0..block.boxes.size {
+      every j in 0..i { block.boxes[i].name != block.boxes[j].name }
     }
   }
 
-  for at, column in page.columns {
-    if page.columns[..at].any(box => box.name == column.name) {
+  for at, column in block.boxes {
+    if block.boxes[..at].any(box => box.name == column.name) {
       fail column.error("is in the item area twice")
     }
 
-    if not other.columns.any(box => box.name == column.name) {
+    if not other.boxes.any(box => box.name == column.name) {
       fail column.error("is missing from the other page's item area")
     }
   }
@@ -190,13 +193,13 @@ fn declared_field(box: NamedBox, declared: Map<Text, Field>) -> Field {
 }
 
 // The widest column of text, or if there's none, of codes.
-fn choose_description_column(columns: [Column], page: Drawing) -> Size? {
+fn choose_description_column(columns: [Column], block: Block) -> Size? {
   claim if result is some(at) { at < columns.size }
 
   for kind in [fields.Kind.text, fields.Kind.code] {
     widths = List.filled_by(columns.size, at => {
       if columns[at] is :field(field) and field.kind == kind {
-        page.columns[at].rect.width
+        block.boxes[at].rect.width
       } else {
         0
       }
@@ -228,9 +231,8 @@ fn bind(page: Drawing, columns: [Column], declared: Map<Text, Field>) -> Templat
   }
 
   claim if succeeds {
-    result.columns.size == columns.size and every at, column in columns {
-      any box in page.columns { box.name == column.name() and box.rect == result.columns[at] }
-    }
+    result.columns.size == columns.size
+      and every at, column in columns { is_drawn_as(result.columns[at], column.name(), page) }
   }
 
   Template {
@@ -244,10 +246,20 @@ fn bind(page: Drawing, columns: [Column], declared: Map<Text, Field>) -> Templat
   }
 }
 
-fn find_column(page: Drawing, name: Str) -> Rect {
-  box = page.columns.first_where(column => column.name == name)
-    else panic("both pages have every column")
-  box.rect
+spec fn is_drawn_as(column: Stack, name: Str, page: Drawing) -> Bool {
+  column.boxes.size == page.blocks.size and every at, block in page.blocks {
+    any box in block.boxes { box.name == name and box.rect == column.boxes[at] }
+  }
+}
+
+fn find_column(page: Drawing, name: Str) -> Stack {
+  claim is_drawn_as(result, name, page)
+
+  Stack(page.blocks.map(block => find_box(block, name).rect))
+}
+
+fn find_box(block: Block, name: Str) -> NamedBox {
+  block.boxes.first_where(box => box.name == name) else panic("every block has every column")
 }
 
 fn read_content(box: NamedBox, columns: [Column], declared: Map<Text, Field>) -> Content {

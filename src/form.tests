@@ -27,7 +27,7 @@ test "each box is bound to what goes in it, whatever order the columns are in" {
     == [:field(reference), :page_number, :page_count, :item_count]
   expect form.columns.map(column => column.name()) == ["kg", "goods", "marks", "item"]
   expect form.columns[2] == :field(Field { name: "marks", kind: :text, is_optional: true })
-  expect form.first.columns.map(rect => rect.left) == [25, 15, 7, 0]
+  expect form.first.columns.map(column => column.boxes[0].left) == [25, 15, 7, 0]
 }
 
 test "references go in the widest column of text, or else of codes" {
@@ -61,7 +61,7 @@ test "a form needs both pages, with the same columns and known names" {
 }
 
 fn check_boxes(template: Template) {
-  rects = template.slots.map(slot => slot.rect) + template.columns
+  rects = template.slots.map(slot => slot.rect) + template.columns.flat_map(column => column.boxes)
   for at, rect in rects {
     expect not rects[..at].any(other => other.overlaps(rect))
     for row in template.preprinted[rect.top..rect.bottom()] {

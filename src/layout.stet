@@ -69,7 +69,9 @@ spec fn are_areas_of(areas: Areas, form: Form) -> Bool {
 
 spec fn is_area_of(area: Area, template: Template) -> Bool {
   area.widths.size == template.columns.size and every at, column in template.columns {
-    area.blocks == column.height and area.widths[at] == column.width
+    area.blocks == column.boxes.size
+      and area.widths[at] == column.width
+      and area.heights[at] == column.height
   }
 }
 
@@ -116,8 +118,10 @@ pub fn lay_out(form: Form, shipment: Shipment, take noted: List<Field>) -> Layou
     identical(result.form, form) and identical(result.shipment, shipment)
   }
 
-  // Any shipment can be laid out on continuation sheets that have three item rows.
-  claim if fails { form.continuation.columns[0].height < 3 }
+  // Any shipment can be laid out on continuation sheets that have three lines of description.
+  claim if fails {
+    form.continuation.columns[form.description_column].lines() < 3
+  }
 
   // Each of an item's values is in its own column, in full, however many pages that takes.
   claim if succeeds {
@@ -150,8 +154,8 @@ pub fn lay_out(form: Form, shipment: Shipment, take noted: List<Field>) -> Layou
   claim if succeeds {
     every part in all_parts(result.pages) {
       if part.entry < shipment.items.size and every column, value in shipment.items[part.entry] {
-        box = form.continuation.columns[column]
-        value.passage().excerpt(0, box.width, box.height).end == value.passage().text.size
+        stack = form.continuation.columns[column]
+        value.passage().excerpt(0, stack.width, stack.lines()).end == value.passage().text.size
       } {
         not part.is_resumed and not part.is_continued
       }
@@ -307,9 +311,9 @@ spec fn items_on(pages: [List<Part>], item_count: Int) -> Int {
 
 fn item_area(template: Template) -> Area {
   Area {
-    blocks: template.columns[0].height,
+    blocks: template.columns[0].boxes.size,
     widths: template.columns.map(column => column.width),
-    heights: List.filled(template.columns.size, 1),
+    heights: template.columns.map(column => column.height),
   }
 }
 

@@ -9,7 +9,9 @@ pub fn report(form: Form) -> Text {
     template = form.template(page)
     for slot in template.slots { rows.push(describe(title, slot.name, slot.rect)) }
     for at, column in form.columns {
-      rows.push(describe(title, "{column.name()} (each item)", template.columns[at]))
+      stack = template.columns[at]
+      rect = Rect { ..stack.boxes[0], height: stack.lines() }
+      rows.push(describe(title, "{column.name()} (each item)", rect))
     }
   }
 
