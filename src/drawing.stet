@@ -9,7 +9,7 @@ pub data FormError { line: Size, message: Text }
 pub data NamedBox { name: Text, line: Size, rect: Rect }
 
 // A box for each column, by row and then from the left, in the rows from `top` up to `bottom`.
-pub data Block { top: Size, bottom: Size, boxes: List<NamedBox> }
+pub data Block { line: Size, top: Size, bottom: Size, boxes: List<NamedBox> }
 
 // `boxes` are those outside the item area. A table has a block for each of its rows.
 pub type Drawing {
@@ -40,6 +40,9 @@ pub spec fn are_in_order(blocks: [Block]) -> Bool {
   }
 }
 
+// The number of a @block line, and the row of the page that comes after it.
+data BlockStart { line: Size, top: Size }
+
 // The rows that have been read so far, and the boxes in them.
 type Sketch { preprinted: List<List<Cell>> = [], boxes: List<NamedBox> = [] }
   claim are_on_blank_paper(@boxes, @preprinted) and are_apart(@boxes)
@@ -67,23 +70,38 @@ pub fn NamedBox.error(self, problem: Str) -> FormError {
   FormError { line: @line, message: "the box [{@name}] {problem}" }
 }
 
+pub fn Block.error(self, problem: Str) -> FormError {
+  FormError { line: @line, message: "this block {problem}" }
+}
+
+pub fn Line.starts_block(self) -> Bool { @text.trim_end() == "@block" }
+
 // Reads the lines under a page's heading.
-pub fn read(heading: Line, lines: [Line]) -> Drawing {
-  var sketch = Sketch {}
+pub fn read(heading: Line, lines: [Line], is_table: Bool) -> Drawing {
+  var sketch = Sketch {}, block_starts = List<BlockStart>()
   var area_top: Size? = none, area_bottom: Size? = none
   last = lines.find_last_where(line => not line.text.is_blank())
     else fail heading.error("nothing is drawn on this page")
 
-  for line in lines[..last + 1] {
+  for at, line in lines[..last + 1] {
     if cells.find_unprintable(line.text) is some(char) {
       fail line.error("{char} has no fixed width, so it can't be used in a drawing")
     }
 
     rows = sketch.preprinted.size
     match line.text.trim_end() {
-      "@items" if area_top is none => area_top = rows
+      "@items" if area_top is none => {
+        if not is_table and (at == last or not lines[at + 1].starts_block()) {
+          fail line.error("a form with blocks needs @block right after @items, on both pages")
+        }
+
+        area_top = rows
+      }
       "@end" if area_top is not none and area_bottom is none => area_bottom = rows
       "@items" | "@end" => fail line.error("a page has one @items, and then one @end")
+      "@block" if area_top is not none and area_bottom is none =>
+        block_starts.push(BlockStart { line: line.number, top: rows })
+      "@block" => fail line.error("@block has to come between @items and @end")
       text if text.starts_with("@") => sketch.add_pointed_boxes(line)
       else => sketch.add_row(line)
     }
@@ -91,6 +109,7 @@ pub fn read(heading: Line, lines: [Line]) -> Drawing {
 
   (some(top), some(bottom)) = (area_top, area_bottom)
     else fail heading.error("this page needs an item area, between @items and @end")
+  if not is_table { return sketch.find_blocks(block_starts, bottom) }
   sketch.find_columns(top, bottom) else fail heading.error("this page's item area has no columns")
 }
 
@@ -157,7 +176,7 @@ fn is_directly_above(upper: Rect, lower: Rect) -> Bool {
 // Reads a line such as "@  ^^ origin  ^ urgent", whose carets mark boxes in the row above.
 fn Sketch.add_pointed_boxes(edit self, line: Line) {
   if not line.text[1..].trim_start().starts_with("^") {
-    fail line.error("expected @items, @end, or carets that point at a box")
+    fail line.error("expected @items, @end, @block, or carets that point at a box")
   }
 
   if @preprinted.is_empty() { fail line.error("there's no row above these carets") }
@@ -211,7 +230,7 @@ fn Sketch.find_columns(self, top: Size, bottom: Size) -> Drawing? {
       later.rect.top != top or every column in columns { column.rect.is_apart_from(later.rect) }
     }
 
-    if box.rect.bottom() <= top or box.rect.top >= bottom {
+    if is_outside(box.rect, top, bottom) {
       boxes.push(box)
     } else if box.rect.top == top and box.rect.bottom() <= bottom {
       column = NamedBox { ..box, rect: Rect { ..box.rect, height: bottom - top } }
@@ -233,7 +252,35 @@ fn Sketch.find_columns(self, top: Size, bottom: Size) -> Drawing? {
 
 fn table_row(columns: [NamedBox], top: Size) -> Block {
   boxes = columns.map(column => NamedBox { ..column, rect: Rect { ..column.rect, top, height: 1 } })
-  Block { top, bottom: top + 1, boxes }
+  Block { line: columns[0].line, top, bottom: top + 1, boxes }
+}
+
+// Sorts the boxes into the blocks, each of which runs to the next, or else to `area_bottom`.
+fn Sketch.find_blocks(self, starts: [BlockStart], area_bottom: Size) -> Drawing {
+  var blocks = List<Block>()
+  for at, start in starts {
+    bottom = if at + 1 < starts.size { starts[at + 1].top } else { area_bottom }
+    blocks.push(@find_block(start, bottom))
+  }
+
+  boxes = @boxes.filter(box => is_outside(box.rect, starts[0].top, area_bottom))
+  Drawing { preprinted: @preprinted, boxes, blocks }
+}
+
+fn Sketch.find_block(self, start: BlockStart, bottom: Size) -> Block {
+  var boxes = @boxes.filter(box => not is_outside(box.rect, start.top, bottom))
+  for box in boxes {
+    if box.rect.top < start.top or box.rect.bottom() > bottom {
+      fail box.error("crosses the edge of a block")
+    }
+  }
+
+  boxes.sort_by(box => (box.rect.top, box.rect.left))
+  Block { line: start.line, top: start.top, bottom, boxes }
+}
+
+fn is_outside(rect: Rect, top: Size, bottom: Size) -> Bool {
+  rect.bottom() <= top or rect.top >= bottom
 }
 
 // Checks that the paper under a box is blank, and lengthens any row that stops short of it.

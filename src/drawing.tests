@@ -1,4 +1,10 @@
-fn drawn(text: Str) -> Drawing { read(Line { number: 0, text: "@first" }, number_lines(text)) }
+fn drawn(text: Str) -> Drawing {
+  read(
+    Line { number: 0, text: "@first" },
+    number_lines(text),
+    is_table: not text.contains("@block"),
+  )
+}
 
 fn mistake(text: Str) -> Text {
   _ = drawn(text) catch error { return "{error.line}: {error.message}" }
@@ -61,7 +67,7 @@ test "a badly drawn box is refused" {
 
 test "a badly marked item area is refused" {
   expect mistake("\n") == "0: nothing is drawn on this page"
-  expect mistake("@item") == "1: expected @items, @end, or carets that point at a box"
+  expect mistake("@item") == "1: expected @items, @end, @block, or carets that point at a box"
   expect mistake("@items\n[a]") == "0: this page needs an item area, between @items and @end"
   expect mistake("@items\n[a]\n@end\n@items") == "4: a page has one @items, and then one @end"
   expect mistake("@items\n@end\n[a]") == "0: this page's item area has no columns"
@@ -77,4 +83,38 @@ test "a box can't start on the second half of a wide character" {
 test "a box can't be partly in the item area" {
   page = each("[a]\n@items\n[ ][b]\n@end", "@items\n[b]\n[a]\n@end", "@items\n[a]\n@end\n[ ]")
   expect mistake(page).contains("the box [a] is in the item area, so it has to start")
+}
+
+test "a block runs to the next, and has its boxes on any of its rows" {
+  drawing = drawn("""
+    [top]
+    @items
+    @block
+    Goods  [b]
+    [a  ] No.
+    [   ]
+    @block
+    -----
+       [a]
+    @^ b
+    @end
+    [foot]
+    """)
+  expect drawing.boxes.map(measured) == ["top 5x1 at 0,0", "foot 6x1 at 0,6"]
+  expect drawing.blocks.map(block => block.boxes.map(measured).join("; "))
+    == ["b 3x1 at 7,1; a 5x2 at 0,2", "b 1x1 at 1,5; a 3x1 at 3,5"]
+}
+
+test "blocks start right after @items, and stop at @end" {
+  expect mistake("[a]\n@items\n{each("", "[b]", "@   ^ b")}\n@block\n[c]\n@end")
+    == "2: a form with blocks needs @block right after @items, on both pages"
+  expect mistake("@block\n@items") == "1: @block has to come between @items and @end"
+  expect mistake("@items\n@block\n[a]\n@end\n@block")
+    == "5: @block has to come between @items and @end"
+}
+
+test "a box can't cross a block's edge" {
+  expect mistake("[a]\n@items\n@block\n[ ]\n@end") == "1: the box [a] crosses the edge of a block"
+  expect mistake("@items\n@block\n[a]\n" + each("@block\n[ ]\n@end", "@end\n[ ]"))
+    == "3: the box [a] crosses the edge of a block"
 }

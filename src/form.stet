@@ -5,12 +5,14 @@ import ./fields { Field }
 import ./sheet { Align, Rect }
 import ./stack { Stack }
 
+// A column is one of the names in the item area, whether that's drawn as a table or in blocks.
 // References and notes are printed in `description_column`.
 pub type Form {
   pub readonly first: Template,
   pub readonly continuation: Template,
   pub readonly columns: List<Column>,
   pub readonly description_column: Size,
+  pub readonly is_table: Bool,
 }
   // Both pages have the same columns.
   claim @first.columns.size == @columns.size and @continuation.columns.size == @columns.size
@@ -122,20 +124,39 @@ pub fn read(text: Str) -> Form {
   }
 
   declared = fields.read(lines[..first_at])
-  first = drawing.read(lines[first_at], lines[first_at + 1..later_at])
-  later = drawing.read(lines[later_at], lines[later_at + 1..])
-  check_columns(first.blocks[0], later.blocks[0])
-  check_columns(later.blocks[0], first.blocks[0])
+  is_table = not lines.any(line => line.starts_block())
+  first = drawing.read(lines[first_at], lines[first_at + 1..later_at], is_table)
+  later = drawing.read(lines[later_at], lines[later_at + 1..], is_table)
+  model = later.blocks[0]
+  if is_table {
+    check_columns(first.blocks[0], model)
+    check_columns(model, first.blocks[0])
+  } else {
+    check_blocks(first.blocks + later.blocks[1..], model, declared)
+  }
 
-  columns = later.blocks[0].boxes.map(box => read_column(box, declared))
-  description_column = choose_description_column(columns, later.blocks[0])
-    else fail lines[later_at].error("the item area needs a column of text or codes")
+  columns = model.boxes.map(box => read_column(box, declared))
+  description_column = choose_description_column(columns, model) else {
+    if not is_table {
+      fail model.error("needs a box of text or codes, for the description")
+    }
+
+    fail lines[later_at].error("the item area needs a column of text or codes")
+  }
 
   form = Form {
     first: bind(first, columns, declared),
     continuation: bind(later, columns, declared),
     columns,
     description_column,
+    is_table,
+  }
+
+  // A split item may need one line between two references.
+  if not is_table and form.continuation.columns[description_column].lines() < 3 {
+    fail model.boxes[description_column].error(
+      "is the description, which needs at least 3 lines in all on this page"
+    )
   }
 
   check_carried_totals(first, later)
@@ -148,19 +169,55 @@ fn find_heading(lines: [Line], heading: Str) -> Size {
 }
 
 fn check_columns(block: Block, other: Block) {
-  claim if succeeds {
-    every i in 0..block.boxes.size {
-      every j in 0..i { block.boxes[i].name != block.boxes[j].name }
-    }
-  }
+  claim if succeeds { has_no_name_twice(block) }
 
   for at, column in block.boxes {
-    if block.boxes[..at].any(box => box.name == column.name) {
-      fail column.error("is in the item area twice")
-    }
+    if has_box(block.boxes[..at], column.name) { fail column.error("is in the item area twice") }
 
-    if not other.boxes.any(box => box.name == column.name) {
+    if not has_box(other.boxes, column.name) {
       fail column.error("is missing from the other page's item area")
+    }
+  }
+}
+
+spec fn has_no_name_twice(block: Block) -> Bool {
+  every i in 0..block.boxes.size {
+    every j in 0..i { block.boxes[i].name != block.boxes[j].name }
+  }
+}
+
+// Each of the other blocks needs the same names as the model.
+fn check_blocks(others: [Block], model: Block, declared: Map<Text, Field>) {
+  proved require fields.are_keyed_by_name(declared)
+  claim if succeeds { has_no_name_twice(model) }
+
+  check_block(model, declared)
+  for block in others {
+    check_block(block, declared)
+    check_has_names_of(block, model)
+    check_has_names_of(model, block)
+  }
+}
+
+fn check_block(block: Block, declared: Map<Text, Field>) {
+  proved require fields.are_keyed_by_name(declared)
+  claim if succeeds { has_no_name_twice(block) }
+
+  for at, box in block.boxes {
+    // A misspelled name is reported here, and not as missing from the other blocks.
+    _ = read_column(box, declared)
+    if has_box(block.boxes[..at], box.name) { fail box.error("is in its block twice") }
+  }
+
+  if not has_box(block.boxes, "item") {
+    fail block.error("has no box [item], for the item's number")
+  }
+}
+
+fn check_has_names_of(block: Block, other: Block) {
+  for box in other.boxes {
+    if not has_box(block.boxes, box.name) {
+      fail block.error("has no box [{box.name}], though there's one on line {box.line}")
     }
   }
 }
@@ -169,9 +226,9 @@ fn check_columns(block: Block, other: Block) {
 fn check_carried_totals(first: Drawing, later: Drawing) {
   for box in first.boxes + later.boxes {
     (column, some("bf" | "cf")) = box.name.cut('.') else continue
-    if not (has_box(first, "{column}.cf")
-        and has_box(later, "{column}.bf")
-        and has_box(later, "{column}.cf")) {
+    if not (has_box(first.boxes, "{column}.cf")
+        and has_box(later.boxes, "{column}.bf")
+        and has_box(later.boxes, "{column}.cf")) {
       fail box.error(
         "needs [{column}.cf] on both pages, and [{column}.bf] on the continuation page"
       )
@@ -179,7 +236,7 @@ fn check_carried_totals(first: Drawing, later: Drawing) {
   }
 }
 
-fn has_box(page: Drawing, name: Str) -> Bool { page.boxes.any(box => box.name == name) }
+fn has_box(boxes: [NamedBox], name: Str) -> Bool { boxes.any(box => box.name == name) }
 
 fn read_column(box: NamedBox, declared: Map<Text, Field>) -> Column {
   proved require fields.are_keyed_by_name(declared)
@@ -192,20 +249,20 @@ fn declared_field(box: NamedBox, declared: Map<Text, Field>) -> Field {
   declared.get(box.name) else fail box.error("isn't declared with @text, @code or @number")
 }
 
-// The widest column of text, or if there's none, of codes.
+// The block's largest box of text, or if there's none, of codes. A tie goes to the first.
 fn choose_description_column(columns: [Column], block: Block) -> Size? {
   claim if result is some(at) { at < columns.size }
 
   for kind in [fields.Kind.text, fields.Kind.code] {
-    widths = List.filled_by(columns.size, at => {
+    areas = List.filled_by(columns.size, at => {
       if columns[at] is :field(field) and field.kind == kind {
-        block.boxes[at].rect.width
+        block.boxes[at].rect.width * block.boxes[at].rect.height
       } else {
         0
       }
     })
 
-    if widths.any(width => width > 0) { return widths.find_max_by(width => width) }
+    if areas.any(area => area > 0) { return areas.find_max_by(area => area) }
   }
 
   none
@@ -253,9 +310,20 @@ spec fn is_drawn_as(column: Stack, name: Str, page: Drawing) -> Bool {
 }
 
 fn find_column(page: Drawing, name: Str) -> Stack {
-  claim is_drawn_as(result, name, page)
+  claim if succeeds { is_drawn_as(result, name, page) }
 
-  Stack(page.blocks.map(block => find_box(block, name).rect))
+  boxes = page.blocks.map(block => find_box(block, name))
+  first = boxes[0].rect
+  for box in boxes {
+    if box.rect.width != first.width or box.rect.height != first.height {
+      fail box.error(
+        "is {box.rect.width} wide and {box.rect.height} high, "
+          + "but {first.width} wide and {first.height} high in this page's first block"
+      )
+    }
+  }
+
+  Stack(boxes.map(box => box.rect))
 }
 
 fn find_box(block: Block, name: Str) -> NamedBox {

@@ -1,3 +1,5 @@
+import ./samples { block_form }
+
 const sample = """
   # A comment.
   @code ref
@@ -71,9 +73,10 @@ fn check_boxes(template: Template) {
 }
 
 test "if a damaged form is accepted, its boxes are apart and on blank paper" {
-  for at in 0..sample.size {
-    for damage in ["", "\n", "[", "]", "茶", "\n@ ^^ ref\n", "\n@end\n"] {
-      form = read(sample[..at] + damage + sample[at + 1..]) catch _ { continue }
+  text = each(sample, block_form)
+  for at in 0..text.size {
+    for damage in ["", "\n", "[", "]", "茶", "\n@ ^^ ref\n", "\n@end\n", "\n@block\n"] {
+      form = read(text[..at] + damage + text[at + 1..]) catch _ { continue }
       check_boxes(form.first)
       check_boxes(form.continuation)
     }
@@ -88,4 +91,75 @@ test "a total needs a column of numbers, and a carried one needs all of its boxe
     == "7: the box [goods.total] can only add up a column of numbers in the item area"
   expect mistake(sample.replace("[ref]", "[kg.cf]") + each("\n[kg.bf]", "\n[kg.cf]"))
     == "7: the box [kg.cf] needs [kg.cf] on both pages, and [kg.bf] on the continuation page"
+}
+
+// Changes one line of the form with blocks. Its last block is on lines 21 to 24.
+fn with_line(number: Size, text: Str) -> Text {
+  var lines = block_form.lines()
+  lines[number - 1] = text
+  lines.join("\n")
+}
+
+test "if one page has blocks, so does the other" {
+  problem = "a form with blocks needs @block right after @items, on both pages"
+  expect mistake(with_line(8, "")) == "7: {problem}"
+  expect mistake(block_form.replace("@block\n|Goods                 |No    ", "|Goods  "))
+    == "16: {problem}"
+}
+
+test "every block has the same names, once each" {
+  expect mistake(with_line(23, "|[goods               ]|            |"))
+    == "21: this block has no box [tariff], though there's one on line 19"
+  expect mistake(with_line(9, "[consignee] [item]"))
+    == "17: this block has no box [consignee], though there's one on line 9"
+  expect mistake(with_line(22, "[item] [item]")) == "22: the box [item] is in its block twice"
+  name = each("tarif", "page", "kg.cf")
+  expect mistake(with_line(22, "[item] [{name}]"))
+    == "22: the box [{name}] isn't declared with @text, @code or @number"
+}
+
+test "a block needs the item's number and a description" {
+  expect mistake(block_form.replace("[item]", ""))
+    == "17: this block has no box [item], for the item's number"
+  expect mistake(with_line(25, "@block\n@end"))
+    == "25: this block has no box [item], for the item's number"
+  page = "@items\n@block\n[item]\n@end\n"
+  expect mistake("@first\n{page}@continuation\n{page}")
+    == "8: this block needs a box of text or codes, for the description"
+}
+
+test "a name's boxes have one size on a page, wherever they are" {
+  expect mistake(with_line(24, "|                      |kg    [kg  ]|"))
+    == "23: the box [goods] is 22 wide and 1 high, but 22 wide and 2 high in this page's first block"
+  expect mistake(with_line(22, "[item ]"))
+    == "22: the box [item] is 7 wide and 1 high, but 6 wide and 1 high in this page's first block"
+  expect mistake(with_line(22, "[item]")) == "accepted"
+}
+
+// The first page's largest box is [c], which has no say.
+fn with_blocks(blocks: Str) -> Text {
+  "@text a\n@text b\n@code c\n@first\n@items\n@block\n[item] [a] [b] [c        ]\n@end\n"
+    + "@continuation\n@items\n{blocks}@end"
+}
+
+fn description_in(text: Str) -> Text {
+  form = read(text)
+  form.columns[form.description_column].name()
+}
+
+test "the description is the largest box of text, or else of codes, and then the highest and leftmost" {
+  taller = with_blocks("@block\n[item] [a  ] [b] [c     ]\n             [ ]\n".repeat(3))
+  expect description_in(taller) == "b"
+  expect description_in(taller.replace("@text", "@code")) == "c"
+  expect description_in(with_blocks("@block\n[item] [c] [b]\n[a]\n".repeat(3))) == "b"
+  turned = "@block\n[item] [b] [a] [c]\n" + "@block\n[a] [b] [c] [item]\n".repeat(2)
+  expect description_in(with_blocks(turned)) == "b"
+}
+
+test "a continuation sheet's descriptions need three lines in all" {
+  block = "@block\n[item] [a ] [b] [c]\n"
+  expect mistake(with_blocks(each(block, block + block, block + "       [  ]\n")))
+    == "12: the box [a] is the description, which needs at least 3 lines in all on this page"
+  expect mistake(with_blocks(each(block.repeat(3), block + "       [  ]\n".repeat(2))))
+    == "accepted"
 }

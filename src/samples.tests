@@ -172,3 +172,33 @@ pub fn write_shipment(consignment: Consignment, shape: Shape) -> Text {
     + "\"ids\": {write_codes(seals)}, "
     + "\"items\": [{items.map(item => write_item(item, shape.kg_places)).join(", ")}]}"
 }
+
+// One block on the first page, and two on a continuation sheet, whose tariff boxes are wider.
+pub const block_form = """
+  @text consignee optional
+  @text goods
+  @code tariff optional
+  @number kg 0
+  @first
+  [consignee           ]
+  @items
+  @block
+  |Goods                 |No [item]|
+  |[goods               ]|[tariff ]|
+  |[                    ]|kg [kg  ]|
+  @end
+  [kg.cf]
+  @continuation
+  [kg.bf]
+  @items
+  @block
+  |Goods                 |No    [item]|
+  |[goods               ]|[tariff    ]|
+  |[                    ]|kg    [kg  ]|
+  @block
+  |Goods                 |No    [item]|
+  |[goods               ]|[tariff    ]|
+  |[                    ]|kg    [kg  ]|
+  @end
+  [kg.cf]
+  """
