@@ -274,6 +274,20 @@ fn fill_column(layout: Layout, edit sheet: Sheet, part: Part, column: Size) {
     reference = references.continued_on(page_number + 1, stack.width)
     stack.write(edit sheet, part.first_block, part.blocks * stack.height - 1, [reference], :left)
   }
+
+  if repeats_number(layout, part, column) {
+    // The excerpt has already put the number in the item's first block.
+    for block in (if part.is_resumed { 0 } else { 1 })..part.blocks {
+      stack.write(edit sheet, part.first_block + block, 0, ["{part.entry + 1}"], :right)
+    }
+  }
+}
+
+// An item's number goes in each block that it takes, but only on its first row of a table.
+fn repeats_number(layout: Layout, part: Part, column: Size) -> Bool {
+  not layout.form.is_table
+    and layout.form.columns[column] is :item_number
+    and part.entry < layout.shipment.items.size
 }
 
 fn write_lines(edit sheet: Sheet, box: Rect, first_line: Size, lines: [Text], align: Align) {

@@ -64,7 +64,7 @@ spec fn are_areas_of(areas: Areas, form: Form) -> Bool {
   is_area_of(areas.first, form.first)
     and is_area_of(areas.continuation, form.continuation)
     and areas.reference_column == form.description_column
-    and areas.is_table
+    and areas.is_table == form.is_table
 }
 
 spec fn is_area_of(area: Area, template: Template) -> Bool {
@@ -168,7 +168,7 @@ pub fn lay_out(form: Form, shipment: Shipment, take noted: List<Field>) -> Layou
     first: item_area(form.first),
     continuation: item_area(form.continuation),
     reference_column: form.description_column,
-    is_table: true,
+    is_table: form.is_table,
   }
 
   parts = flow.paginate(entries, areas) catch error {
