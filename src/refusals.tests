@@ -24,7 +24,7 @@ test "a code that fits no box is refused under the name of a value that has it" 
   consignment: Consignment,
 ) {
   too_wide = "7".repeat(25)
-  text = samples.write_shipment(consignment, shape)
+  text = samples.write_shipment(consignment, shape.kg_places)
     .replace(samples.Word.serial.text, too_wide)
     .replace(samples.Code.spaced.text, too_wide)
   form = forms.read(samples.draw_form(shape))

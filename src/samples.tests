@@ -110,9 +110,9 @@ pub fn PageShape.width(self, column: Column) -> Size {
 // All that's preprinted is a wide character at the start of each row, and a bar beside each box.
 pub const margin = "表"
 
-fn draw_row(boxes: [Text]) -> Text { "{margin}|{boxes.join("|")}|\n" }
+pub fn draw_row(boxes: [Text]) -> Text { "{margin}|{boxes.join("|")}|\n" }
 
-fn draw_box(name: Str, width: Size) -> Text { "[{name.pad_end(width - 2)}]" }
+pub fn draw_box(name: Str, width: Size) -> Text { "[{name.pad_end(width - 2)}]" }
 
 fn draw_figures(names: [Str]) -> Text { draw_row(names.map(name => draw_box(name, figure_width))) }
 
@@ -124,23 +124,32 @@ fn draw_details(page: PageShape, line: Int) -> Text {
   }))
 }
 
-fn draw_page(page: PageShape, rows: Size) -> Text {
-  columns = page.columns()
+pub fn draw_page(page: PageShape, item_area: Str) -> Text {
   draw_figures(["page", "pages", "items", "kg.bf", "eur.bf"])
     + List.filled_by(max_box_height, line => draw_details(page, line)).join("")
-    + "@items\n"
-    + draw_row(columns.map(column => draw_box(column.box_name, page.width(column))))
-    + draw_row(columns.map(column => " ".repeat(page.width(column)))).repeat(rows - 1)
-    + "@end\n"
+    + "@items\n{item_area}@end\n"
     + draw_figures(["kg.cf", "eur.cf", "kg.total", "eur.total"])
 }
 
-pub fn draw_form(shape: Shape) -> Text {
+fn draw_table(page: PageShape, rows: Size) -> Text {
+  columns = page.columns()
+  draw_row(columns.map(column => draw_box(column.box_name, page.width(column))))
+    + draw_row(columns.map(column => " ".repeat(page.width(column)))).repeat(rows - 1)
+}
+
+pub fn join_pages(first: Str, later: Str, kg_places: Places) -> Text {
   "@text des optional\n@text mks optional\n@code hs optional\n"
     + "@text to optional\n@text rem optional\n@code ids optional\n"
-    + "@number kg {shape.kg_places} optional\n@number eur 2\n"
-    + "@first\n{draw_page(shape.first, shape.first_rows)}"
-    + "@continuation\n{draw_page(shape.later, shape.later_rows)}"
+    + "@number kg {kg_places} optional\n@number eur 2\n"
+    + "@first\n{first}@continuation\n{later}"
+}
+
+pub fn draw_form(shape: Shape) -> Text {
+  join_pages(
+    draw_page(shape.first, draw_table(shape.first, shape.first_rows)),
+    draw_page(shape.later, draw_table(shape.later, shape.later_rows)),
+    shape.kg_places,
+  )
 }
 
 pub fn prose(words: [Word]) -> Text { words.map(word => word.text).join(" ") }
@@ -166,11 +175,11 @@ fn write_item(item: Item, kg_places: Places) -> Text {
     + "\"hs\": {write_codes(item.tariffs)}, \"kg\": {kg}, \"eur\": \"{figure(item.cents, 2)}\"}"
 }
 
-pub fn write_shipment(consignment: Consignment, shape: Shape) -> Text {
+pub fn write_shipment(consignment: Consignment, kg_places: Places) -> Text {
   Consignment { consignee, remarks, seals, items } = consignment
   "\{\"to\": {write_text(consignee)}, \"rem\": {write_text(remarks)}, "
     + "\"ids\": {write_codes(seals)}, "
-    + "\"items\": [{items.map(item => write_item(item, shape.kg_places)).join(", ")}]}"
+    + "\"items\": [{items.map(item => write_item(item, kg_places)).join(", ")}]}"
 }
 
 // One block on the first page, and two on a continuation sheet, whose tariff boxes are wider.

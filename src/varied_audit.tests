@@ -269,7 +269,8 @@ fn check_details(papers: [Paper], notes: [Entry], consignment: Consignment, shap
 // Returns the previews, once they've passed.
 fn audit(shape: Shape, consignment: Consignment) -> Text {
   form = forms.read(samples.draw_form(shape))
-  pages = fill.pages(form, shipments.read(samples.write_shipment(consignment, shape), form))
+  pages =
+    fill.pages(form, shipments.read(samples.write_shipment(consignment, shape.kg_places), form))
   papers = List.filled_by(pages.size, page => read_paper(pages[page], shape, page))
   entries = read_entries(papers)
 
