@@ -49,8 +49,9 @@ A form is one UTF-8 file, with its fields and then its two pages.
 - A box runs from `[` to `]`, both included. Empty brackets right below it make it taller.
 - Mark a box that's too narrow for its name with carets, on a line below it that starts with `@`.
   Lines that start with `@` aren't on the paper.
-- The item area is the rows between `@items` and `@end`. The boxes on its first row are columns that
-  reach its last. Both pages need the same columns, in any order and of any width.
+- The item area is the rows between `@items` and `@end`. Unless it has [blocks](#blocks), it's a
+  table: the boxes on its first row are columns that reach its last. Both pages need the same
+  columns, in any order and of any width.
 - These boxes are filled for you: `page`, `pages`, `items` (how many), the column `item` (its
   number), and for a column of numbers such as `kg`, `kg.bf` (brought forward), `kg.cf` (carried
   forward) and `kg.total` (the whole shipment).
@@ -81,6 +82,65 @@ has the whole value.
 An item or a note with a code or a figure that's too wide for the first page starts at the top of
 page 2, if the columns there are wide enough for all of it. Otherwise a code or a figure that's too
 wide for its box is refused, and so is a figure that would have to be rounded.
+
+## Blocks
+
+Some forms give each item a ruled block, with captions between its boxes. In the item area, `@block`
+starts one, which runs to the next `@block` or to `@end`. This form has one block and then three:
+
+    @text goods
+    @code tariff
+    @number kg 0
+
+    @first
+    @items
+    @block
+    |Goods                 |No [item]|
+    |[goods               ]|[tariff ]|
+    |[                    ]|kg [kg  ]|
+    @end
+              Carried forward [kg.cf]
+
+    @continuation
+              Brought forward [kg.bf]
+    @items
+    @block
+    |Goods                 |No [item]|
+    |[goods               ]|[tariff ]|
+    |[                    ]|kg [kg  ]|
+    @block
+    |Goods                 |No [item]|
+    |[goods               ]|[tariff ]|
+    |[                    ]|kg [kg  ]|
+    @block
+    |Goods                 |No [item]|
+    |[goods               ]|[tariff ]|
+    |[                    ]|kg [kg  ]|
+    @end
+              Carried forward [kg.cf]
+
+[examples/blocks.form](examples/blocks.form) is a fuller one, and
+[these are its pages](examples/blocks-preview.txt) for the example shipment.
+
+- Both pages need `@block` right after `@items`.
+- Every block has the same names, once each: `item`, a description, and any other fields. Its boxes
+  may be on any of its rows, but can't cross its edge.
+- On one page, a name's boxes all have the same size, wherever they are. The two pages may differ.
+- The *description* is the largest text box by area in the continuation page's first block, or else
+  the largest code box. A tie goes to the highest, and then the leftmost. That page's descriptions
+  need at least three lines in all.
+
+`measure` lists each block's boxes after the page's others, as in `goods (block 2)`.
+
+Each item starts a fresh block. Text or a list of codes that outgrows its box runs on in the next
+block, with no reference, so an item takes as many blocks as its longest value needs. Its number is
+in each of them, and its figures are in the first alone. Both go on their box's top line.
+
+An item that doesn't fit the page's free blocks moves whole to the next page. If it wouldn't fit an
+empty continuation sheet either, it's split. It then starts in the next free block, or on the next
+page if fewer than two lines of description are free. Its references take the page's last line of
+description, and the next page's first. Notes follow the items in the descriptions, with no number.
+Wrapping, named codes, totals and what's too wide are as in a table, and unused blocks stay blank.
 
 ## What's checked
 

@@ -28,6 +28,10 @@ expect_text out 'Filled the first page and 2 continuation sheets.'
 diff "$examples/preview.txt" pages/preview.txt
 expect_text pages/print.txt '   1 Hexagon bolts of stainless   7318 15 75 DE     412.500      3890.40'
 
+expect_exit 0 "$PROGRAM" fill "$examples/blocks.form" "$examples/shipment.json" --out pages
+expect_text out 'Filled the first page and 3 continuation sheets.'
+diff "$examples/blocks-preview.txt" pages/preview.txt
+
 # The example's item numbers stop at 999, so a large shipment needs a form without them.
 sed 's/^@^^^ item/@        /' "$examples/declaration.form" > large.form
 
@@ -44,6 +48,12 @@ expect_exit 0 "$PROGRAM" fill large.form large.json --out pages
 tail -n 2 pages/preview.txt > last
 expect_text last 'Carried forward |     50.000|     5000.00|'
 test "$(tr ' ' '\n' < pages/print.txt | grep -c '^SN-')" = 200000
+
+expect_exit 0 "$PROGRAM" fill "$examples/blocks.form" large.json --out pages
+tail -n 2 pages/preview.txt > last
+expect_text last 'Carried forward |     50.000|    5000.00|'
+test "$(tr ' ' '\n' < pages/print.txt | grep -c '^SN-')" = 200000
+test "$(grep -c '|           |      0.001|       0.10|' pages/preview.txt)" = 50000
 
 # Each kind of value that can overflow, with 200,000 lines. Its box is on each of the 18,000 sheets
 # that its note takes, so a sheet mustn't cost time for all of it.
