@@ -19,20 +19,23 @@ pub type Drawing {
 }
   // No box lies over preprinted text, or over another.
   claim are_on_blank_paper(@boxes, @preprinted) and are_apart(@boxes)
-  claim every block in @blocks {
-    are_on_blank_paper(block.boxes, @preprinted) and are_apart(block.boxes)
-  }
+  claim every block in @blocks { is_well_drawn(block, @preprinted) }
 
   // The blocks stand one below another, and each has its rows to itself.
   claim not @blocks.is_empty() and are_in_order(@blocks)
   claim every block in @blocks {
-    (every box in block.boxes {
-      block.top <= box.rect.top and box.rect.top + box.rect.height <= block.bottom
-    })
-      and every box in @boxes {
-        box.rect.top + box.rect.height <= block.top or block.bottom <= box.rect.top
-      }
+    every box in @boxes {
+      box.rect.top + box.rect.height <= block.top or block.bottom <= box.rect.top
+    }
   }
+
+pub spec fn is_well_drawn(block: Block, preprinted: [List<Cell>]) -> Bool {
+  are_on_blank_paper(block.boxes, preprinted)
+    and are_apart(block.boxes)
+    and every box in block.boxes {
+      block.top <= box.rect.top and box.rect.top + box.rect.height <= block.bottom
+    }
+}
 
 pub spec fn are_in_order(blocks: [Block]) -> Bool {
   every i in 0..blocks.size {
@@ -42,6 +45,12 @@ pub spec fn are_in_order(blocks: [Block]) -> Bool {
 
 // The number of a @block line, and the row of the page that comes after it.
 data BlockStart { line: Size, top: Size }
+
+spec fn run_down_the_page(starts: [BlockStart]) -> Bool {
+  every i in 0..starts.size {
+    every j in 0..i { starts[j].top <= starts[i].top }
+  }
+}
 
 // The rows that have been read so far, and the boxes in them.
 type Sketch { preprinted: List<List<Cell>> = [], boxes: List<NamedBox> = [] }
@@ -84,6 +93,9 @@ pub fn read(heading: Line, lines: [Line], is_table: Bool) -> Drawing {
     else fail heading.error("nothing is drawn on this page")
 
   for at, line in lines[..last + 1] {
+    invariant run_down_the_page(block_starts)
+    invariant every start in block_starts { start.top <= (area_bottom else sketch.preprinted.size) }
+
     if cells.find_unprintable(line.text) is some(char) {
       fail line.error("{char} has no fixed width, so it can't be used in a drawing")
     }
@@ -115,6 +127,8 @@ pub fn read(heading: Line, lines: [Line], is_table: Bool) -> Drawing {
 
 // A box runs from its [ to its ], and neither they nor its name are on the paper.
 fn Sketch.add_row(edit self, line: Line) {
+  claim @preprinted.size >= (old @preprinted).size
+
   var row = cells.from_text(line.text), opening: Size? = none
   var found = List<NamedBox>()
   for x in 0..row.size {
@@ -175,6 +189,8 @@ fn is_directly_above(upper: Rect, lower: Rect) -> Bool {
 
 // Reads a line such as "@  ^^ origin  ^ urgent", whose carets mark boxes in the row above.
 fn Sketch.add_pointed_boxes(edit self, line: Line) {
+  claim @preprinted.size == (old @preprinted).size
+
   if not line.text[1..].trim_start().starts_with("^") {
     fail line.error("expected @items, @end, @block, or carets that point at a box")
   }
@@ -216,6 +232,10 @@ fn Sketch.find_columns(self, top: Size, bottom: Size) -> Drawing? {
   var preprinted = @preprinted, boxes = List<NamedBox>(), columns = List<NamedBox>()
   for at, box in @boxes {
     invariant are_apart(boxes) and are_apart(columns)
+    invariant every other in boxes {
+      other.rect.top + other.rect.height <= top or bottom <= other.rect.top
+    }
+
     invariant are_on_blank_paper(@boxes, preprinted)
     invariant are_on_blank_paper(boxes, preprinted) and are_on_blank_paper(columns, preprinted)
     invariant every column in columns {
@@ -257,8 +277,19 @@ fn table_row(columns: [NamedBox], top: Size) -> Block {
 
 // Sorts the boxes into the blocks, each of which runs to the next, or else to `area_bottom`.
 fn Sketch.find_blocks(self, starts: [BlockStart], area_bottom: Size) -> Drawing {
+  require not starts.is_empty()
+  proved require run_down_the_page(starts) and every start in starts { start.top <= area_bottom }
+
   var blocks = List<Block>()
   for at, start in starts {
+    invariant blocks.size == at and are_in_order(blocks)
+    invariant every block in blocks {
+      starts[0].top <= block.top
+        and block.bottom <= (if at < starts.size { starts[at].top } else { area_bottom })
+    }
+
+    invariant every block in blocks { is_well_drawn(block, @preprinted) }
+
     bottom = if at + 1 < starts.size { starts[at + 1].top } else { area_bottom }
     blocks.push(@find_block(start, bottom))
   }
@@ -268,6 +299,10 @@ fn Sketch.find_blocks(self, starts: [BlockStart], area_bottom: Size) -> Drawing 
 }
 
 fn Sketch.find_block(self, start: BlockStart, bottom: Size) -> Block {
+  claim if succeeds {
+    result.top == start.top and result.bottom == bottom and is_well_drawn(result, @preprinted)
+  }
+
   var boxes = @boxes.filter(box => not is_outside(box.rect, start.top, bottom))
   for box in boxes {
     if box.rect.top < start.top or box.rect.bottom() > bottom {

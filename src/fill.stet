@@ -125,13 +125,16 @@ fn fill_item_area(layout: Layout, edit sheet: Sheet, page: Size) {
 }
 
 spec fn is_in_blocks_of(imprint: Imprint, part: Part, template: Template) -> Bool {
-  any stack in template.columns { is_in_boxes_of(imprint, part, stack) }
+  any stack in template.columns {
+    stack.is_in_blocks(imprint, part.first_block, part.end_block())
+  }
 }
 
-spec fn is_in_boxes_of(imprint: Imprint, part: Part, stack: Stack) -> Bool {
-  any block, box in stack.boxes {
-    imprint.box == box and part.first_block <= block < part.end_block()
-  }
+// It's on the top line of its box, in the first block that an item takes.
+spec fn is_opening_figure(layout: Layout, imprint: Imprint, part: Part, stack: Stack) -> Bool {
+  layouts.opens_item(part, layout.shipment.items.size)
+    and stack.boxes.get(part.first_block) == imprint.box
+    and imprint.line == 0
 }
 
 spec fn shows_part(layout: Layout, sheet: Sheet, part: Part) -> Bool {
@@ -219,9 +222,14 @@ spec fn is_slot_on(layout: Layout, slot: Slot, page: Int) -> Bool {
     and forms.is_bound_as_named(slot.name, slot.content, layout.form.columns)
 }
 
+spec fn is_part_of(layout: Layout, part: Part) -> Bool {
+  flow.is_inside_area(part, layout.areas)
+    and layouts.has_figures_once(part, layout.form, layout.shipment.items.size)
+}
+
 fn fill_part(layout: Layout, edit sheet: Sheet, part: Part) {
   spec template = layout.form.template(part.page)
-  proved require flow.is_inside_area(part, layout.areas)
+  proved require is_part_of(layout, part)
   proved require every stack in template.columns { stack.is_free(sheet, part.first_block, 0) }
   claim sheet.extends(old sheet)
   claim every imprint in sheet.added(old sheet) { is_in_blocks_of(imprint, part, template) }
@@ -247,11 +255,46 @@ fn fill_part(layout: Layout, edit sheet: Sheet, part: Part) {
 }
 
 fn fill_column(layout: Layout, edit sheet: Sheet, part: Part, column: Size) {
-  proved require flow.is_inside_area(part, layout.areas) and column < layout.form.columns.size
+  proved require is_part_of(layout, part) and column < layout.form.columns.size
   spec boxes = layout.form.template(part.page).columns[column]
   proved require boxes.is_free(sheet, part.first_block, 0)
   claim sheet.extends(old sheet)
-  claim every imprint in sheet.added(old sheet) { is_in_boxes_of(imprint, part, boxes) }
+  claim every imprint in sheet.added(old sheet) {
+    boxes.is_in_blocks(imprint, part.first_block, part.end_block())
+  }
+
+  claim if succeeds { shows_excerpt(layout, sheet, part, column) }
+
+  write_excerpt(layout, edit sheet, part, column)
+  if not repeats_number(layout, part, column) { return }
+
+  // The excerpt has already put the number in the item's first block.
+  stack = layout.form.template(part.page).columns[column]
+  first = if part.is_resumed { part.first_block } else { part.first_block + 1 }
+  number = layout.shipment.items[part.entry][column].passage().text
+  stack.write_in_each(edit sheet, first, part.end_block(), number, :right)
+}
+
+// Writes a column's lines, and any references above and below them.
+fn write_excerpt(layout: Layout, edit sheet: Sheet, part: Part, column: Size) {
+  proved require is_part_of(layout, part) and column < layout.form.columns.size
+  spec boxes = layout.form.template(part.page).columns[column]
+  proved require boxes.is_free(sheet, part.first_block, 0)
+  claim sheet.extends(old sheet)
+  claim every imprint in sheet.added(old sheet) {
+    boxes.is_on_lines(imprint, part.first_block, 0, part.blocks * boxes.height)
+  }
+
+  claim every imprint in sheet.added(old sheet) {
+    boxes.is_in_blocks(imprint, part.first_block, part.end_block())
+  } by {
+    stacks.lines_stay_in_blocks(boxes, imprint, part.first_block, part.blocks)
+  }
+
+  claim if layout.form.columns[column].holds_figures() {
+    every imprint in sheet.added(old sheet) { is_opening_figure(layout, imprint, part, boxes) }
+  }
+
   claim if succeeds { shows_excerpt(layout, sheet, part, column) }
 
   stack = layout.form.template(part.page).columns[column]
@@ -273,13 +316,6 @@ fn fill_column(layout: Layout, edit sheet: Sheet, part: Part, column: Size) {
   if has_references and part.is_continued {
     reference = references.continued_on(page_number + 1, stack.width)
     stack.write(edit sheet, part.first_block, part.blocks * stack.height - 1, [reference], :left)
-  }
-
-  if repeats_number(layout, part, column) {
-    // The excerpt has already put the number in the item's first block.
-    for block in (if part.is_resumed { 0 } else { 1 })..part.blocks {
-      stack.write(edit sheet, part.first_block + block, 0, ["{part.entry + 1}"], :right)
-    }
   }
 }
 

@@ -107,7 +107,7 @@ pub fn paginate(entries: [Entry], areas: Areas) -> List<Part> {
     every index, entry in entries { has_all_of(parts_of(result, index), entry) }
   }
 
-  // An entry's figures are on its first page.
+  // An entry's figures are on its first page, and no other.
   claim if succeeds {
     every part in result {
       part.entry < entries.size and has_its_figures(part, entries[part.entry])
@@ -255,6 +255,11 @@ fn pour(
 
     invariant parts.is_empty() or fits(entry, areas, first_page, first_block) returns _
     invariant every part in parts { has_its_figures(part, entry) }
+    invariant starts.size == entry.passages.size
+    invariant every at, passage in entry.passages {
+      if passage.is_one_line() and not parts.is_empty() { starts[at] == passage.text.size }
+    }
+
     invariant every at, passage in entry.passages {
       passage.is_broken_into(lines_in(parts, at), 0, starts[at])
         and not passage.splits_code(starts[at])
@@ -292,6 +297,47 @@ fn next_part(
   block: Size,
   is_resumed: Bool,
 ) -> Part {
+  proved require has_every_column(entry, areas) and starts.size == entry.passages.size
+  proved require block < areas.on(page).blocks
+  claim if succeeds {
+    result.entry == index
+      and result.page == page
+      and result.first_block == block
+      and result.is_resumed == is_resumed
+  }
+
+  claim if succeeds {
+    is_inside_area(result, areas) and result.excerpts.size == entry.passages.size
+  }
+
+  claim if succeeds {
+    every at, passage in entry.passages {
+      excerpt = result.excerpts[at]
+      (result.is_continued or excerpt.end == passage.text.size)
+        and if not passage.splits_code(starts[at]) {
+          passage.is_broken_into(excerpt.lines, starts[at], excerpt.end)
+            and not passage.splits_code(excerpt.end)
+        }
+    }
+  }
+
+  claim if succeeds {
+    every at, passage in entry.passages {
+      starts[at] < passage.text.size
+        or (result.excerpts[at].lines.is_empty() and result.excerpts[at].end == passage.text.size)
+    }
+  }
+
+  claim if not is_resumed and starts == beginning(entry) {
+    (if succeeds {
+      has_its_figures(result, entry) and fits(entry, areas, page, block) returns _
+    }) and if fits(entry, areas, page, block) { succeeds and is_whole(result, entry) }
+  }
+
+  claim if fails NoRoom { entry: failed } {
+    failed == index and not can_split(areas, page, block, if is_resumed { 1 } else { 0 })
+  }
+
   above = if is_resumed { 1 } else { 0 }
   var excerpts = cut(entry, starts, areas, page, block, reference_count: above)
   is_continued = not reaches_end(excerpts, entry)
@@ -311,8 +357,27 @@ fn next_part(
 
 // As many as the longest excerpt needs. Even an entry that's all blank takes a block.
 fn count_blocks(excerpts: [Excerpt], areas: Areas, page: Size, reference_count: Size) -> Size {
+  spec heights = areas.on(page).heights
+  proved require excerpts.size == heights.size
+  claim result >= 1 and every at, excerpt in excerpts {
+    excerpt.lines.size + areas.lines_lost(at, reference_count) <= result * heights[at]
+  }
+
+  claim result == 1 or any at, excerpt in excerpts {
+    excerpt.lines.size + areas.lines_lost(at, reference_count) > (result - 1) * heights[at]
+  }
+
   var blocks = 1
   for at, excerpt in excerpts {
+    invariant blocks >= 1 and every done in 0..at {
+      excerpts[done].lines.size + areas.lines_lost(done, reference_count) <= blocks * heights[done]
+    }
+
+    invariant blocks == 1 or any done in 0..at {
+      excerpts[done].lines.size + areas.lines_lost(done, reference_count)
+        > (blocks - 1) * heights[done]
+    }
+
     lines = excerpt.lines.size + areas.lines_lost(at, reference_count)
     blocks = max(blocks, lines.ceil_div(areas.on(page).heights[at]))
   }
@@ -400,7 +465,14 @@ pub spec fn has_all_of(parts: [Part], entry: Entry) -> Bool {
 
 pub spec fn has_its_figures(part: Part, entry: Entry) -> Bool {
   part.excerpts.size == entry.passages.size and every at, passage in entry.passages {
-    if passage.is_one_line() and not part.is_resumed { part.excerpts[at].lines == [passage.text] }
+    lines = part.excerpts[at].lines
+    if passage.is_one_line() and not part.is_resumed {
+      lines == [passage.text] and part.excerpts[at].end == passage.text.size
+    } else if passage.is_one_line() or passage.text.is_empty() {
+      lines.is_empty()
+    } else {
+      true
+    }
   }
 }
 

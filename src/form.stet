@@ -16,7 +16,7 @@ pub type Form {
 }
   // Both pages have the same columns.
   claim @first.columns.size == @columns.size and @continuation.columns.size == @columns.size
-  claim @description_column < @columns.size
+  claim @description_column < @columns.size and not @columns[@description_column].holds_figures()
 
   // A box such as [kg.cf] is bound to that total of that column, with its decimal places.
   claim every slot in @first.slots { is_bound_as_named(slot.name, slot.content, @columns) }
@@ -105,6 +105,11 @@ pub fn Column.name(self) -> Str {
     :item_number => "item"
     :field(field) => field.name
   }
+}
+
+// An item's number counts as one of its figures.
+pub spec fn Column.holds_figures(self) -> Bool {
+  self is :item_number or (self is :field(field) and field.kind is :number(_))
 }
 
 pub fn Column.align(self) -> Align {
@@ -251,7 +256,7 @@ fn declared_field(box: NamedBox, declared: Map<Text, Field>) -> Field {
 
 // The block's largest box of text, or if there's none, of codes. A tie goes to the first.
 fn choose_description_column(columns: [Column], block: Block) -> Size? {
-  claim if result is some(at) { at < columns.size }
+  claim if result is some(at) { at < columns.size and not columns[at].holds_figures() }
 
   for kind in [fields.Kind.text, fields.Kind.code] {
     areas = List.filled_by(columns.size, at => {

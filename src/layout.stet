@@ -27,6 +27,7 @@ pub type Layout {
   claim are_by_page(@pages)
   claim are_areas_of(@areas, @form)
   claim every part in all_parts(@pages) { flow.is_inside_area(part, @areas) }
+  claim every part in all_parts(@pages) { has_figures_once(part, @form, @shipment.items.size) }
 
   // Each value outside the item area has a box on one of the pages.
   claim every slot in @form.continuation.slots {
@@ -75,6 +76,15 @@ spec fn is_area_of(area: Area, template: Template) -> Bool {
   }
 }
 
+// Only an item's first part has figures, and each of those takes one line.
+pub spec fn has_figures_once(part: Part, form: Form, item_count: Int) -> Bool {
+  part.excerpts.size == form.columns.size and every at, column in form.columns {
+    if column.holds_figures() {
+      part.excerpts[at].lines.size <= if opens_item(part, item_count) { 1 } else { 0 }
+    }
+  }
+}
+
 pub spec fn is_numbers(column: Column) -> Bool {
   column is :field(field) and field.kind is :number(_)
 }
@@ -102,7 +112,7 @@ spec fn figure_on(part: Part, items: [List<Value>], column: Int) -> Int {
   if opens_item(part, items.size) { figure_in(items[part.entry], column) } else { 0 }
 }
 
-spec fn opens_item(part: Part, item_count: Int) -> Bool {
+pub spec fn opens_item(part: Part, item_count: Int) -> Bool {
   part.entry < item_count and not part.is_resumed
 }
 
@@ -162,8 +172,7 @@ pub fn lay_out(form: Form, shipment: Shipment, take noted: List<Field>) -> Layou
     }
   }
 
-  var entries = shipment.items.map(item => Entry { passages: item.map(value => value.passage()) })
-  for at, field in noted { entries.push(notes.entry(at + 1, field, form, shipment)) }
+  entries = list_entries(form, shipment, noted)
   areas = Areas {
     first: item_area(form.first),
     continuation: item_area(form.continuation),
@@ -178,6 +187,10 @@ pub fn lay_out(form: Form, shipment: Shipment, take noted: List<Field>) -> Layou
     }
   }
 
+  prove every part in parts { has_figures_once(part, form, shipment.items.size) } by {
+    figures_open_their_item(part, entries[part.entry], form, shipment.items.size)
+  }
+
   note_pages = find_note_pages(parts, shipment.items.size, entries.size)
   page_parts =
     group_by_page(parts, min_pages: if needs_continuation(form, shipment) { 2 } else { 1 })
@@ -186,6 +199,24 @@ pub fn lay_out(form: Form, shipment: Shipment, take noted: List<Field>) -> Layou
   var details = Map<Text, Passage>()
   for name, value in shipment.details { details[name] = value.passage() }
   Layout { form, shipment, areas, noted, note_pages, pages: page_parts, balances, details }
+}
+
+fn list_entries(form: Form, shipment: Shipment, noted: [Field]) -> List<Entry> {
+  proved require shipment.is_for(form)
+  claim every index, entry in result { has_short_figures(entry, form, index < shipment.items.size) }
+
+  var entries = shipment.items.map(item => Entry { passages: item.map(value => value.passage()) })
+  for at, field in noted { entries.push(notes.entry(at + 1, field, form, shipment)) }
+  entries
+}
+
+// An item's figures take a line at most, and a note has none.
+spec fn has_short_figures(entry: Entry, form: Form, is_item: Bool) -> Bool {
+  entry.passages.size == form.columns.size and every at, passage in entry.passages {
+    if form.columns[at].holds_figures() {
+      passage.text.is_empty() or (is_item and passage.is_one_line())
+    }
+  }
 }
 
 spec fn lines_of(pages: [List<Part>], entry: Int, column: Int) -> [Text] {

@@ -28,6 +28,9 @@ pub fn needed(templates: [Template], shipment: Shipment) -> List<Field> {
 // A note flows as an item does, with every column blank but the description's.
 pub fn entry(number: Int, field: Field, form: Form, shipment: Shipment) -> Entry {
   claim result.passages.size == form.columns.size
+  claim every at, passage in result.passages {
+    at == form.description_column or passage.text.is_empty()
+  }
 
   // The whole value follows the heading on lines of its own, and is wrapped as it would have been.
   spec value = shipment.detail(field).passage()

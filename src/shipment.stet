@@ -27,6 +27,7 @@ fn whole_number(number: Int) -> Value { :number(Integer.from_int(number), 0) }
 pub fn Value.passage(self) -> Passage {
   // Only text is ever wrapped.
   claim self is :text(_, _) or result.is_verbatim
+  claim if self is :blank { result.text.is_empty() }
   claim if self is :text(_, codes) { result.has_as_codes(codes) }
   claim if self is :codes(codes) { result.text == codes.join("\n") }
   claim if self is :number(amount, places) {
@@ -68,7 +69,7 @@ pub spec fn Shipment.is_for(self, form: Form) -> Bool {
 
 pub spec fn is_row_of(item: [Value], columns: [Column]) -> Bool {
   item.size == columns.size and every at, column in columns {
-    if column is :field(field) { item[at].suits(field) }
+    if column is :field(field) { item[at].suits(field) } else { item[at] is :number(_, _) }
   }
 }
 

@@ -55,6 +55,29 @@ pub fn Stack.write(
   }
 }
 
+// Writes the text on the top line of each block's box, from `first` up to `end`.
+pub fn Stack.write_in_each(
+  self,
+  edit sheet: Sheet,
+  first: Size,
+  end: Size,
+  text: Str,
+  align: Align,
+) {
+  proved require @is_free(sheet, first, 0) and end <= @boxes.size
+  claim sheet.extends(old sheet)
+  claim every imprint in sheet.added(old sheet) { @is_in_blocks(imprint, first, end) }
+  claim if succeeds {
+    every block in first..end {
+      any imprint in sheet.imprints {
+        imprint.box == @boxes[block] and imprint.line == 0 and imprint.text == text
+      }
+    }
+  }
+
+  for block in first..end { sheet.write(@boxes[block], 0, text, align) }
+}
+
 // The boxes are on blank paper, and nothing has been written in them from this line down.
 pub spec fn Stack.is_free(self, sheet: Sheet, block: Int, line: Int) -> Bool {
   every at, box in @boxes {
@@ -69,6 +92,10 @@ pub spec fn Stack.is_on_lines(self, imprint: Imprint, block: Int, first: Int, en
   }
 }
 
+pub spec fn Stack.is_in_blocks(self, imprint: Imprint, first: Int, end: Int) -> Bool {
+  any at, box in @boxes { imprint.box == box and first <= at < end }
+}
+
 pub spec fn Stack.shows(self, sheet: Sheet, block: Int, first_line: Int, lines: [Text]) -> Bool {
   every offset, text in lines {
     any imprint in sheet.imprints {
@@ -76,4 +103,9 @@ pub spec fn Stack.shows(self, sheet: Sheet, block: Int, first_line: Int, lines: 
         and @is_on_lines(imprint, block, first_line + offset, first_line + offset + 1)
     }
   }
+}
+
+pub proof fn lines_stay_in_blocks(stack: Stack, imprint: Imprint, block: Int, count: Int) {
+  require stack.is_on_lines(imprint, block, 0, count * stack.height)
+  claim stack.is_in_blocks(imprint, block, block + count)
 }

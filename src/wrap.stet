@@ -92,7 +92,10 @@ pub fn Passage.excerpt(self, start: Size, width: Size, max_lines: Size) -> Excer
   }
 
   // A figure or a single code takes just the first line.
-  claim if start == 0 and max_lines > 0 and @is_one_line() { result.lines == [@text] }
+  claim if start == 0 and max_lines > 0 and @is_one_line() {
+    result.lines == [@text] and result.end == @text.size
+  }
+
   claim if start == @text.size { result.lines.is_empty() }
 
   var lines = List<Text>(), end = start

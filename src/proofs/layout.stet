@@ -64,3 +64,8 @@ proof fn parts_open_first_items(
     parts_open_first_items(parts, size - 1, entry_count, items, column, figures)
   }
 }
+
+proof fn figures_open_their_item(part: Part, entry: Entry, form: Form, item_count: Int) {
+  require flow.has_its_figures(part, entry), has_short_figures(entry, form, part.entry < item_count)
+  claim has_figures_once(part, form, item_count)
+}
