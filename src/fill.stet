@@ -34,11 +34,11 @@ fn fill_page(layout: Layout, page: Size) -> Sheet {
   spec template_due = layout.form.template(page)
 
   // All of the ink is in the boxes and columns of this page of the form. In the item area, it's in
-  // the blocks of this page's parts.
+  // the blocks of this page's parts, and a figure is only ever at the top of an item's first block.
   claim if succeeds {
     result.preprinted == template_due.preprinted and every imprint in result.imprints {
       (any slot in template_due.slots { imprint.box == slot.rect })
-        or any part in layout.pages[page] { is_in_blocks_of(imprint, part, template_due) }
+        or any part in layout.pages[page] { is_ink_of(layout, imprint, part) }
     }
   }
 
@@ -55,7 +55,7 @@ fn fill_page(layout: Layout, page: Size) -> Sheet {
     every slot in template_due.slots { result.shows(slot.rect, 0, slot_lines(layout, slot, page)) }
   }
 
-  // Each part's lines are in their columns, from the top of its first block.
+  // Each part's lines are in their columns, from its first block on, and so are its numbers.
   claim if succeeds {
     every part in layout.pages[page] { shows_part(layout, result, part) }
   }
@@ -104,7 +104,7 @@ fn fill_item_area(layout: Layout, edit sheet: Sheet, page: Size) {
   claim sheet.extends(old sheet)
   claim if succeeds {
     (every imprint in sheet.added(old sheet) {
-      any part in layout.pages[page] { is_in_blocks_of(imprint, part, template) }
+      any part in layout.pages[page] { is_ink_of(layout, imprint, part) }
     }) and every part in layout.pages[page] { shows_part(layout, sheet, part) }
   }
 
@@ -115,7 +115,7 @@ fn fill_item_area(layout: Layout, edit sheet: Sheet, page: Size) {
     }
 
     invariant every imprint in sheet.added(old sheet) {
-      any placed in layout.pages[page] { is_in_blocks_of(imprint, placed, template) }
+      any placed in layout.pages[page] { is_ink_of(layout, imprint, placed) }
     }
 
     invariant every done in 0..at { shows_part(layout, sheet, layout.pages[page][done]) }
@@ -124,10 +124,18 @@ fn fill_item_area(layout: Layout, edit sheet: Sheet, page: Size) {
   }
 }
 
-spec fn is_in_blocks_of(imprint: Imprint, part: Part, template: Template) -> Bool {
-  any stack in template.columns {
-    stack.is_in_blocks(imprint, part.first_block, part.end_block())
-  }
+spec fn is_ink_of(layout: Layout, imprint: Imprint, part: Part) -> Bool {
+  any column in 0..layout.form.columns.size { is_ink_in_column(layout, imprint, part, column) }
+}
+
+spec fn is_ink_in_column(layout: Layout, imprint: Imprint, part: Part, column: Size) -> Bool {
+  require column < layout.form.columns.size
+
+  stack = layout.form.template(part.page).columns[column]
+  stack.is_in_blocks(imprint, part.first_block, part.end_block())
+    and if layouts.is_numbers(layout.form.columns[column]) {
+      is_opening_figure(layout, imprint, part, stack)
+    }
 }
 
 // It's on the top line of its box, in the first block that an item takes.
@@ -138,8 +146,9 @@ spec fn is_opening_figure(layout: Layout, imprint: Imprint, part: Part, stack: S
 }
 
 spec fn shows_part(layout: Layout, sheet: Sheet, part: Part) -> Bool {
-  part.excerpts.size == layout.form.columns.size
-    and every column in 0..part.excerpts.size { shows_excerpt(layout, sheet, part, column) }
+  part.excerpts.size == layout.form.columns.size and every column in 0..part.excerpts.size {
+    shows_excerpt(layout, sheet, part, column) and shows_numbers(layout, sheet, part, column)
+  }
 }
 
 spec fn shows_excerpt(layout: Layout, sheet: Sheet, part: Part, column: Size) -> Bool {
@@ -148,6 +157,23 @@ spec fn shows_excerpt(layout: Layout, sheet: Sheet, part: Part, column: Size) ->
   stack = layout.form.template(part.page).columns[column]
   first_line = layout.areas.lines_lost(column, part.references_above())
   stack.shows(sheet, part.first_block, first_line, part.excerpts[column].lines)
+}
+
+// On a form with blocks, each one that an item takes has its number, on the box's top line.
+spec fn shows_numbers(layout: Layout, sheet: Sheet, part: Part, column: Size) -> Bool {
+  require column < layout.form.columns.size
+
+  is_item = part.entry < layout.shipment.items.size
+  if is_item and not layout.form.is_table and layout.form.columns[column] is :item_number {
+    stack = layout.form.template(part.page).columns[column]
+    every block in part.first_block..part.end_block() {
+      any imprint in sheet.imprints {
+        stack.boxes.get(block) == imprint.box
+          and imprint.line == 0
+          and amounts.means(imprint.text.bytes, part.entry + 1, 0)
+      }
+    }
+  }
 }
 
 spec fn shows_total(layout: Layout, sheet: Sheet, slot: Slot, page: Int) -> Bool {
@@ -223,8 +249,10 @@ spec fn is_slot_on(layout: Layout, slot: Slot, page: Int) -> Bool {
 }
 
 spec fn is_part_of(layout: Layout, part: Part) -> Bool {
+  items = layout.shipment.items
   flow.is_inside_area(part, layout.areas)
-    and layouts.has_figures_once(part, layout.form, layout.shipment.items.size)
+    and layouts.has_figures_once(part, layout.form, items.size)
+    and if layouts.opens_item(part, items.size) { layouts.has_figures_of(part, items[part.entry]) }
 }
 
 fn fill_part(layout: Layout, edit sheet: Sheet, part: Part) {
@@ -232,17 +260,18 @@ fn fill_part(layout: Layout, edit sheet: Sheet, part: Part) {
   proved require is_part_of(layout, part)
   proved require every stack in template.columns { stack.is_free(sheet, part.first_block, 0) }
   claim sheet.extends(old sheet)
-  claim every imprint in sheet.added(old sheet) { is_in_blocks_of(imprint, part, template) }
+  claim every imprint in sheet.added(old sheet) { is_ink_of(layout, imprint, part) }
   claim if succeeds { shows_part(layout, sheet, part) }
 
   for at, column in layout.form.columns {
     invariant sheet.extends(old sheet)
-    invariant every imprint in sheet.added(old sheet) { is_in_blocks_of(imprint, part, template) }
+    invariant every imprint in sheet.added(old sheet) { is_ink_of(layout, imprint, part) }
     invariant every later in at..template.columns.size {
       template.columns[later].is_free(sheet, part.first_block, 0)
     }
 
     invariant every done in 0..at { shows_excerpt(layout, sheet, part, done) }
+    invariant every done in 0..at { shows_numbers(layout, sheet, part, done) }
 
     fill_column(layout, edit sheet, part, at) catch error {
       if layouts.noted_name(part.entry, layout.shipment, layout.noted) is some(name) {
@@ -259,11 +288,11 @@ fn fill_column(layout: Layout, edit sheet: Sheet, part: Part, column: Size) {
   spec boxes = layout.form.template(part.page).columns[column]
   proved require boxes.is_free(sheet, part.first_block, 0)
   claim sheet.extends(old sheet)
-  claim every imprint in sheet.added(old sheet) {
-    boxes.is_in_blocks(imprint, part.first_block, part.end_block())
-  }
+  claim every imprint in sheet.added(old sheet) { is_ink_in_column(layout, imprint, part, column) }
 
-  claim if succeeds { shows_excerpt(layout, sheet, part, column) }
+  claim if succeeds {
+    shows_excerpt(layout, sheet, part, column) and shows_numbers(layout, sheet, part, column)
+  }
 
   write_excerpt(layout, edit sheet, part, column)
   if not repeats_number(layout, part, column) { return }

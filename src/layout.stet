@@ -27,7 +27,18 @@ pub type Layout {
   claim are_by_page(@pages)
   claim are_areas_of(@areas, @form)
   claim every part in all_parts(@pages) { flow.is_inside_area(part, @areas) }
+  claim @shipment.is_for(@form)
+
+  // No block holds parts of two items or notes.
+  claim every parts in @pages { share_no_block(parts) }
+
+  // Each item is opened by just one part, and that one alone has its figures. So the figures that
+  // count toward a page's totals are printed on that page, exactly.
+  claim every index in 0..@shipment.items.size { count_openings(all_parts(@pages), index) == 1 }
   claim every part in all_parts(@pages) { has_figures_once(part, @form, @shipment.items.size) }
+  claim every part in all_parts(@pages) {
+    if opens_item(part, @shipment.items.size) { has_figures_of(part, @shipment.items[part.entry]) }
+  }
 
   // Each value outside the item area has a box on one of the pages.
   claim every slot in @form.continuation.slots {
@@ -54,6 +65,16 @@ pub spec fn are_by_page(pages: [List<Part>]) -> Bool {
     (every part in parts { part.page == page })
       and every at in 1..parts.size { flow.follows(parts[at], parts[at - 1]) }
   }
+}
+
+spec fn share_no_block(parts: [Part]) -> Bool {
+  every i in 0..parts.size {
+    every j in 0..i { parts[j].end_block() <= parts[i].first_block }
+  }
+}
+
+spec fn count_openings(parts: [Part], entry: Int) -> Int {
+  parts.count(part => part.entry == entry and not part.is_resumed)
 }
 
 spec fn has_box_for(field: Field, form: Form, page_count: Int) -> Bool {
@@ -153,13 +174,6 @@ pub fn lay_out(form: Form, shipment: Shipment, take noted: List<Field>) -> Layou
     }
   }
 
-  // The figures that count toward a page's totals are printed on that page, exactly.
-  claim if succeeds {
-    every part in all_parts(result.pages) {
-      if opens_item(part, shipment.items.size) { has_figures_of(part, shipment.items[part.entry]) }
-    }
-  }
-
   // An item is kept together if each of its values fits its column on a continuation sheet.
   claim if succeeds {
     every part in all_parts(result.pages) {
@@ -191,9 +205,17 @@ pub fn lay_out(form: Form, shipment: Shipment, take noted: List<Field>) -> Layou
     figures_open_their_item(part, entries[part.entry], form, shipment.items.size)
   }
 
+  prove every index in 0..shipment.items.size { count_openings(parts, index) == 1 } by {
+    entries_open_once(parts, parts.size, entries.size, index)
+  }
+
   note_pages = find_note_pages(parts, shipment.items.size, entries.size)
   page_parts =
     group_by_page(parts, min_pages: if needs_continuation(form, shipment) { 2 } else { 1 })
+  prove every on_page in page_parts { share_no_block(on_page) } by {
+    parts_move_down_the_page(on_page)
+  }
+
   balances = balance_columns(form, shipment, page_parts, entries.size)
 
   var details = Map<Text, Passage>()
@@ -223,7 +245,7 @@ spec fn lines_of(pages: [List<Part>], entry: Int, column: Int) -> [Text] {
   flow.lines_in(flow.parts_of(all_parts(pages), entry), column)
 }
 
-spec fn has_figures_of(part: Part, item: [Value]) -> Bool {
+pub spec fn has_figures_of(part: Part, item: [Value]) -> Bool {
   part.excerpts.size == item.size and every column, value in item {
     if value is :number(amount, places) {
       part.excerpts[column].lines is [line] and amounts.means(line.bytes, amount.value(), places)

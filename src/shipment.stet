@@ -62,14 +62,18 @@ pub spec fn figure_in(item: [Value], column: Int) -> Int {
   if item.get(column) is some(:number(amount, _)) { amount.value() } else { 0 }
 }
 
-// Each item has a value of the right kind for each of the form's columns.
+// Each item has its number, and a value of the right kind for each of the form's other columns.
 pub spec fn Shipment.is_for(self, form: Form) -> Bool {
-  every item in @items { is_row_of(item, form.columns) }
+  every index, item in @items { is_row_of(item, index + 1, form.columns) }
 }
 
-pub spec fn is_row_of(item: [Value], columns: [Column]) -> Bool {
+pub spec fn is_row_of(item: [Value], number: Int, columns: [Column]) -> Bool {
   item.size == columns.size and every at, column in columns {
-    if column is :field(field) { item[at].suits(field) } else { item[at] is :number(_, _) }
+    if column is :field(field) {
+      item[at].suits(field)
+    } else {
+      item[at] is :number(amount, 0) and amount.value() == number
+    }
   }
 }
 
@@ -112,7 +116,7 @@ pub fn read(text: Str, form: Form) -> Shipment {
 }
 
 fn read_item(node: json.Node, number: Int, columns: [Column]) -> List<Value> {
-  claim if succeeds { is_row_of(result, columns) }
+  claim if succeeds { is_row_of(result, number, columns) }
 
   var item = List<Value>()
   for column in columns {

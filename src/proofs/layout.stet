@@ -69,3 +69,21 @@ proof fn figures_open_their_item(part: Part, entry: Entry, form: Form, item_coun
   require flow.has_its_figures(part, entry), has_short_figures(entry, form, part.entry < item_count)
   claim has_figures_once(part, form, item_count)
 }
+
+proof fn parts_move_down_the_page(parts: [Part]) {
+  require every at in 1..parts.size {
+    flow.follows(parts[at], parts[at - 1]) and parts[at].page == parts[at - 1].page
+  }
+
+  claim share_no_block(parts)
+
+  if parts.size > 0 { parts_move_down_the_page(parts[..parts.size - 1]) }
+}
+
+proof fn entries_open_once(parts: [Part], size: Int, entry_count: Int, entry: Int) {
+  require 0 <= size <= parts.size and entry >= 0 and flow.runs_through(parts, 0, entry_count)
+  claim count_openings(parts[..size], entry)
+    == if size > 0 and entry <= parts[size - 1].entry { 1 } else { 0 }
+
+  if size > 0 { entries_open_once(parts, size - 1, entry_count, entry) }
+}
