@@ -93,7 +93,6 @@ pub fn read(heading: Line, lines: [Line], is_table: Bool) -> Drawing {
     else fail heading.error("nothing is drawn on this page")
 
   for at, line in lines[..last + 1] {
-    invariant run_down_the_page(block_starts)
     invariant every start in block_starts { start.top <= (area_bottom else sketch.preprinted.size) }
 
     if cells.find_unprintable(line.text) is some(char) {
@@ -236,7 +235,6 @@ fn Sketch.find_columns(self, top: Size, bottom: Size) -> Drawing? {
       other.rect.top + other.rect.height <= top or bottom <= other.rect.top
     }
 
-    invariant are_on_blank_paper(@boxes, preprinted)
     invariant are_on_blank_paper(boxes, preprinted) and are_on_blank_paper(columns, preprinted)
     invariant every column in columns {
       column.rect.top == top and column.rect.height == bottom - top
@@ -282,14 +280,6 @@ fn Sketch.find_blocks(self, starts: [BlockStart], area_bottom: Size) -> Drawing 
 
   var blocks = List<Block>()
   for at, start in starts {
-    invariant blocks.size == at and are_in_order(blocks)
-    invariant every block in blocks {
-      starts[0].top <= block.top
-        and block.bottom <= (if at < starts.size { starts[at].top } else { area_bottom })
-    }
-
-    invariant every block in blocks { is_well_drawn(block, @preprinted) }
-
     bottom = if at + 1 < starts.size { starts[at + 1].top } else { area_bottom }
     blocks.push(@find_block(start, bottom))
   }

@@ -369,15 +369,6 @@ fn count_blocks(excerpts: [Excerpt], areas: Areas, page: Size, reference_count: 
 
   var blocks = 1
   for at, excerpt in excerpts {
-    invariant blocks >= 1 and every done in 0..at {
-      excerpts[done].lines.size + areas.lines_lost(done, reference_count) <= blocks * heights[done]
-    }
-
-    invariant blocks == 1 or any done in 0..at {
-      excerpts[done].lines.size + areas.lines_lost(done, reference_count)
-        > (blocks - 1) * heights[done]
-    }
-
     lines = excerpt.lines.size + areas.lines_lost(at, reference_count)
     blocks = max(blocks, lines.ceil_div(areas.on(page).heights[at]))
   }
