@@ -145,7 +145,8 @@ Wrapping, named codes, totals and what's too wide are as in a table, and unused 
 ## What's checked
 
 The proofs run from a form and a shipment that have been read to the ink on each sheet, cell by
-cell. They hold for every input on which the program finishes without crashing.
+cell. They hold for every input on which the program finishes without crashing, and for tables and
+blocks alike. With blocks, a column means one name's boxes, from the first block to the last.
 
 | Rule | Proved | Only tested |
 |-|-|-|
@@ -154,17 +155,20 @@ cell. They hold for every input on which the program finishes without crashing.
 | The first page's width doesn't get an item refused | When the pages are broken, an item or a note puts no line on the first page that's too wide for it, if all of its lines would fit a continuation sheet's columns. | That it then starts page 2 and prints there, that it's moved for a reference that's too wide, and that nothing else is moved. |
 | Figures are exact | A figure is read and printed with exactly its value. Reading only refuses one that isn't a plain number or would have to be rounded. | Taking it out of the JSON. |
 | An item is kept together | It isn't split if each of its values, wrapped to its column, fits a continuation sheet. Items are placed in order. | That a line takes as many whole words as fit, and so how tall an item is. That an item stays on the first page if it fits there. |
-| Totals carry exactly | `.bf` shows the sum of the figures that are printed on earlier pages, `.cf` adds its own page's, and `.total` is the sum of all the items. | Item and page numbers, and the counts. |
+| Totals carry exactly | `.bf` shows the sum of the figures that are printed on earlier pages, `.cf` adds its own page's, and `.total` is the sum of all the items. | Page numbers, and the counts. |
+| A block has one item | No block, or row of a table, holds parts of two items or notes. Each item's figures are printed exactly once, on the top line of their boxes in its first block. On a form with blocks, each one that it takes has its number. | That no block is skipped, that a note has no number, and which box is the description. That a badly drawn form is refused with the right line and box. |
 | Nothing is lost | An item's values are printed in their columns once and in order, across any page breaks, apart from spaces and newlines. Any other value that the form has a box for gets one on a printed page. Each such box has all of the value, or its start and a reference to a note that has it all. | That a value with no box is refused, and that one which fits gets no note. Tidying a text's spaces before it's wrapped. The references between a split item's pages, and the wording of every reference. |
 | The print matches the preview | Laying a row of ink over a preprinted row changes just the inked cells. | Writing a sheet out as a preview and a print, and gathering and saving the pages. |
 
 Once it has been read, a shipment is only refused for a line that's wider than its box, or for
-continuation sheets with under three item rows. That's proved too, but the line may be one that the
-program adds, such as a reference. It's only tested that good forms and shipments are read, that
-ordinary words and notes' headings are wrapped to fit, and that a refusal names the value at fault.
-That a box which overflows was given a note is checked at run time.
+continuation sheets with under three lines of description, which in a table are its rows. That's
+proved too, but the line may be one that the program adds, such as a reference. It's only tested
+that good forms and shipments are read, that ordinary words and notes' headings are wrapped to fit,
+and that a refusal names the value at fault. That a box which overflows was given a note is checked
+at run time.
 
 The tests fill generated forms and read the pages back. Those vary the order and width of the
 columns and the size of the boxes, and have cut words, wide characters, named codes, lists of codes,
-decimal figures, several notes and every wording of a reference. Saving is tested with disk faults,
-kills and two runs at once.
+decimal figures, several notes and every wording of a reference. With blocks, every box is compared
+with a slow model that fills a line at a time. Saving is tested with disk faults, kills and two runs
+at once.
