@@ -1,7 +1,11 @@
 # Notes
 
 ## Open questions
-There are none.
+- What should happen when `--left` or `--up` would move a character off the page? The ticket doesn't
+  say. Dropping it would break rules 2 and 5, and moving it less would break rules 1 and 11, so the
+  run is refused. Only this shipment's characters count, and not a box's blank parts.
+- What if `--up` is more than all the rows of a page that has nothing to print? Nothing is lost, so
+  that page is left with no rows, and keeps its place between the form feeds.
 
 ## Rules that must always hold
 1. Nothing prints outside its box.
@@ -14,10 +18,13 @@ There are none.
 6. What goes on the blank forms is exactly what the preview shows in the boxes.
 7. An item isn't refused for the first page's narrower columns or blocks when a continuation sheet
    can hold it.
-8. A shipment that printed with an earlier version prints exactly as it did.
+8. With no shift, or one of 0, a shipment that printed with an earlier version prints exactly as it
+   did.
 9. No block holds parts of two items or notes.
 10. Each item's figures print exactly once. On a form with blocks, that's in the first block with its
     number.
+11. A shift moves every character of every page by the same amount.
+12. A shift never changes the preview's pages, or where they break.
 
 ## Other rules
 - Nothing may come between `@items` and the first `@block`, not even a blank line or carets. Carets
