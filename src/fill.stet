@@ -7,15 +7,22 @@ import ./layout as layouts { Layout, lay_out, subject }
 import ./notes
 import ./references
 import ./sheet { Align, Imprint, Rect, Sheet, TooWide }
+import ./shift as shifts { OffPage, Shift }
 import ./shipment { Refusal, Shipment }
 import ./stack as stacks { Stack }
 
 // A page as it will look, and the characters that the printer adds to make it so.
 pub data Page { preview: Text, print: Text }
 
-pub fn pages(form: Form, shipment: Shipment) -> List<Page> {
+pub fn pages(form: Form, shipment: Shipment, shift: Shift = Shift {}) -> List<Page> {
   proved require shipment.is_for(form)
-  claim if fails { lay_out failed _ or fill_page failed _ }
+  claim if fails {
+    lay_out failed _ or fill_page failed _ or Shift.apply failed _
+  }
+
+  // Every page is moved by the same amount.
+  claim before Shift.apply(applied, _) { applied == shift }
+  claim if succeeds { Shift.apply.calls.size == result.size }
 
   var layout = lay_out(form, shipment, notes.needed([form.first], shipment))
 
@@ -25,7 +32,9 @@ pub fn pages(form: Form, shipment: Shipment) -> List<Page> {
 
   List.filled_by(layout.pages.size, page => {
     sheet = fill_page(layout, page)
-    Page { preview: sheet.preview(), print: sheet.print() }
+    preview = sheet.preview()
+    print = sheet.print(shift) catch cell { fail off_page(page, cell, shift) }
+    Page { preview, print }
   })
 }
 
@@ -372,5 +381,13 @@ fn too_wide(place: Str, page: Size, error: TooWide, box: Str = "its box") -> Ref
     place,
     problem: "\"{error.text}\" can't be split, and needs {error.needed} columns, "
       + "but {box} on page {page + 1} has {error.width}",
+  }
+}
+
+fn off_page(page: Size, cell: OffPage, shift: Shift) -> Refusal {
+  option = if cell.y + shift.down < 0 { "--up {-shift.down}" } else { "--left {-shift.right}" }
+  Refusal {
+    place: "page {page + 1}, row {cell.y + 1}, column {cell.x + 1}",
+    problem: "{option} would move what's printed here off the page",
   }
 }

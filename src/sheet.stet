@@ -1,5 +1,6 @@
 // One sheet of preprinted paper, and the ink that's added to it. Only `write` adds ink.
 import ./cells { Cell }
+import ./shift as shifts { Shift }
 
 // Where a box is on its page, counting from 0.
 pub data Rect { top: Size, left: Size, width: Size, height: Size }
@@ -172,7 +173,11 @@ fn stamp(edit row: List<Cell>, box: Rect, glyphs: [Cell], align: Align) -> Bool 
 }
 
 // The page to send to the printer, with only the added characters.
-pub fn Sheet.print(self) -> Text { @ink.map(row => cells.to_text(row) + "\n").join("") }
+pub fn Sheet.print(take self, shift: Shift = Shift {}) -> Text {
+  var ink = take @ink
+  shift.apply(edit ink)
+  ink.map(row => cells.to_text(row) + "\n").join("")
+}
 
 // The page as it will look once it's printed.
 pub fn Sheet.preview(self) -> Text {
