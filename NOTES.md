@@ -73,3 +73,5 @@
 - A drawing can't show a square bracket, or start a row with `@`. Its last blank lines are dropped.
 - `fill` replaces an earlier preview and print, but a refused shipment leaves them as they were. If
   saving fails, there may be no print.txt, but never one that differs from the preview.
+- If a shift's option is given twice, the last one counts, though each N has to be from 0 to 99.
+- A shift to the right or down is never refused, since a drawing doesn't say how large its paper is.

@@ -6,6 +6,7 @@ import ./fill
 import ./form as forms { Form }
 import ./measure
 import ./output
+import ./shift as shifts { Shift }
 import ./shipment as shipments
 
 // Flows a shipment into the boxes of a preprinted form.
@@ -13,12 +14,34 @@ type Command =
   | measure(form: cli.File)  // list the boxes that are drawn in a form
   | fill(form: cli.File, shipment: cli.File, FillOptions)  // write a shipment's preview and print
 
+type Distance = Int where 0 <= it <= shifts.max_distance
+
+// A list has each use of its option, so that a wrong N is refused even if a later one replaces it.
 data FillOptions {
-  out: cli.File,  // the folder for preview.txt and print.txt
+  out: cli.File,          // the folder for preview.txt and print.txt
+  left: List<Distance>,   // move the print N columns left
+  right: List<Distance>,  // or else N columns right
+  up: List<Distance>,     // move the print N rows up
+  down: List<Distance>,   // or else N rows down
+}
+  where left.is_empty() or right.is_empty(), "--left can't be used with --right",
+    up.is_empty() or down.is_empty(), "--up can't be used with --down"
+
+fn last_given(distances: [Distance]) -> Distance { distances.last() else 0 }
+
+fn FillOptions.shift(self) -> Shift {
+  Shift { right: last_given(@right) - last_given(@left), down: last_given(@down) - last_given(@up) }
 }
 
 Command is cli.Cli
-FillOptions is cli.Cli { out as "-o --out FOLDER" }
+
+FillOptions is cli.Cli {
+  out as "-o --out FOLDER",
+  left as "--left N",
+  right as "--right N",
+  up as "--up N",
+  down as "--down N"
+}
 
 // The ways that a run can fail, with their messages.
 type Failure = refused(Text) | read_failed(Text) | write_failed(Text) | pipe_closed
@@ -41,10 +64,10 @@ fn read_form(path: Path) -> Form {
   }
 }
 
-fn fill_form(form_path: Path, shipment_path: Path, folder: Path) {
+fn fill_form(form_path: Path, shipment_path: Path, folder: Path, shift: Shift) {
   form = read_form(form_path)
   text = read_input(shipment_path)
-  pages = fill.pages(form, shipments.read(text, form)) catch refusal {
+  pages = fill.pages(form, shipments.read(text, form), shift) catch refusal {
     fail Failure.refused("{refusal.place}: {refusal.problem}")
   }
 
@@ -65,7 +88,8 @@ fn fill_form(form_path: Path, shipment_path: Path, folder: Path) {
 fn run(command: Command) {
   match command {
     :measure(form) => print_line(measure.report(read_form(form.path())).trim_end())
-    :fill(form, shipment, options) => fill_form(form.path(), shipment.path(), options.out.path())
+    :fill(form, shipment, options) =>
+      fill_form(form.path(), shipment.path(), options.out.path(), options.shift())
   }
 }
 
