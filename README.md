@@ -11,8 +11,24 @@ and references for whatever overflows.
 pages: `preview.txt` shows [the finished pages](examples/preview.txt), and `print.txt` has only the
 characters to print on the blank forms, in a fixed-pitch font.
 
-It exits with 1 if the form or the shipment is refused, with 2 for a wrong command or a file that
-can't be read, and with 3 if the output can't be written.
+It exits with 1 if the form, the shipment or a shift is refused, with 2 for a wrong command or a
+file that can't be read, and with 3 if the output can't be written.
+
+## Shifting the print
+
+If a printer starts at the wrong place on the paper, move the print the other way. This suits one
+that prints two columns too far left, and a row too high:
+
+    tmp/formfill fill examples/declaration.form examples/shipment.json --out tmp/pages \
+      --right 2 --down 1
+
+- `--left N`, `--right N`, `--up N` and `--down N` move every page of print.txt by N columns or
+  rows, counted as `measure` counts them. preview.txt still shows the paper as it should come out.
+- `--down` makes each page N rows longer, and `--up` N rows shorter.
+- N is a whole number from 0 to 99. Anything else is a wrong command, and so is `--left` with
+  `--right`, or `--up` with `--down`, even if one is 0.
+- A shift that would move a character off the top or the left of any page is refused, and nothing is
+  written. The message gives that character's page, row and column in the preview.
 
 ## Drawing a form
 
@@ -159,16 +175,17 @@ blocks alike. With blocks, a column means one name's boxes, from the first block
 | A block has one item | No block, or row of a table, holds parts of two items or notes. Each item's figures are printed exactly once, on the top line of their boxes in its first block. On a form with blocks, each one that it takes has its number. | That no block is skipped, that a note has no number, and which box is the description. That a badly drawn form is refused with the right line and box. |
 | Nothing is lost | An item's values are printed in their columns once and in order, across any page breaks, apart from spaces and newlines. Any other value that the form has a box for gets one on a printed page. Each such box has all of the value, or its start and a reference to a note that has it all. | That a value with no box is refused, and that one which fits gets no note. Tidying a text's spaces before it's wrapped. The references between a split item's pages, and the wording of every reference. |
 | The print matches the preview | Laying a row of ink over a preprinted row changes just the inked cells. | Writing a sheet out as a preview and a print, and gathering and saving the pages. |
+| A shift moves every page alike | Every page is given the same shift. It moves each cell of ink by just that much, loses none, and adds or removes that many rows, or all those of a blank page with fewer. A shift of 0 changes no ink. A shift fails exactly when ink would cross the top or the left edge. | Reading the options, writing the moved ink out, and the place that a refusal names. That the preview doesn't change. |
 
-Once it has been read, a shipment is only refused for a line that's wider than its box, or for
-continuation sheets with under three lines of description, which in a table are its rows. That's
-proved too, but the line may be one that the program adds, such as a reference. It's only tested
-that good forms and shipments are read, that ordinary words and notes' headings are wrapped to fit,
-and that a refusal names the value at fault. That a box which overflows was given a note is checked
-at run time.
+Once it has been read, a shipment is only refused for a shift off the page, for a line that's wider
+than its box, or for continuation sheets with under three lines of description, which in a table are
+its rows. That's proved too, but the line may be one that the program adds, such as a reference.
+It's only tested that good forms and shipments are read, that ordinary words and notes' headings are
+wrapped to fit, and that a refusal names the value at fault. That a box which overflows was given a
+note is checked at run time.
 
 The tests fill generated forms and read the pages back. Those vary the order and width of the
 columns and the size of the boxes, and have cut words, wide characters, named codes, lists of codes,
 decimal figures, several notes and every wording of a reference. With blocks, every box is compared
-with a slow model that fills a line at a time. Saving is tested with disk faults, kills and two runs
-at once.
+with a slow model that fills a line at a time. Shifted pages are compared with one that moves their
+text a step at a time. Saving is tested with disk faults, kills and two runs at once.

@@ -55,6 +55,13 @@ expect_text last 'Carried forward |     50.000|    5000.00|'
 test "$(tr ' ' '\n' < pages/print.txt | grep -c '^SN-')" = 200000
 test "$(grep -c '|           |      0.001|       0.10|' pages/preview.txt)" = 50000
 
+# The largest shift moves every one of those pages, and leaves their preview alone.
+expect_exit 0 "$PROGRAM" fill "$examples/blocks.form" large.json --out shifted --right 99 --down 99
+cmp pages/preview.txt shifted/preview.txt
+awk 'BEGIN { for (i = 0; i < 99; i++) { margin = margin " "; top = top "\n" }; printf "%s", top }
+  sub(/^\f/, "") { printf "\f%s", top }
+  { print ($0 == "" ? "" : margin $0) }' pages/print.txt | cmp - shifted/print.txt
+
 # Each kind of value that can overflow, with 200,000 lines. Its box is on each of the 18,000 sheets
 # that its note takes, so a sheet mustn't cost time for all of it.
 awk 'BEGIN {
