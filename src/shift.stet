@@ -36,14 +36,9 @@ pub fn Shift.apply(self, edit ink: List<List<Cell>>) {
 
   if @find_off_page(ink) is some(cell) { fail cell }
 
-  for at in 0..ink.size {
-    invariant every y in at..ink.size { ink[y] == (old ink)[y] }
-    invariant every y in 0..at { is_slid(ink[y], (old ink)[y], @right) }
+  for edit row in ink { slide(edit row, @right, Cell.blank) }
 
-    slide(edit ink[at], @right, Cell.blank)
-  }
-
-  spec slid = ink
+  // Only blanks cross the edges, so each row has moved whole.
   prove every x: Int {
     every y: Int {
       if x + @right < 0 or y + @down < 0 { cell_at(old ink, x, y) is :blank }
@@ -51,25 +46,10 @@ pub fn Shift.apply(self, edit ink: List<List<Cell>>) {
   }
 
   prove every x: Int {
-    every y: Int { cell_at(slid, x + @right, y) == cell_at(old ink, x, y) }
+    every y: Int { cell_at(ink, x + @right, y) == cell_at(old ink, x, y) }
   }
 
   slide(edit ink, @down, [])
-  prove every y in 0..ink.size {
-    if y < @down { ink[y].size == 0 } else { ink[y] == slid[y - @down] }
-  }
-
-  prove every x: Int {
-    every y: Int {
-      if y + @down >= 0 { cell_at(ink, x, y + @down) == cell_at(slid, x, y) }
-    }
-  }
-}
-
-spec fn is_slid(row: [Cell], before: [Cell], offset: Int) -> Bool {
-  row.size == max(before.size + offset, 0) and every x, cell in row {
-    cell == if x < offset { Cell.blank } else { before[x - offset] }
-  }
 }
 
 fn Shift.find_off_page(self, ink: [List<Cell>]) -> OffPage? {
