@@ -160,29 +160,38 @@ Wrapping, named codes, totals and what's too wide are as in a table, and unused 
 
 ## What's checked
 
-The proofs run from a form and a shipment that have been read to the ink on each sheet, cell by
-cell. They hold for every input on which the program finishes without crashing, and for tables and
-blocks alike. With blocks, a column means one name's boxes, from the first block to the last.
+The proofs start once the form and the shipment have been read, and end with the characters placed
+on each sheet, before it's written out. They cover tables and blocks alike, on every run that
+finishes without crashing. So these steps are only tested, for every rule below:
+
+- Reading the options, finding the boxes where the clerk drew them, taking values and named codes
+  out of the JSON, and tidying their spaces.
+- Counting how many columns a character takes.
+- Giving each page the right drawing, and writing all the sheets to preview.txt and print.txt.
 
 | Rule | Proved | Only tested |
 |-|-|-|
-| Nothing prints outside its box | A form's boxes lie on blank paper, and don't overlap. All of a sheet's ink is in those boxes, and nothing is printed over. | That the boxes are where the clerk drew them, that each page uses the right drawing, and how many columns a character takes. |
-| Codes stay whole | A code field is never wrapped. No line or page break falls inside any occurrence of a named code, in a box, an item or a note. Nor does one fall inside a word that has a digit or two capitals in a row, unless it's beside a Chinese, Japanese or Korean character. A line is printed whole, or refused. | Taking the values and the named codes out of the JSON, and tidying their spaces. That the rest of a word which holds a named code isn't cut. |
-| The first page's width doesn't get an item refused | When the pages are broken, an item or a note puts no line on the first page that's too wide for it, if all of its lines would fit a continuation sheet's columns. | That it then starts page 2 and prints there, that it's moved for a reference that's too wide, and that nothing else is moved. |
-| Figures are exact | A figure is read and printed with exactly its value. Reading only refuses one that isn't a plain number or would have to be rounded. | Taking it out of the JSON. |
-| An item is kept together | It isn't split if each of its values, wrapped to its column, fits a continuation sheet. Items are placed in order. | That a line takes as many whole words as fit, and so how tall an item is. That an item stays on the first page if it fits there. |
-| Totals carry exactly | `.bf` shows the sum of the figures that are printed on earlier pages, `.cf` adds its own page's, and `.total` is the sum of all the items. | Page numbers, and the counts. |
-| A block has one item | No block, or row of a table, holds parts of two items or notes. Each item's figures are printed exactly once, on the top line of their boxes in its first block. On a form with blocks, each one that it takes has its number. | That no block is skipped, that a note has no number, and which box is the description. That a badly drawn form is refused with the right line and box. |
-| Nothing is lost | An item's values are printed in their columns once and in order, across any page breaks, apart from spaces and newlines. Any other value that the form has a box for gets one on a printed page. Each such box has all of the value, or its start and a reference to a note that has it all. | That a value with no box is refused, and that one which fits gets no note. Tidying a text's spaces before it's wrapped. The references between a split item's pages, and the wording of every reference. |
-| The print matches the preview | Laying a row of ink over a preprinted row changes just the inked cells. | Writing a sheet out as a preview and a print, and gathering and saving the pages. |
-| A shift moves every page alike | Every page is given the same shift. It moves each cell of ink by just that much, loses none, and adds or removes that many rows, or all those of a blank page with fewer. A shift of 0 changes no ink. A shift fails exactly when ink would cross the top or the left edge. | Reading the options, writing the moved ink out, and the place that a refusal names. That the preview doesn't change. |
+| Nothing prints outside its box | Boxes lie on blank paper, and don't overlap. Before any shift, every printed character is in a box, and none is printed over another. | That a box's spare lines stay blank. |
+| Codes stay whole | A code field is never wrapped. No line or page breaks inside a named code, or inside a word that has a digit or two capitals in a row. A Chinese, Japanese or Korean character may end a word, and a capital followed by a combining accent doesn't pair with the next. A line is printed whole, or refused. | That the rest of a word which holds a named code isn't cut. |
+| A narrow first page doesn't get an item refused | If a continuation sheet is wide enough for an item or a note, none of its lines is put in a first-page box that's too narrow. | That it then starts page 2 and prints there, that it's also moved for a reference that's too wide, and that nothing else is moved. |
+| Figures are exact | A figure is printed with exactly the value that was written. Reading one only fails if it isn't a plain number, or would have to be rounded. | |
+| An item is kept together | It isn't split if each of its values, once wrapped, fits a continuation sheet. Items are placed in order. | That a line takes as many whole words as fit, and so how tall an item is. That an item stays on the first page if it fits there. |
+| Totals carry exactly | `.bf` shows the sum of the figures that are printed on earlier pages, `.cf` adds its own page's, and `.total` is the sum of all the items. | Page numbers, and the counts of pages and items. |
+| A block has one item | No block, or row of a table, holds parts of two items or notes. An item's figures are printed exactly once, at the top of their boxes in its first block or row. On a form with blocks, its number is in every block that it takes. | That no block is skipped, that a note has no number, and which box is the description. |
+| Nothing is lost | All of an item's values are printed in their boxes, in order, across any page breaks. Only spaces and line breaks may change. A value outside the item area has a box on a printed page. That box holds all of it, or ends with a reference to a note that does. | That a value with no box is refused, that one which fits gets no note, and that no line of text is printed twice. The references between a split item's pages, and the wording of every reference. |
+| The print matches the preview | Laying a row of the print over the form's row changes just the places that are printed on. | That the two files then match. |
+| A shift moves every page alike | Every character of every page moves by the same amount, and none is lost. `--down` adds that many rows, and `--up` removes that many, or all of a shorter blank page. A shift of 0 changes nothing. A shift is refused exactly when a character would cross the top or the left edge. | That the preview doesn't change. |
 
-Once it has been read, a shipment is only refused for a shift off the page, for a line that's wider
-than its box, or for continuation sheets with under three lines of description, which in a table are
-its rows. That's proved too, but the line may be one that the program adds, such as a reference.
-It's only tested that good forms and shipments are read, that ordinary words and notes' headings are
-wrapped to fit, and that a refusal names the value at fault. That a box which overflows was given a
-note is checked at run time.
+It's also proved that a shipment which has been read is only refused for one of these reasons:
+
+- A shift would move a character off the page.
+- A line is wider than its box. It may be a line that the program adds, such as a reference.
+- A continuation sheet has fewer than three lines of description, or three rows in a table.
+
+It's only tested that good forms and shipments are accepted, that ordinary words and notes' headings
+are wrapped to fit, and that a refusal names the right value or place. That a value which overflows
+its box was given a note is checked on every run. [REVIEWS.md](REVIEWS.md) has two known bugs, in
+wrapping Japanese and in guessing codes that have combining accents.
 
 The tests fill generated forms and read the pages back. Those vary the order and width of the
 columns and the size of the boxes, and have cut words, wide characters, named codes, lists of codes,
