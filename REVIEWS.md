@@ -66,3 +66,80 @@ I saw each of these. They look deliberate, or no rule covers them, but they coul
    is. The consignee `A\n\u00a0\nB\nC` overflows its three lines into a note, on an extra sheet.
 10. **`fill --help` says that a shift "can be repeated",** but not that the last counts.
     `--right 1 --right 3` moves the print by 3, and not by 4.
+
+## 2027-01-08, at 5441828
+
+A second review of the same code, looking where the first didn't. Two more bugs, each of which needs
+an unusual folder or form. The bugs and points above still stand.
+
+### What I tried
+- 20,000 damaged copies of the two example forms. None crashed. In the 5,379 that printed, every
+  character was in a box that `measure` lists, and at the same place in the preview.
+- 20,000 shipments of mixed scripts, marks and named codes, on pages of unequal widths. No text was
+  lost or repeated, and every row had the right width by the C library's count.
+- Rule 8 of NOTES.md, by giving those shipments to builds of 2e249f4, df9573c and d223cd7. Whatever
+  an earlier version printed came out the same, in both files. These forms were all tables.
+- Notes on narrow and short pages, slips in a drawing, and outputs that were links, private or locked.
+- A million items (11 s), 500 notes, 5,000 rows on a sheet, and 50,000 named codes of many lengths.
+  One input was slow: a value that's a single word of 500,000 Thai letters took 59 s when its box was
+  on every sheet, and a tenth as many took 1 s. I don't count it, since no shipment has such a word.
+
+### Bugs
+**1. If the outputs are links, a new preview is left beside the last shipment's print.**
+
+    sed s/27NL000396000417A5/SECOND/ examples/shipment.json > tmp/second.json
+    tmp/main fill examples/declaration.form examples/shipment.json --out tmp/out/job
+    ln -s job/preview.txt job/print.txt tmp/out/
+    tmp/main fill examples/declaration.form tmp/second.json --out tmp/out
+
+- The right answer: the two files in job/ still match, whether both links are followed, both are
+  replaced or the run is refused. NOTES.md says that there's never a print.txt that differs from the
+  preview.
+- What it did: exit 0. job/preview.txt shows `SECOND`, but job/print.txt still has
+  `27NL000396000417A5`. So a clerk who works from job/ checks one shipment and prints another.
+  tmp/out/print.txt is right, but is no longer a link. Links that lead out of the folder are refused.
+
+**2. A narrow first page cuts up a note's heading on page 2, and can get the note refused.** The
+shipment is `{"consignee": "Pennine Pumps Ltd, Leeds", "items": []}`, on this form:
+
+    @text consignee
+    @text goods
+    @first
+    To [consignee    ]
+    @items
+    [goods   ]
+    @end
+    @continuation
+    @items
+    [goods                                 ]
+    [                                      ]
+    @end
+
+- The right answer: page 2 has `Note 1 (consignee):` and then `Pennine Pumps Ltd, Leeds`, as it does
+  if the first page's column is made 21 wide. The note fits that sheet, and NOTES.md says that a word
+  is only cut if it's wider than its box.
+- What it did: exit 1, with "it has to be split, which takes a continuation sheet with at least 3
+  item rows".
+- With a third row on the continuation page, it exits with 0, but takes a needless third page. Page
+  2 has `Note 1`, `(consignee` and `(continued on page 3)`, in a box of 40 columns, and page 3 has
+  `):` above the value. With a fourth row it's all on page 2, but the heading is still cut.
+
+### For the owner to decide
+These follow on from the ten above. Each was seen on examples/declaration.form, unless it says otherwise.
+
+11. **A private print.txt becomes readable by everyone.** After `chmod 600` on both files, the next
+    `fill` leaves preview.txt at 600, but print.txt at 644, with the same names and values in it.
+12. **A comment below `@first` moves the print down a row,** with no warning, since `# Form C88` is
+    taken for a row of the paper. README.md only allows comments among the fields.
+13. **Outside the item area, a code that's too wide is refused, though a note could hold it.** The
+    containers `["MSKU 907032-3", "A"]` are refused, but `["A", "B", "MSKU 907032-3"]` print in a note.
+14. **Full-width brackets join two codes into one.** `不锈钢螺栓（M8x40-A2/70）（DIN933/ISO4017）` is
+    refused as a code of 33 columns, though each fits. This is close to the first review's bug 1.
+15. **A required field with no box is never asked for.** Add `@code eori` but forget its box, and a
+    shipment without one prints, though README.md says that a field needs a value unless it's optional.
+16. **A column that's all blank totals as zero.** With `kg` optional and no weights given, the form
+    declares a net weight of `0.000`, which looks like a real figure.
+17. **`“ ” × ± ° …` count as one column, even in Chinese text.** A printer with a Chinese font may
+    give each of them two, which would push the rest of the row out of its boxes. I had no printer.
+18. **Carets can't mark a page's first column,** since the `@` is there. On a form whose number box
+    is in columns 1 and 2, only column 2 can be used, so item 10 is refused.
