@@ -1,4 +1,5 @@
 // These tests run the real main on a simulated machine.
+import file_details
 import server/scenarios { CommandResult, check_concurrent, read_file, run_command, write_file }
 
 const small_form = """
@@ -115,6 +116,22 @@ test "whatever fails, a print never sits beside another shipment's preview" with
     preview = read_file("out/preview.txt")
     expect (print == tea_print and preview == tea_preview)
       or (print == rice_print and preview == rice_preview)
+  })
+}
+
+test "outputs that are links into another shipment's folder are refused" with scenarios {
+  with_tool(() => {
+    expect run_command("fill form tea -o out/job").exit_code == 0
+    file_details.make_symlink("job/preview.txt", "out/preview.txt")
+    file_details.make_symlink("job/print.txt", "out/print.txt")
+
+    result = run_command("fill form rice -o out")
+    expect read_file("out/job/preview.txt") == tea_preview
+    expect read_file("out/job/print.txt") == tea_print
+    expect result == CommandResult {
+      exit_code: 3,
+      stderr: "formfill: a symbolic link can't be an output: out/preview.txt, out/print.txt\n",
+    }
   })
 }
 
