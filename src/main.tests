@@ -1,5 +1,6 @@
 // These tests run the real main on a simulated machine.
 import file_details
+import io
 import server/scenarios { CommandResult, check_concurrent, read_file, run_command, write_file }
 
 const small_form = """
@@ -132,6 +133,70 @@ test "outputs that are links into another shipment's folder are refused" with sc
       exit_code: 3,
       stderr: "formfill: a symbolic link can't be an output: out/preview.txt, out/print.txt\n",
     }
+  })
+}
+
+// What may be at an output's name. All but the first two are symbolic links.
+type Occupant =
+  | nothing
+  | file
+  | into_job
+  | out_of_folder
+  | to_input
+  | to_folder
+  | dangling
+  | circular
+
+// Returns true if it made a link.
+fn put(occupant: Occupant, name: Literal) -> Bool {
+  path: Path = "out/{name}"
+  if occupant is :file { io.copy_file("out/job/{name}", path) }
+  target: Path = match occupant {
+    :nothing | :file => return false
+    :into_job => "job/{name}"
+    :out_of_folder => "../other/{name}"
+    :to_input => "../rice"
+    :to_folder => "job"
+    :dangling => "job/lost.txt"
+    :circular => "./{name}"
+  }
+
+  file_details.make_symlink(target, path)
+  true
+}
+
+// Gives everything in the working folder, with each file's identity and time of change.
+fn snapshot() -> List<(Text, io.Stat)> {
+  io.walk(".", _ => true).map(entry => (entry.name, entry.stat))
+}
+
+test "whatever is at the outputs' names, fill replaces just that pair, or nothing" with scenarios {
+  at_preview = each(Occupant.all)
+  at_print = each(Occupant.all)
+  folder = each("out", "linked")
+  with_tool(() => {
+    for job in ["out/job", "other"] {
+      write_file("{job}/preview.txt", tea_preview)
+      write_file("{job}/print.txt", tea_print)
+    }
+
+    file_details.make_symlink("out", "linked")
+    var links = List<Text>()
+    if put(at_preview, "preview.txt") { links.push("{folder}/preview.txt") }
+    if put(at_print, "print.txt") { links.push("{folder}/print.txt") }
+
+    before = snapshot()
+    result = run_command("fill form rice -o {folder}")
+    if not links.is_empty() {
+      expect result.exit_code == 3 and snapshot() == before
+      expect result.stderr.ends_with("link can't be an output: {links.join(", ")}\n")
+      return
+    }
+
+    expect result.exit_code == 0
+    expect read_file("out/preview.txt") == rice_preview and read_file("out/print.txt") == rice_print
+    changed = snapshot().filter(entry => not before.has(entry) and entry.1.kind is not :folder)
+    expect changed.map(entry => entry.0) == ["out/preview.txt", "out/print.txt"]
   })
 }
 
