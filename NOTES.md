@@ -25,6 +25,7 @@
     number.
 11. A shift moves every character of every page by the same amount.
 12. A shift never changes the preview's pages, or where they break.
+13. `fill` never leaves a print beside a different shipment's preview.
 
 ## Other rules
 - Nothing may come between `@items` and the first `@block`, not even a blank line or carets. Carets

@@ -72,6 +72,11 @@ fn fill_form(form_path: Path, shipment_path: Path, folder: Path, shift: Shift) {
   }
 
   {
+    links = output.find_links(folder)
+    if not links.is_empty() {
+      fail Failure.write_failed("a symbolic link can't be an output: {links.join(", ")}")
+    }
+
     if output.would_replace(folder, form_path) or output.would_replace(folder, shipment_path) {
       fail Failure.write_failed("the output would replace an input, so choose another folder")
     }

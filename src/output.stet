@@ -1,4 +1,5 @@
 // Saves the filled pages in a folder, as preview.txt and print.txt.
+import file_details
 import io
 import ./fill { Page }
 
@@ -7,6 +8,16 @@ const page_break = "\u{c}"
 
 fn preview_path(folder: Path) -> Path { "{folder}/preview.txt" }
 fn print_path(folder: Path) -> Path { "{folder}/print.txt" }
+
+// Lists the outputs that are symbolic links. Whether one was followed or replaced, some folder
+// could be left with a preview and a print of different shipments.
+pub fn find_links(folder: Path) -> List<Text> {
+  [preview_path(folder), print_path(folder)].filter(is_link).map(path => "{path}")
+}
+
+fn is_link(path: Path) -> Bool {
+  file_details.metadata(path, follow: false)?.kind is some(:link)
+}
 
 pub fn would_replace(folder: Path, input: Path) -> Bool {
   io.is_same_file(preview_path(folder), input) or io.is_same_file(print_path(folder), input)
