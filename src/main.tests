@@ -200,6 +200,19 @@ test "whatever is at the outputs' names, fill replaces just that pair, or nothin
   })
 }
 
+fn mode_of(path: Path) -> Int? { file_details.metadata(path, follow: false)?.mode }
+
+test "private outputs stay private when they're replaced" with scenarios {
+  with_tool(() => {
+    expect run_command("fill form tea -o out").exit_code == 0
+    file_details.chmod("out/preview.txt", 0o600)
+    file_details.chmod("out/print.txt", 0o600)
+
+    expect run_command("fill form rice -o out").exit_code == 0
+    expect mode_of("out/preview.txt") == 0o600 and mode_of("out/print.txt") == 0o600
+  })
+}
+
 const indented_form = """
   @code ref
   @text goods
