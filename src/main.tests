@@ -213,6 +213,36 @@ test "private outputs stay private when they're replaced" with scenarios {
   })
 }
 
+// A file that has any of a preview, which begins "No.", or of a print gets no new readers.
+fn check_readers(name: Str, preview_mode: Int, print_mode: Int) {
+  text = read_file("out/{name}") else panic("the file was listed")
+  if text.is_empty() { return }
+  allowed = if text.starts_with("N") { preview_mode } else { print_mode }
+  mode = mode_of("out/{name}") else panic("the file was listed")
+  expect (mode & 0o044 & ~allowed) == 0
+}
+
+test "wherever a save stops, nothing is more readable, then or after the next one" with scenarios {
+  (preview_mode, print_mode) = each((0o600, 0o600), (0o644, 0o400), (0o640, 0o666))
+  with_tool(() => {
+    expect run_command("fill form tea -o out").exit_code == 0
+    file_details.chmod("out/preview.txt", preview_mode)
+    file_details.chmod("out/print.txt", print_mode)
+    io.sync_tree("out")
+
+    simulate(() => {
+      for shipment in ["rice", "tea"] { _ = run_command("fill form {shipment} -o out") }
+    })
+
+    for name in io.list_names("out") { check_readers(name, preview_mode, print_mode) }
+
+    expect run_command("fill form rice -o out").exit_code == 0
+    expect io.list_names("out") == ["preview.txt", "print.txt"]
+    expect read_file("out/preview.txt") == rice_preview and read_file("out/print.txt") == rice_print
+    expect mode_of("out/preview.txt") == preview_mode and mode_of("out/print.txt") == print_mode
+  })
+}
+
 const indented_form = """
   @code ref
   @text goods
