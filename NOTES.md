@@ -26,6 +26,7 @@
 11. A shift moves every character of every page by the same amount.
 12. A shift never changes the preview's pages, or where they break.
 13. `fill` never leaves a print beside a different shipment's preview.
+14. `fill` never makes a private output less private, even for a moment or after a failed save.
 
 ## Other rules
 - Nothing may come between `@items` and the first `@block`, not even a blank line or carets. Carets
@@ -73,6 +74,8 @@
 - A box can't cover any part of a preprinted character, even the second half of a wide one.
 - A drawing can't show a square bracket, or start a row with `@`. Its last blank lines are dropped.
 - `fill` replaces an earlier preview and print, but a refused shipment leaves them as they were. If
-  saving fails, there may be no print.txt, but never one that differs from the preview.
+  saving fails, there may be no print.txt, but never one that differs from the preview. A hidden
+  file, .print.txt.draft, then keeps the print's permissions for the next run.
+- A read-only print.txt is replaced, and stays read-only. A read-only preview.txt fails the save.
 - If a shift's option is given twice, the last one counts, though each N has to be from 0 to 99.
 - A shift to the right or down is never refused, since a drawing doesn't say how large its paper is.

@@ -14,7 +14,8 @@ characters to print on the blank forms, in a fixed-pitch font.
 It exits with 1 if the form, the shipment or a shift is refused, with 2 for a wrong command or a
 file that can't be read, and with 3 if the output can't be written. If `preview.txt` or
 `print.txt` is a symbolic link, it names the link, changes nothing and exits with 3. The folder
-itself may be a link.
+itself may be a link. A file that's replaced keeps its permissions, and is no more readable
+meanwhile.
 
 ## Shifting the print
 

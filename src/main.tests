@@ -100,6 +100,10 @@ test "an input is never overwritten" with scenarios {
     expect run_command("fill form print.txt -o .").exit_code == 3
     expect run_command("fill form tea -o tea").exit_code == 3
     expect read_file("print.txt") == tea and read_file("tea") == tea
+
+    write_file(".print.txt.draft", tea)
+    expect run_command("fill form .print.txt.draft -o .").exit_code == 3
+    expect read_file(".print.txt.draft") == tea
   })
 }
 
@@ -205,6 +209,7 @@ fn mode_of(path: Path) -> Int? { file_details.metadata(path, follow: false)?.mod
 test "private outputs stay private when they're replaced" with scenarios {
   with_tool(() => {
     expect run_command("fill form tea -o out").exit_code == 0
+    expect mode_of("out/preview.txt") == 0o644 and mode_of("out/print.txt") == 0o644
     file_details.chmod("out/preview.txt", 0o600)
     file_details.chmod("out/print.txt", 0o600)
 

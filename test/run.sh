@@ -32,6 +32,17 @@ expect_exit 0 "$PROGRAM" fill "$examples/blocks.form" "$examples/shipment.json" 
 expect_text out 'Filled the first page and 3 continuation sheets.'
 diff "$examples/blocks-preview.txt" pages/preview.txt
 
+# A real disk keeps each file's mode too, even over a save that fails after the print has gone.
+chmod 600 pages/print.txt
+rm pages/preview.txt
+mkdir pages/preview.txt
+expect_exit 3 "$PROGRAM" fill "$examples/blocks.form" "$examples/shipment.json" --out pages
+test ! -e pages/print.txt
+rmdir pages/preview.txt
+expect_exit 0 "$PROGRAM" fill "$examples/blocks.form" "$examples/shipment.json" --out pages
+ls -l pages/print.txt > listing
+expect_text listing '-rw-------'
+
 # The example's item numbers stop at 999, so a large shipment needs a form without them.
 sed 's/^@^^^ item/@        /' "$examples/declaration.form" > large.form
 
