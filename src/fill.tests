@@ -480,3 +480,31 @@ test "a refusal names the value at fault, and any item" {
     `{"consignee": "Acme\nLeeds\nimports2@acme-pumps.co.uk", "items": [{"goods": "Tea", "kg": 1}]}`,
   ) fails Refusal { place: "consignee", .. }
 }
+
+// Its description is 28 columns wide on both pages.
+const goods_form = """
+  @text goods
+  @first
+  @items
+  |[goods                     ]|
+  |                            |
+  @end
+  @continuation
+  @items
+  |[goods                     ]|
+  |                            |
+  |                            |
+  @end
+  """
+
+fn goods_lines(goods: Str) -> List<Text> {
+  printed_lines(goods_form, "\{\"items\": [\{\"goods\": {json.quote(goods)}}]}")
+}
+
+test "a code that's too wide is refused, however its accent is typed" {
+  code = each("Ö", "O\u{308}") + "L-Wechselfilter/Hydraulik-Nord"
+  expect goods_lines(code) fails Refusal {
+    place: "item 1, goods",
+    problem: "\"{code}\" can't be split, and needs 31 columns, but its box on page 1 has 28",
+  }
+}
