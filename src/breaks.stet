@@ -70,9 +70,23 @@ spec fn has_code_mark(text: Str, at: Int) -> Bool {
 
   (char, size) = text.bytes.decode_char(at) else return false
   unicode.is_digit(char)
-    or (unicode.is_upper(char)
-      and text.bytes.decode_char(at + size) is some((next, _))
-      and unicode.is_upper(next))
+    or (has_capital(text, at) and any next in at + size..text.size {
+      has_capital(text, next) and has_only_accents(text, at + size, next)
+    })
+}
+
+spec fn has_capital(text: Str, at: Int) -> Bool {
+  (char, _) = text.bytes.decode_char(at) else return false
+  unicode.is_upper(char)
+    or (unicode.category(char) is :titlecase_letter and unicode.script(char) is :greek)
+}
+
+spec fn has_only_accents(text: Str, from: Int, to: Int) -> Bool {
+  every at in from..to {
+    if text.bytes.decode_char(at) is some((char, _)) {
+      unicode.category(char) is :nonspacing_mark | :enclosing_mark
+    }
+  }
 }
 
 // If the line is too wide, it ends at its last space, or failing that beside an ideograph, or

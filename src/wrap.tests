@@ -155,3 +155,19 @@ fn is_inside_any(codes: [named.Code], text: Str, at: Size) -> Bool {
 
   false
 }
+
+test "every accented letter makes a code, or doesn't, however it's typed" {
+  for code_point in 0xc0..0x2200 {
+    letter = Char.of(u32(code_point)) else panic("surrogates come later")
+    if not unicode.is_letter(letter) or unicode.nfd("{letter}") == "{letter}" { continue }
+    for word in [
+      "{letter}Bcd",
+      "ab{letter}{letter}",
+      "aB{letter}d",
+      "{letter}bCd",
+      "aB\n{letter}cd",
+    ] {
+      expect unicode.nfd(wrapped(prose(word), 2)) == wrapped(prose(unicode.nfd(word)), 2)
+    }
+  }
+}
