@@ -9,8 +9,8 @@
 
 ## Rules that must always hold
 1. Nothing prints outside its box.
-2. An identifying code, named or guessed, is never split or shortened, wherever it's printed. A
-   figure is never rounded.
+2. An identifying code, named or guessed, is never split or shortened, wherever it's printed and
+   however its accents are typed. A figure is never rounded.
 3. An item that fits on one page is kept together.
 4. Each carried total is the exact sum of the items before it, and the next page opens with it.
 5. Nothing in the shipment is lost: what overflows is printed elsewhere, and a reference says where,
@@ -19,7 +19,7 @@
 7. An item isn't refused for the first page's narrower columns or blocks when a continuation sheet
    can hold it.
 8. With no shift, or one of 0, a shipment that printed with an earlier version prints exactly as it
-   did.
+   did, unless it met a fault in guessing a code with a combining accent.
 9. No block holds parts of two items or notes.
 10. Each item's figures print exactly once. On a form with blocks, that's in the first block with its
     number.

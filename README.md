@@ -81,10 +81,11 @@ A form is one UTF-8 file, with its fields and then its two pages.
 
 A code goes in quotes, and a list of codes is printed one to a line.
 
-In text, a word with a digit or two capitals in a row is guessed to be a code, and is never cut. The
-guess misses a code that has a space (`UN 1263`), has a Chinese, Japanese or Korean character
-(`京A12345`), or has neither a digit nor two capitals in a row (`abc-Def`). To keep those whole, name
-them. Any text can be given like this, in an item or outside:
+In text, a word with a digit or two capitals in a row is guessed to be a code, and is never cut. A
+combining accent doesn't part two capitals. The guess misses a code that has a space (`UN 1263`),
+has a Chinese, Japanese or Korean character (`京A12345`), or has neither a digit nor two capitals in
+a row (`abc-Def`). To keep those whole, name them. Any text can be given like this, in an item or
+outside:
 
     {"goods": {"text": "Paint, UN 1263, in drums", "codes": ["UN 1263"]}, "kg": 12.5}
 
@@ -175,7 +176,7 @@ finishes without crashing. So these steps are only tested, for every rule below:
 | Rule | Proved | Only tested |
 |-|-|-|
 | Nothing prints outside its box | Boxes lie on blank paper, and don't overlap. Before any shift, every printed character is in a box, and none is printed over another. | That a box's spare lines stay blank. |
-| Codes stay whole | A code field is never wrapped. No line or page breaks inside a named code, or inside a word that has a digit or two capitals in a row. A Chinese, Japanese or Korean character may end a word, and a capital followed by a combining accent doesn't pair with the next. A line is printed whole, or refused. | That the rest of a word which holds a named code isn't cut. |
+| Codes stay whole | A code field is never wrapped. No line or page breaks inside a named code, or inside a word that has a digit or two capitals in a row. The capitals may have combining accents. A Chinese, Japanese or Korean character may end a word. A line is printed whole, or refused. | That the rest of a word which holds a named code isn't cut. |
 | A narrow first page doesn't get an item refused | If a continuation sheet is wide enough for an item or a note, none of its lines is put in a first-page box that's too narrow. | That it then starts page 2 and prints there, that it's also moved for a reference that's too wide, and that nothing else is moved. |
 | Figures are exact | A figure is printed with exactly the value that was written. Reading one only fails if it isn't a plain number, or would have to be rounded. | |
 | An item is kept together | It isn't split if each of its values, once wrapped, fits a continuation sheet. Items are placed in order. | That a line takes as many whole words as fit, and so how tall an item is. That an item stays on the first page if it fits there. |

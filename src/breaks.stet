@@ -213,7 +213,7 @@ fn looks_like_code(text: Str, start: Size, end: Size) -> Bool {
 
   for at in start..end {
     (char, size) = text.bytes.decode_char(at) else continue
-    if unicode.is_digit(char) or (unicode.is_upper(char) and is_capital_at(text, at + size)) {
+    if unicode.is_digit(char) or (is_capital(char) and is_capital_next(text, at + size)) {
       return true
     }
   }
@@ -221,9 +221,28 @@ fn looks_like_code(text: Str, start: Size, end: Size) -> Bool {
   false
 }
 
-fn is_capital_at(text: Str, at: Size) -> Bool {
-  text.bytes.decode_char(at) is some((char, _)) and unicode.is_upper(char)
+// The first character from `start` on that isn't an accent is a capital.
+fn is_capital_next(text: Str, start: Size) -> Bool {
+  claim result == any next in start..text.size {
+    has_capital(text, next) and has_only_accents(text, start, next)
+  }
+
+  for at in start..text.size {
+    (char, _) = text.bytes.decode_char(at) else continue
+    if is_capital(char) { return true }
+    if not is_accent(char) { return false }
+  }
+
+  false
 }
+
+// Unicode files a Greek capital with an iota below it, such as ᾼ, under title case.
+fn is_capital(char: Char) -> Bool {
+  unicode.is_upper(char)
+    or (unicode.category(char) is :titlecase_letter and unicode.script(char) is :greek)
+}
+
+fn is_accent(char: Char) -> Bool { unicode.category(char) is :nonspacing_mark | :enclosing_mark }
 
 fn is_boundary(before: Str, after: Str) -> Bool {
   (before.chars.any(is_unspaced) or after.chars.any(is_unspaced))

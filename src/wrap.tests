@@ -167,7 +167,14 @@ test "every accented letter makes a code, or doesn't, however it's typed" {
       "{letter}bCd",
       "aB\n{letter}cd",
     ] {
-      expect unicode.nfd(wrapped(prose(word), 2)) == wrapped(prose(unicode.nfd(word)), 2)
+      apart = unicode.nfd(word)
+      (as_one, as_parts) = (wrapped(prose(word), 2), wrapped(prose(apart), 2))
+      expect as_one.has('|') == as_parts.has('|')
+
+      // A part of an Indic letter may take a column of its own, which moves the cut.
+      if unicode.display_width(apart) == unicode.display_width(word) {
+        expect unicode.nfd(as_one) == as_parts
+      }
     }
   }
 }
