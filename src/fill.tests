@@ -508,3 +508,22 @@ test "a code that's too wide is refused, however its accent is typed" {
     problem: "\"{code}\" can't be split, and needs 31 columns, but its box on page 1 has 28",
   }
 }
+
+test "half-width katakana end a word" {
+  expect goods_lines("ｽﾃﾝﾚｽｺｳｾｲﾛｯｶｸﾎﾞﾙﾄM8ﾅｯﾄｵﾖﾋﾞﾜｯｼｬｰﾂｷ")
+    == ["ｽﾃﾝﾚｽｺｳｾｲﾛｯｶｸﾎﾞﾙﾄM8ﾅｯﾄｵﾖﾋﾞﾜｯ / ｼｬｰﾂｷ"]
+}
+
+test "so does a mark that lengthens or repeats a Japanese letter" {
+  japanese = each("モーター", "各々")
+  word = each("1LE1003-1AA42-2AB4-Z-B02+F01", "Drehstromasynchronmaschinen")
+  expect goods_lines("{japanese}{word}") == ["{japanese} / {word}"]
+}
+
+test "a code isn't split where such a mark was typed for its hyphen" {
+  expect goods_lines("1LE1003ー1AA42ー2AB4ーZーB02+F01") fails Refusal {
+    place: "item 1, goods",
+    problem: `"1LE1003ー1AA42ー2AB4ーZーB02+F01" can't be split, and needs 32 columns, `
+      + "but its box on page 1 has 28",
+  }
+}
