@@ -63,6 +63,26 @@ spec fn parts_words(text: Str, at: Int) -> Bool {
   (char, _) = text.bytes.decode_char(at) else return false
   char is '、' | '。' | '，' | '：' | '；'
     or (unicode.char_width(char) == 2 and unicode.category(char) is :other_letter)
+    or char is 'ｦ'..='ｯ' | 'ｱ'..='ﾝ'
+    or (char is 'ﾞ' | 'ﾟ' and follows_japanese(text, at))
+    or (char is 'ー' | 'ｰ' | '々' and (follows_japanese(text, at) or follows_voiced(text, at)))
+}
+
+spec fn follows_japanese(text: Str, at: Int) -> Bool {
+  any from in 0..at {
+    text.bytes.decode_char(from) is some((char, _))
+      and unicode.category(char) is :other_letter
+      and (unicode.script(char) is :han | :hiragana | :katakana or char == '〆')
+      and has_only_accents(text, from + 1, at)
+  }
+}
+
+spec fn follows_voiced(text: Str, at: Int) -> Bool {
+  any from in 0..at {
+    text.bytes.decode_char(from) is some(('ﾞ' | 'ﾟ' | '゛' | '゜', _))
+      and follows_japanese(text, from)
+      and has_only_accents(text, from + 1, at)
+  }
 }
 
 spec fn has_code_mark(text: Str, at: Int) -> Bool {

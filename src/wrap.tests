@@ -178,3 +178,71 @@ test "every accented letter makes a code, or doesn't, however it's typed" {
     }
   }
 }
+
+// A line may end on either side of each of these, or of a `Lengthener` that follows one.
+table Japanese | text: Str {
+  hiragana     | "ひ"
+  katakana     | "タ"
+  kanji        | "各"
+  variant      | "葛\u{e0100}"
+  closing      | "〆"
+  voiced       | "バ"
+  voiced_apart | "ハ\u{3099}"
+  half         | "ｦ"
+  half_small   | "ｯ"
+  half_last    | "ﾝ"
+  half_voiced  | "ﾎﾞ"
+  half_p       | "ﾊﾟ"
+  mixed        | "ハﾞ"
+}
+
+table Lengthener | text: Str {
+  nothing        | ""
+  long           | "ー"
+  half_long      | "ｰ"
+  repeat         | "々"
+}
+
+// Each is one word, wherever it follows a Japanese letter.
+table Foreign | text: Str     | is_code: Bool {
+  nothing     | ""            | false
+  plain       | "motor"       | false
+  bracketed   | "「glass」"   | false
+  hyphenated  | "upー々ｰwind" | false
+  code        | "M8x40"       | true
+  dashed      | "1ー2ｰ3々5ﾞ6" | true
+}
+
+data Phrase { letter: Japanese, lengthener: Lengthener, word: Foreign }
+
+test "among Japanese, no code is split or lengthened, and a word is only cut if it's too wide" (
+  phrases: List<Phrase>,
+  width: Width,
+) {
+  // A letter of three columns needs a box as wide.
+  columns = width + 1
+  text = phrases.map(it => "{it.letter.text}{it.lengthener.text}{it.word.text}").join("")
+  lines = prose(text).excerpt(0, columns, 9999).lines
+  for line in lines {
+    is_code = Foreign.all.any(word => word.is_code and line == word.text)
+    expect is_code or unicode.display_width(line) <= columns
+    expect not line.starts_with("ﾞ") and not line.starts_with("ﾟ")
+  }
+
+  for word in Foreign.all[1..] {
+    if word.is_code or unicode.display_width(word.text) <= columns {
+      expect lines.sum(line => line.count(word.text)) == phrases.count(it => it.word == word)
+    }
+  }
+}
+
+test "only one lengthener ends a word, and only right after a Japanese letter" {
+  mark = each("ー", "ｰ", "々")
+  before = each("", "タ ", "タ\n", "タ、", "가", "ター", "各々")
+  expect prose("{before}{mark}1234").excerpt(0, 4, 9).lines.last() == "{mark}1234"
+  expect prose("ハ゛{mark}1234").excerpt(0, 4, 9).lines.last() == "1234"
+}
+
+test "a named code doesn't take in the Japanese beside it" {
+  expect wrapped(prose("ﾎﾞﾙﾄﾞun 1ﾓｰﾀｰab", ["un 1", "ab"]), 4) == "ﾎﾞﾙ|ﾄﾞ|un 1|ﾓｰﾀｰ|ab"
+}
