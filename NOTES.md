@@ -19,7 +19,8 @@
 7. An item isn't refused for the first page's narrower columns or blocks when a continuation sheet
    can hold it.
 8. With no shift, or one of 0, a shipment that printed with an earlier version prints exactly as it
-   did, unless it met a fault in guessing a code with a combining accent.
+   did, unless it met a fault in guessing a code with a combining accent, or in ending a word
+   at Japanese.
 9. No block holds parts of two items or notes.
 10. Each item's figures print exactly once. On a form with blocks, that's in the first block with its
     number.
@@ -40,6 +41,8 @@
 - A word of text is cut, with no hyphen, only if it's wider than its box. If it looks like a code,
   or holds any of a named one, it's treated as a code that's too wide. A word ends at a space, or at
   a Chinese, Japanese or Korean character.
+- A Japanese letter is a kana, a kanji or `〆`, with any voicing mark. `ー`, `ｰ` and `々` aren't letters,
+  so the second of two in a row stays in the next word. A line may start with one.
 - A code is only named for its own value, and its note's heading isn't searched for it.
 - An object whose "text" is blank, with no codes, is a blank value. A "text" that's null is refused.
 - A line ends at its last space, in Chinese too. One with no space in it may break beside any

@@ -94,6 +94,11 @@ Matching is exact, capitals included, once extra spaces have been dropped from b
 empty. A code that's blank, has a line break or isn't in the text is refused, and so is an object
 with anything but both `text` and `codes`.
 
+Half-width katakana end a word as full-width ones do, and stay with their voicing marks. `ー`, `ｰ`
+and `々` end one too, right after a Japanese letter, voiced or not. Elsewhere they stay in their word,
+as in the code `1LE1003ー1AA42`. Brackets and other punctuation, apart from `、。，：；`, don't end a
+word. So `（M8x40）（DIN933）` counts as one code, and needs a space if it's too wide for its box.
+
 An item that doesn't fit in what's left of a page moves whole to the next. One that's taller than a
 continuation sheet is split, with `(continued on page 3)` and `(item 2, from page 2)`. A box outside
 the item area that overflows ends with `(see note 1, page 3)`, and that note, after the last item,
@@ -176,7 +181,7 @@ finishes without crashing. So these steps are only tested, for every rule below:
 | Rule | Proved | Only tested |
 |-|-|-|
 | Nothing prints outside its box | Boxes lie on blank paper, and don't overlap. Before any shift, every printed character is in a box, and none is printed over another. | That a box's spare lines stay blank. |
-| Codes stay whole | A code field is never wrapped. No line or page breaks inside a named code, or inside a word that has a digit or two capitals in a row. The capitals may have combining accents. A Chinese, Japanese or Korean character may end a word. A line is printed whole, or refused. | That the rest of a word which holds a named code isn't cut. |
+| Codes stay whole | A code field is never wrapped. No line or page breaks inside a named code, or inside a word that has a digit or two capitals in a row. The capitals may have combining accents. A Chinese, Japanese or Korean character may end a word, but `ー`, `ｰ` and `々` only do after a Japanese letter. A line is printed whole, or refused. | That the rest of a word which holds a named code isn't cut. |
 | A narrow first page doesn't get an item refused | If a continuation sheet is wide enough for an item or a note, none of its lines is put in a first-page box that's too narrow. | That it then starts page 2 and prints there, that it's also moved for a reference that's too wide, and that nothing else is moved. |
 | Figures are exact | A figure is printed with exactly the value that was written. Reading one only fails if it isn't a plain number, or would have to be rounded. | |
 | An item is kept together | It isn't split if each of its values, once wrapped, fits a continuation sheet. Items are placed in order. | That a line takes as many whole words as fit, and so how tall an item is. That an item stays on the first page if it fits there. |

@@ -133,7 +133,7 @@ fn find_break(text: Str, ties: [Bool], start: Size, width: Size) -> Size {
 
     if at > start and not is_tied(ties, at) {
       if used > 0 { last_cut = at }
-      if is_boundary(previous, grapheme) { last_boundary = at }
+      if is_boundary(text, at, previous, grapheme) { last_boundary = at }
     }
 
     used += unicode.display_width(grapheme)
@@ -199,7 +199,7 @@ fn find_word_start(text: Str, start: Size, end: Size) -> Size? {
     }
 
     (char, _) = text.bytes.decode_char(at) else continue
-    if ends_word(char) {
+    if is_word_end(text, at) {
       word_start = none
     } else if word_start is none and unicode.char_width(char) > 0 {
       word_start = at
@@ -222,10 +222,57 @@ fn find_word_end(text: Str, ties: [Bool], start: Size) -> Size {
 }
 
 fn is_word_end(text: Str, at: Size) -> Bool {
-  text.bytes.decode_char(at) is some((char, _)) and ends_word(char)
+  claim if at < text.size { result == parts_words(text, at) }
+
+  (char, _) = text.bytes.decode_char(at) else return false
+  char is ' ' | '\n' or is_unspaced(char) or extends_japanese(text, at)
 }
 
-fn ends_word(char: Char) -> Bool { char is ' ' | '\n' or is_unspaced(char) }
+// The character at `at` voices, lengthens or repeats a Japanese letter. Anywhere else, such a mark
+// is part of a word, since people type ー for a code's hyphen.
+fn extends_japanese(text: Str, at: Size) -> Bool {
+  (mark, _) = text.bytes.decode_char(at) else return false
+  match mark {
+    'ﾞ' | 'ﾟ' => is_after_japanese(text, at)
+    'ー' | 'ｰ' | '々' => is_after_japanese(text, at) or is_after_voiced(text, at)
+    else => false
+  }
+}
+
+fn is_after_japanese(text: Str, at: Size) -> Bool {
+  claim result == follows_japanese(text, at)
+
+  (_, char) = find_previous_base(text, at) else return false
+  unicode.category(char) is :other_letter
+    and (unicode.script(char) is :han | :hiragana | :katakana or char == '〆')
+}
+
+// A letter's voicing mark may be a character of its own, which takes a column or two.
+fn is_after_voiced(text: Str, at: Size) -> Bool {
+  claim result == follows_voiced(text, at)
+
+  (start, char) = find_previous_base(text, at) else return false
+  char is 'ﾞ' | 'ﾟ' | '゛' | '゜' and is_after_japanese(text, start)
+}
+
+// Finds the last character before `end` that isn't an accent, and the byte at which it starts.
+fn find_previous_base(text: Str, end: Size) -> (Size, Char)? {
+  claim if result is some((start, found)) {
+    start < end
+      and text.bytes.decode_char(start) is some((char, _))
+      and char == found
+      and not is_accent(found)
+      and has_only_accents(text, start + 1, end)
+  } else {
+    has_only_accents(text, 0, end)
+  }
+
+  for at in reverse 0..end {
+    if text.bytes.decode_char(at) is some((char, _)) and not is_accent(char) { return (at, char) }
+  }
+
+  none
+}
 
 fn looks_like_code(text: Str, start: Size, end: Size) -> Bool {
   require end <= text.size
@@ -264,14 +311,21 @@ fn is_capital(char: Char) -> Bool {
 
 fn is_accent(char: Char) -> Bool { unicode.category(char) is :nonspacing_mark | :enclosing_mark }
 
-fn is_boundary(before: Str, after: Str) -> Bool {
-  (before.chars.any(is_unspaced) or after.chars.any(is_unspaced))
+// `before` and `after` are the graphemes that meet at the byte `at`.
+fn is_boundary(text: Str, at: Size, before: Str, after: Str) -> Bool {
+  (before.chars.any(is_unspaced)
+      or after.chars.any(is_unspaced)
+      or extends_japanese(text, at - before.size))
     and not after.chars.any(is_wide_stop)
 }
 
 // Chinese and Japanese are written without spaces.
 fn is_unspaced(char: Char) -> Bool {
-  is_wide_stop(char) or (unicode.char_width(char) == 2 and unicode.category(char) is :other_letter)
+  is_wide_stop(char)
+    or is_half_width_katakana(char)
+    or (unicode.char_width(char) == 2 and unicode.category(char) is :other_letter)
 }
+
+fn is_half_width_katakana(char: Char) -> Bool { char is 'ｦ'..='ﾝ' and char != 'ｰ' }
 
 fn is_wide_stop(char: Char) -> Bool { char is '、' | '。' | '，' | '：' | '；' }

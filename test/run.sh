@@ -98,8 +98,8 @@ awk 'BEGIN {
 expect_exit 0 timeout 20 "$PROGRAM" fill large.form named.json --out pages
 test "$(grep -o 'SN [0-9][0-9]*' pages/print.txt | sort -u | wc -l)" -eq 200000
 
-# Text with no spaces, of plain letters, accented ones, Thai, Chinese or flags.
-for letter in z z̈ กิ 茶 🇩🇪; do
+# Text with no spaces, of plain letters, accented ones, Thai, Chinese, Japanese or flags.
+for letter in z z̈ กิ 茶 ﾎﾞｰ ー 🇩🇪; do
   awk -v letter="$letter" 'BEGIN {
     printf "{\"reference\": \"R1\", \"consignor\": \"A\", \"items\": [], \"consignee\": \"B\\nC\\n"
     for (i = 0; i < 500000; i++) printf "%s", letter
