@@ -527,3 +527,67 @@ test "a code isn't split where such a mark was typed for its hyphen" {
       + "but its box on page 1 has 28",
   }
 }
+
+const pennine = `{"consignee": "Pennine Pumps Ltd, Leeds", "items": []}`
+
+test "a narrow first page doesn't cut up a note's heading on page 2" {
+  form = """
+    @text consignee
+    @text goods
+    @first
+    To [consignee    ]
+    @items
+    |[goods   ]|
+    @end
+    @continuation
+    @items
+    |[goods                                 ]|
+    |                                        |
+    @end
+    """
+  expect printed_lines(form, pennine)
+    == ["(note 1, p.2)", "Note 1 (consignee): / Pennine Pumps Ltd, Leeds"]
+}
+
+test "nor above a list of codes, in blocks" {
+  form = """
+    @code containers
+    @text goods
+    @first
+    In [containers]
+    @items
+    @block
+    [goods   ] [item]
+    @end
+    @continuation
+    @items
+    @block
+    [goods                 ] [item]
+    [                      ]
+    [                      ]
+    @end
+    """
+  expect printed_lines(form, `{"containers": ["MSKU 9070323", "TGHU 4102876"], "items": []}`)
+    == ["(note 1)", "Note 1 (containers): / MSKU 9070323 / TGHU 4102876"]
+}
+
+test "nor does a narrow continuation page cut one up on the first" {
+  form = """
+    @text consignee
+    @text goods
+    @first
+    To [consignee    ]
+    @items
+    |[goods                 ]|
+    |                        |
+    @end
+    @continuation
+    @items
+    |[goods   ]|
+    |          |
+    |          |
+    @end
+    """
+  expect printed_lines(form, pennine)
+    == ["(note 1, p.1) / Note 1 (consignee): / Pennine Pumps Ltd, Leeds"]
+}
