@@ -94,14 +94,27 @@ fn read_blocks(page: Page, design: BlockPage) -> List<Block> {
   })
 }
 
-// An item or a note, and how many bytes of each of its values have been printed.
-data Entry { subject: Text, number: Text, values: List<Passage>, done: [Size; 6] = [0; 6] }
+// An item or a note, and how many bytes of each of its values have been printed. `heading` is
+// what's left of a note's.
+data Entry {
+  subject: Text,
+  number: Text,
+  values: List<Passage>,
+  heading: Text = "",
+  done: [Size; 6] = [0; 6],
+}
 
 fn Entry.is_finished(self) -> Bool {
   Column.all.all(column => @done[Int(column)] == @values[Int(column)].text.size)
 }
 
 fn Entry.take_line(edit self, column: Column, width: Size) -> Text {
+  if not @heading.is_empty() and not @values[Int(column)].text.is_empty() {
+    line = wrap.prose(@heading).excerpt(0, width, 1).lines.join("")
+    @heading = @heading[line.size..].trim_start()
+    return line
+  }
+
   excerpt = @values[Int(column)].excerpt(@done[Int(column)], width, 1)
   @done[Int(column)] = excerpt.end
   excerpt.lines.join("")
@@ -257,8 +270,10 @@ test "every box of every block holds what the model says" (
   }
 
   for at, field in noted {
-    values = reorder(notes.entry(at + 1, field, form, shipment).passages, form)
-    note_pages.push(model.place(Entry { subject: "note {at + 1}", number: "", values }))
+    var values = List.filled(Column.all.size, wrap.verbatim(""))
+    values[Int(design.description())] = shipment.detail(field).passage()
+    heading = "Note {at + 1} ({field.name}):"
+    note_pages.push(model.place(Entry { subject: "note {at + 1}", number: "", values, heading }))
   }
 
   for page in 0..model.pages.size {

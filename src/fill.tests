@@ -591,3 +591,35 @@ test "nor does a narrow continuation page cut one up on the first" {
   expect printed_lines(form, pennine)
     == ["(note 1, p.1) / Note 1 (consignee): / Pennine Pumps Ltd, Leeds"]
 }
+
+data Table { width: DescriptionWidth, rows: RowCount }
+type DescriptionWidth = Int where 6 <= it <= 24
+type RowCount = Int where 1 <= it <= 5
+type ValueLines = Int where 2 <= it <= 5
+
+fn Table.draw(self) -> Text {
+  "@items\n[{"g".pad_end(@width - 2)}]\n{"\n".repeat(@rows - 1)}@end\n"
+}
+
+// Gives each page's item area, or none if the shipment is refused.
+fn item_areas(form_text: Str, shipment_json: Str) -> List<Text>? {
+  filled_pages = filled(form_text, shipment_json) catch Refusal(_) { return none }
+  filled_pages.map(page => page.print.lines()[1..].join("\n").replace("(note 1,", "(item 1,"))
+}
+
+test "a note is wrapped and placed just as an item with the same words is" (
+  first: Table,
+  later: Table,
+  lines: ValueLines,
+  is_code: Bool,
+) {
+  name = each("to", "consignee", "place_of_final_delivery", "荷受人の住所")
+  top = "[{name} ]\n"
+  form = "@text g\n@{if is_code { "code" } else { "text" }} {name} optional\n"
+    + "@first\n{top}{first.draw()}@continuation\n{top}{later.draw()}"
+  words = List.filled_by(lines, at => "w{at}")
+  value = if is_code { json.encode(words) } else { json.quote(words.join("\n")) }
+  goods = json.quote("Note 1 ({name}):\n{words.join("\n")}")
+  expect item_areas(form, "\{\"{name}\": {value}, \"items\": []}")
+    == item_areas(form, "\{\"items\": [\{\"g\": {goods}}]}")
+}
