@@ -19,8 +19,8 @@
 7. An item isn't refused for the first page's narrower columns or blocks when a continuation sheet
    can hold it.
 8. With no shift, or one of 0, a shipment that printed with an earlier version prints exactly as it
-   did, unless it met a fault in guessing a code with a combining accent, or in ending a word
-   at Japanese.
+   did, unless that version broke rule 2 or 15, or didn't end a Japanese word where README.md says.
+   A note's heading may also take fewer lines than it did, since it's wrapped to its own box.
 9. No block holds parts of two items or notes.
 10. Each item's figures print exactly once. On a form with blocks, that's in the first block with its
     number.
@@ -28,6 +28,7 @@
 12. A shift never changes the preview's pages, or where they break.
 13. `fill` never leaves a print beside a different shipment's preview.
 14. `fill` never makes a private output less private, even for a moment or after a failed save.
+15. A word, in a value or a heading, is only cut if it's wider than the box that it's printed in.
 
 ## Other rules
 - Nothing may come between `@items` and the first `@block`, not even a blank line or carets. Carets

@@ -102,7 +102,7 @@ word. So `（M8x40）（DIN933）` counts as one code, and needs a space if it's
 An item that doesn't fit in what's left of a page moves whole to the next. One that's taller than a
 continuation sheet is split, with `(continued on page 3)` and `(item 2, from page 2)`. A box outside
 the item area that overflows ends with `(see note 1, page 3)`, and that note, after the last item,
-has the whole value.
+has the whole value. Each line of a note's heading is wrapped to the box that it's printed in.
 
 An item or a note with a code or a figure that's too wide for the first page starts at the top of
 page 2, if the columns there are wide enough for all of it. Otherwise a code or a figure that's too

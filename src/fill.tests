@@ -458,7 +458,7 @@ test "a named code stays whole above a reference, and in the note" {
   shipment = `{"consignee": ` + consignee + `, "items": [{"goods": "Tea", "kg": 1}]}`
   expect printed_lines(widening_form, shipment) == [
     "Acme Ltd / (note 1, p.2) / Tea 1 / 1",
-    "1 / Note 1 / (consignee): / Acme Ltd LS11 5PS / Leeds UK / 1",
+    "1 / Note 1 (consignee): / Acme Ltd LS11 5PS / Leeds UK / 1",
   ]
 }
 

@@ -40,22 +40,16 @@ pub fn entry(number: Int, field: Field, form: Form, shipment: Shipment) -> Entry
 
   column = form.description_column
   body = shipment.detail(field).passage()
-  width = min(form.first.columns[column].width, form.continuation.columns[column].width)
-  heading = heading_lines(number, field, width).join("\n")
+  narrowest = min(form.first.columns[column].width, form.continuation.columns[column].width)
 
   var passages = List.filled(form.columns.size, wrap.verbatim(""))
-  passages[column] = body.under(heading)
+  passages[column] = body.under(heading(number, field, narrowest))
   Entry { passages }
 }
 
-// The heading is wrapped here, because a passage of codes won't be. A name that looks like a code
-// can't be cut, so it's left out if it's too wide.
-fn heading_lines(number: Int, field: Field, width: Size) -> List<Text> {
-  named = wrap_all("Note {number} ({field.name}):", width)
-  if named.all(line => unicode.display_width(line) <= width) { return named }
-  wrap_all("Note {number}:", width)
-}
-
-fn wrap_all(text: Str, width: Size) -> List<Text> {
-  wrap.prose(text).excerpt(0, width, Size.largest()).lines
+// A name that looks like a code can't be cut, so it's left out if it's too wide for either page.
+fn heading(number: Int, field: Field, narrowest: Size) -> Text {
+  named = "Note {number} ({field.name}):"
+  lines = wrap.prose(named).excerpt(0, narrowest, Size.largest()).lines
+  if lines.all(line => unicode.display_width(line) <= narrowest) { named } else { "Note {number}:" }
 }

@@ -4,8 +4,9 @@ import ./breaks
 import ./named
 
 // A value's text. A verbatim one, such as a list of codes or a figure, only breaks at its newlines.
-// `ties` keep its named codes whole.
-pub data Passage { text: Text, is_verbatim: Bool, ties: List<Bool> }
+// `ties` keep its named codes whole. The text's first `heading_size` bytes are a heading and its
+// newline, and are wrapped even if the rest is verbatim.
+pub data Passage { text: Text, is_verbatim: Bool, ties: List<Bool>, heading_size: Size = 0 }
 
 pub fn prose(text: Str, codes: [named.Code] = []) -> Passage {
   claim result.has_as_codes(codes)
@@ -54,6 +55,7 @@ pub fn Passage.under(self, heading: Str) -> Passage {
     text: "{heading}\n{@text}",
     is_verbatim: @is_verbatim,
     ties: List.filled(heading.size + 1, false) + @ties,
+    heading_size: heading.size + 1 + @heading_size,
   }
 }
 
@@ -170,7 +172,7 @@ fn Passage.line_at(self, start: Size, width: Size) -> Str {
 
   claim if not @splits_code(start) { not @splits_code(start + result.size) }
 
-  if @is_verbatim {
+  if @is_verbatim and start >= @heading_size {
     @text[start..].cut('\n').0
   } else {
     @text[start..breaks.line_end(@text, @ties, start, width)]
