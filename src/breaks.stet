@@ -9,6 +9,7 @@ import unicode
 pub fn line_end(text: Str, ties: [Bool], start: Size, width: Size) -> Size {
   claim start <= result
   claim if not splits_code(text, ties, start) { not splits_code(text, ties, result) }
+  claim every at in start..result { text[at] != '\n' or is_tied(ties, at) }
 
   end = find_break(text, ties, start, width)
   if end == text.size or is_word_end(text, end) { return end }
@@ -115,23 +116,26 @@ fn find_break(text: Str, ties: [Bool], start: Size, width: Size) -> Size {
   require start <= text.size
   claim start <= result
   claim result >= text.size or text[result] == '\n' or not is_tied(ties, result)
+  claim every at in start..result { text[at] != '\n' }
 
   var at = start, used = 0
   var last_space: Size? = none, last_boundary: Size? = none, last_cut: Size? = none
-  var previous: Str = ""
-  for grapheme in unicode.graphemes(text[start..]) {
-    invariant if last_space is some(end) { start <= end and not is_tied(ties, end) }
-    invariant if last_boundary is some(end) { start <= end and not is_tied(ties, end) }
-    invariant if last_cut is some(end) { start <= end and not is_tied(ties, end) }
+  var graphemes = unicode.graphemes(text[start..]), previous: Str = ""
+  while at < text.size {
+    invariant if last_space is some(end) { start <= end <= at and not is_tied(ties, end) }
+    invariant if last_boundary is some(end) { start <= end <= at and not is_tied(ties, end) }
+    invariant if last_cut is some(end) { start <= end <= at and not is_tied(ties, end) }
+    invariant every done in start..at { text[done] != '\n' }
 
-    if text[at] == '\n' { return at }
+    grapheme = graphemes.next() else panic("every byte is in some grapheme")
+    if text.bytes[at..at + grapheme.size].find('\n') is some(offset) { return at + offset }
 
     // A space may share its grapheme with a mark that begins the next word.
     if grapheme.find(' ') is some(offset) and not is_tied(ties, at + offset) {
       last_space = at + offset
     }
 
-    if at > start and not is_tied(ties, at) {
+    if last_space is none and at > start and not is_tied(ties, at) {
       if used > 0 { last_cut = at }
       if is_boundary(text, at, previous, grapheme) { last_boundary = at }
     }
@@ -230,7 +234,7 @@ fn is_word_end(text: Str, at: Size) -> Bool {
 
 // The character at `at` voices, lengthens or repeats a Japanese letter. Anywhere else, such a mark
 // is part of a word, since people type ー for a code's hyphen.
-fn extends_japanese(text: Str, at: Size) -> Bool {
+inline fn extends_japanese(text: Str, at: Size) -> Bool {
   (mark, _) = text.bytes.decode_char(at) else return false
   match mark {
     'ﾞ' | 'ﾟ' => is_after_japanese(text, at)

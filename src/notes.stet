@@ -35,6 +35,8 @@ pub fn entry(number: Int, field: Field, form: Form, shipment: Shipment) -> Entry
   // The whole value follows the heading on lines of its own, and is wrapped as it would have been.
   spec value = shipment.detail(field).passage()
   claim result.passages[form.description_column].text.bytes.ends_with(['\n'] + value.text.bytes)
+  claim result.passages[form.description_column].heading_size
+    == result.passages[form.description_column].text.size - value.text.size
   claim result.passages[form.description_column].is_verbatim == value.is_verbatim
   claim result.passages[form.description_column].ends_with_codes_of(value)
 

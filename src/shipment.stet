@@ -27,6 +27,7 @@ fn whole_number(number: Int) -> Value { :number(Integer.from_int(number), 0) }
 pub fn Value.passage(self) -> Passage {
   // Only text is ever wrapped.
   claim self is :text(_, _) or result.is_verbatim
+  claim result.heading_size == 0
   claim if self is :blank { result.text.is_empty() }
   claim if self is :text(_, codes) { result.has_as_codes(codes) }
   claim if self is :codes(codes) { result.text == codes.join("\n") }

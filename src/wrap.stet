@@ -7,6 +7,8 @@ import ./named
 // `ties` keep its named codes whole. The text's first `heading_size` bytes are a heading and its
 // newline, and are wrapped even if the rest is verbatim.
 pub data Passage { text: Text, is_verbatim: Bool, ties: List<Bool>, heading_size: Size = 0 }
+  where heading_size == 0
+    or (text.get(heading_size - 1) is some('\n') and ties.get(heading_size - 1) is some(false))
 
 pub fn prose(text: Str, codes: [named.Code] = []) -> Passage {
   claim result.has_as_codes(codes)
@@ -85,8 +87,8 @@ pub fn Passage.excerpt(self, start: Size, width: Size, max_lines: Size) -> Excer
   // Apart from spaces and newlines, the lines have exactly what was used up, in order.
   claim result.lines.flat_map(line => ink(line.bytes)) == ink(@text.bytes[start..result.end])
 
-  // A verbatim passage's lines are its own, spaces and all.
-  claim if @is_verbatim { are_lines_of(result.lines, @text.bytes, start, result.end) }
+  // Below any heading, a verbatim passage's lines are its own, spaces and all.
+  claim if @is_verbatim { @keeps_own_lines(result.lines, start, result.end) }
 
   // No code is split, whether here or where the next excerpt starts.
   claim if not @splits_code(start) {
@@ -127,7 +129,7 @@ pub spec fn Passage.is_broken_into(self, lines: [Text], start: Int, end: Int) ->
   opaque
   0 <= start <= end <= @text.size
     and lines.flat_map(line => ink(line.bytes)) == ink(@text.bytes[start..end])
-    and (not @is_verbatim or are_lines_of(lines, @text.bytes, start, end))
+    and (not @is_verbatim or @keeps_own_lines(lines, start, end))
     and @has_codes_whole(lines, start, end)
 }
 
@@ -136,6 +138,18 @@ pub proof fn excerpts_join(passage: Passage, first: [Text], second: [Text], midd
   require passage.is_broken_into(first, 0, middle), passage.is_broken_into(second, middle, end)
   require middle < passage.text.size or second.is_empty()
   claim passage.is_broken_into(first + second, 0, end)
+
+  if passage.is_verbatim { own_lines_join(passage, first, second, middle, end) }
+}
+
+proof fn own_lines_join(passage: Passage, first: [Text], second: [Text], middle: Int, end: Int) {
+  require 0 <= middle <= end <= passage.text.size
+  require passage.keeps_own_lines(first, 0, middle), passage.keeps_own_lines(second, middle, end)
+  require middle < passage.text.size or second.is_empty()
+  claim passage.keeps_own_lines(first + second, 0, end)
+
+  prove every at in 0..first.size + 1 { (first + second)[at..] == first[at..] + second }
+  prove every at in 0..second.size + 1 { (first + second)[first.size + at..] == second[at..] }
 }
 
 pub spec fn Passage.splits_code(self, at: Int) -> Bool { breaks.splits_code(@text, @ties, at) }
@@ -153,6 +167,14 @@ spec fn Passage.has_codes_whole(self, lines: [Text], start: Int, end: Int) -> Bo
 
 spec fn ink(bytes: [u8]) -> [u8] { bytes.filter(byte => byte != ' ' and byte != '\n') }
 
+// After any lines of the heading, these are the text's own lines from `start` to `end`.
+spec fn Passage.keeps_own_lines(self, lines: [Text], start: Int, end: Int) -> Bool {
+  if start >= @heading_size { return are_lines_of(lines, @text.bytes, start, end) }
+  end < @heading_size or any first in 0..lines.size + 1 {
+    are_lines_of(lines[first..], @text.bytes, @heading_size, end)
+  }
+}
+
 // The text's last line needs no newline after it.
 spec fn are_lines_of(lines: [Text], text: [u8], start: Int, end: Int) -> Bool {
   joined = lines.flat_map(line => line.bytes + ['\n'])
@@ -165,11 +187,12 @@ fn Passage.line_at(self, start: Size, width: Size) -> Str {
     and result.bytes == @text.bytes[start..start + result.size]
 
   // A code is never split or shortened, however narrow its box is.
-  claim if @is_verbatim {
+  claim if @is_verbatim and start >= @heading_size {
     not result.has('\n')
       and (start + result.size == @text.size or @text[start + result.size] == '\n')
   }
 
+  claim if start < @heading_size { start + result.size < @heading_size }
   claim if not @splits_code(start) { not @splits_code(start + result.size) }
 
   if @is_verbatim and start >= @heading_size {
