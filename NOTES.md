@@ -1,11 +1,11 @@
 # Notes
 
 ## Open questions
-- What should happen when `--left` or `--up` would move a character off the page? The ticket doesn't
-  say. Dropping it would break rules 2 and 5, and moving it less would break rules 1 and 11, so the
-  run is refused. Only this shipment's characters count, and not a box's blank parts.
-- What if `--up` is more than all the rows of a page that has nothing to print? Nothing is lost, so
-  that page is left with no rows, and keeps its place between the form feeds.
+- Should a named code also match text whose accents are typed the other way? A code is never split
+  however its accents are typed, but matching is exact. It's still exact, so a code that's only there
+  in the other spelling is refused as missing. In a text with both, the clerk has to name both.
+- Should a new output be as private as the one beside it? Only a file that's replaced keeps its
+  permissions. If the clerk has deleted one, the next gets those of any new file.
 
 ## Rules that must always hold
 1. Nothing prints outside its box.
@@ -19,8 +19,8 @@
 7. An item isn't refused for the first page's narrower columns or blocks when a continuation sheet
    can hold it.
 8. With no shift, or one of 0, a shipment that printed with an earlier version prints exactly as it
-   did, unless that version broke rule 2 or 15, or didn't end a Japanese word where README.md says.
-   A note's heading may also take fewer lines than it did, since it's wrapped to its own box.
+   did, except where that version let an accent part two capitals, ran a word on through half-width
+   katakana, `ー`, `ｰ` or `々`, or wrapped a note's heading for the other page.
 9. No block holds parts of two items or notes.
 10. Each item's figures print exactly once. On a form with blocks, that's in the first block with its
     number.
@@ -39,9 +39,9 @@
 - Items are never reordered. So one that's too tall for a continuation sheet, and for what's left of
   the first page, is split even if an empty first page would have held it.
 - A split item counts on its first page, where its figures are printed.
-- A word of text is cut, with no hyphen, only if it's wider than its box. If it looks like a code,
-  or holds any of a named one, it's treated as a code that's too wide. A word ends at a space, or at
-  a Chinese, Japanese or Korean character.
+- A word that's wider than its box is cut with no hyphen. If it looks like a code, or holds any of a
+  named one, it's treated as a code that's too wide. A word ends at a space, or at a Chinese,
+  Japanese or Korean character.
 - A Japanese letter is a kana, a kanji or `〆`, with any voicing mark. `ー`, `ｰ` and `々` aren't letters,
   so the second of two in a row stays in the next word. A line may start with one.
 - A code is only named for its own value, and its note's heading isn't searched for it.
@@ -83,3 +83,5 @@
 - A read-only print.txt is replaced, and stays read-only. A read-only preview.txt fails the save.
 - If a shift's option is given twice, the last one counts, though each N has to be from 0 to 99.
 - A shift to the right or down is never refused, since a drawing doesn't say how large its paper is.
+- A box's blank parts may be shifted off the page. A page with nothing to print may lose all its rows
+  to `--up`, and keeps its place between the form feeds.

@@ -198,12 +198,13 @@ It's also proved that a shipment which has been read is only refused for one of 
 - A continuation sheet has fewer than three lines of description, or three rows in a table.
 
 It's only tested that good forms and shipments are accepted, that ordinary words and notes' headings
-are wrapped to fit, and that a refusal names the right value or place. That a value which overflows
-its box was given a note is checked on every run. [REVIEWS.md](REVIEWS.md) has two known bugs, in
-wrapping Japanese and in guessing codes that have combining accents.
+are wrapped to fit, that a word is only cut if it's wider than its box, and that a refusal names the
+right value or place. That a value which overflows its box was given a note is checked on every run.
+[REVIEWS.md](REVIEWS.md) has some points for the owner to decide.
 
 The tests fill generated forms and read the pages back. Those vary the order and width of the
 columns and the size of the boxes, and have cut words, wide characters, named codes, lists of codes,
 decimal figures, several notes and every wording of a reference. With blocks, every box is compared
 with a slow model that fills a line at a time. Shifted pages are compared with one that moves their
-text a step at a time. Saving is tested with disk faults, kills and two runs at once.
+text a step at a time, and notes with items of the same words. Saving is tested with disk faults,
+kills, two runs at once, symbolic links and private files.

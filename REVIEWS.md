@@ -1,5 +1,7 @@
 # Reviews
 
+The four bugs below have since been fixed, and so has point 11.
+
 ## 2027-01-08, at 2d2a9e9
 
 Two bugs, both in what counts as a word or a code. I found none in totals, page breaks, shifts or
