@@ -90,9 +90,9 @@ outside:
     {"goods": {"text": "Paint, UN 1263, in drums", "codes": ["UN 1263"]}, "kg": 12.5}
 
 No line or page then breaks inside any occurrence of a named code, or in a word that holds one.
-Matching is exact, capitals included, once extra spaces have been dropped from both. The list may be
-empty. A code that's blank, has a line break or isn't in the text is refused, and so is an object
-with anything but both `text` and `codes`.
+Once extra spaces have been dropped from both, a code only matches just as it's typed, capitals and
+accents included. The list may be empty. A code that's blank, has a line break or isn't in the text
+is refused, and so is an object with anything but both `text` and `codes`.
 
 Half-width katakana end a word as full-width ones do, and stay with their voicing marks. `ー`, `ｰ`
 and `々` end one too, right after a Japanese letter, voiced or not. Elsewhere they stay in their word,
