@@ -32,14 +32,17 @@
 
 ### Values
 - A name in the shipment that has no box is refused, since it may be a misspelling.
-- A figure may be negative, or in quotes, but has no exponent or commas. A blank one adds nothing.
+- A figure may be negative, or in quotes, but has no exponent or commas. A blank one adds nothing, so
+  a column that's all blank totals as zero.
 - Text keeps its line breaks, and loses its blank lines and extra spaces. A no-break space holds two
   words together, and any other kind, such as a wide one, is printed as an ordinary space. A code
   only loses the spaces at its ends, of whatever kind.
+- A line with only a no-break space isn't blank, though a whole value like that is.
 - An object whose "text" is blank, with no codes, is a blank value. A "text" that's null is refused.
 - A code is only named for its own value, and its note's heading isn't searched for it.
-- A wide character takes two columns. Control characters and invisible ones, such as a soft hyphen,
-  are refused, apart from joiners and marks that attach to a visible one.
+- A wide character takes two columns. `“ ” × ± °` take one each, even in Chinese text.
+- Control characters and invisible ones, such as a soft hyphen, are refused, apart from joiners and
+  marks that attach to a visible one.
 
 ### Wrapping
 - A line ends at its last space, in Chinese too. One with no space in it may break beside any

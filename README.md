@@ -64,10 +64,13 @@ A form is one UTF-8 file, with its fields and then its two pages.
                 Carried forward [kg.cf  ]
 
 - `@text` is wrapped. A `@code` is printed whole on one line. A `@number` is set to the right, with
-  that many decimal places. A field needs a value unless it's `optional`.
+  that many decimal places. A field needs a value unless it's `optional`, but one that has no box is
+  never asked for.
+- A line that starts with `#` is only a comment among the fields. In a drawing, it's a row of the
+  paper.
 - A box runs from `[` to `]`, both included. Empty brackets right below it make it taller.
 - Mark a box that's too narrow for its name with carets, on a line below it that starts with `@`.
-  Lines that start with `@` aren't on the paper.
+  Such a line isn't on the paper. Its `@` takes column 1, so carets can't mark that column.
 - The item area is the rows between `@items` and `@end`. Unless it has [blocks](#blocks), it's a
   table: the boxes on its first row are columns that reach its last. Both pages need the same
   columns, in any order and of any width.
@@ -200,7 +203,6 @@ It's also proved that a shipment which has been read is only refused for one of 
 It's only tested that good forms and shipments are accepted, that ordinary words and notes' headings
 are wrapped to fit, that a word is only cut if it's wider than its box, and that a refusal names the
 right value or place. That a value which overflows its box was given a note is checked on every run.
-[REVIEWS.md](REVIEWS.md) has some points for the owner to decide.
 
 The tests fill generated forms and read the pages back. Those vary the order and width of the
 columns and the size of the boxes, and have cut words, wide characters, named codes, lists of codes,
