@@ -1,8 +1,7 @@
 // Fills generated forms with generated shipments, and checks the rules in NOTES.md by reading the
 // pages back, as a customs officer would.
 import ./fill { Page }
-import ./form as forms
-import ./shipment as shipments
+import ./helpers { filled }
 
 type Width = Int where 12 <= it <= 26
 type FirstRows = Int where 1 <= it <= 6
@@ -38,21 +37,16 @@ fn words_of(owner: Int, count: WordCount) -> List<Text> {
 fn code_of(owner: Int) -> Text { "hs  {owner.zero_pad(3)}x" }
 
 fn fill_generated(shape: Shape, sender_words: WordCount, items: [Item]) -> List<Page> {
-  form = forms.read(
-    "@text sender\n@text goods\n@code hs\n@number kg 0\n"
-      + "@first\n{draw_page(shape.first_width, shape.first_rows)}"
-      + "@continuation\n{draw_page(shape.later_width, shape.later_rows)}"
-  )
+  form = "@text sender\n@text goods\n@code hs\n@number kg 0\n"
+    + "@first\n{draw_page(shape.first_width, shape.first_rows)}"
+    + "@continuation\n{draw_page(shape.later_width, shape.later_rows)}"
   objects = List.filled_by(items.size, at => {
     goods = words_of(at + 1, items[at].words).join(" ")
     "\{\"goods\": \"{goods}\", \"hs\": \"{code_of(at + 1)}\", \"kg\": {items[at].kg}}"
   })
 
   sender = words_of(0, sender_words).join(" ")
-  fill.pages(
-    form,
-    shipments.read("\{\"sender\": \"{sender}\", \"items\": [{objects.join(", ")}]}", form),
-  )
+  filled(form, "\{\"sender\": \"{sender}\", \"items\": [{objects.join(", ")}]}")
 }
 
 // A row of a preview, as it was read back.

@@ -1,17 +1,15 @@
 // Fills forms that have a block of boxes for each item.
 import ./fill { Page }
-import ./form as forms
+import ./helpers { filled }
 import ./samples { block_form }
-import ./shipment as shipments { Refusal }
+import ./shipment { Refusal }
 
 const tea = `{"goods": "Tea", "tariff": "0902 10", "kg": 1}`
 const rice = `{"goods": "Rice", "tariff": "1006 30", "kg": 2}`
 const salt = `{"goods": "Salt", "tariff": "2501 00", "kg": 8}`
 
-fn filled(items: [Str], consignee: Str = "null", form_text: Str = block_form) -> List<Page> {
-  form = forms.read(form_text)
-  text = "\{\"consignee\": {consignee}, \"items\": [{items.join(", ")}]}"
-  fill.pages(form, shipments.read(text, form))
+fn with_items(items: [Str], consignee: Str = "null", form_text: Str = block_form) -> List<Page> {
+  filled(form_text, "\{\"consignee\": {consignee}, \"items\": [{items.join(", ")}]}")
 }
 
 // Gives a block's number, goods, tariff and weight, with a slash between the lines of its goods.
@@ -24,7 +22,7 @@ fn read_block(rows: [Str]) -> Text {
 // Gives a line for each page, with a semicolon between its blocks, and then what it carries.
 fn printed(items: [Str], consignee: Str = "null") -> Text {
   var pages = List<Text>(), carried: Text? = none
-  for page in filled(items, consignee) {
+  for page in with_items(items, consignee) {
     var rows = page.preview.lines()
     top = rows.remove(0).trim()
     if carried is some(brought) { expect top == brought }
@@ -67,7 +65,7 @@ test "a list of codes runs on too, and loses no line to a reference" {
 }
 
 test "the reference is on the page's last line of description, however short the text is" {
-  pages = filled([tea, `{"goods": "Tools", "tariff": ["a", "b", "c"], "kg": 4}`])
+  pages = with_items([tea, `{"goods": "Tools", "tariff": ["a", "b", "c"], "kg": 4}`])
   expect pages[1].preview.trim_end() == """
           1
     |Goods                 |No         2|
@@ -86,7 +84,7 @@ test "a note flows through the descriptions, with no number" {
     2|Rice|1006 30|2; ||| = 3
     |Note 1 (consignee): / Acme Ltd||; |Leeds|| = 3
     """
-  expect filled([tea, rice], consignee: `"Acme Ltd\nLeeds"`)[0].print
+  expect with_items([tea, rice], consignee: `"Acme Ltd\nLeeds"`)[0].print
     .starts_with("(see note 1, page 3)\n")
   expect printed([], consignee: `"a\nb\nc\nd"`) == """
     |Note 1 (consignee): / (continued on page 2)|| = 0
@@ -103,7 +101,7 @@ test "an item that's too wide for the first page's block starts page 2" {
 }
 
 test "a code that's too wide for both pages' blocks is refused" {
-  expect filled([`{"goods": "Bolts", "tariff": "7318 15 75 00", "kg": 3}`]) fails Refusal {
+  expect with_items([`{"goods": "Bolts", "tariff": "7318 15 75 00", "kg": 3}`]) fails Refusal {
     place: "item 1, tariff",
     problem: `"7318 15 75 00" can't be split, and needs 13 columns, but its box on page 1 has 9`,
   }
@@ -124,7 +122,7 @@ test "a split item is refused if its number is too wide for the next page's bloc
     + "@block\n[a  ]\n@    ^ item\n".repeat(3)
     + "@end"
   items = List.filled(9, `{"a": "a"}`[..]) + [`{"a": "a\nb\nc\nd"}`]
-  expect filled(items, form_text: form) fails Refusal {
+  expect with_items(items, form_text: form) fails Refusal {
     place: "item 10, item",
     problem: `"10" can't be split, and needs 2 columns, but its box on page 2 has 1`,
   }

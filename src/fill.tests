@@ -1,6 +1,6 @@
 import json
 import unicode
-import ./shipment as shipments
+import ./helpers { filled, previews, printed_lines }
 
 const plain_form = """
   @code ref
@@ -22,17 +22,8 @@ const plain_form = """
   @end
   """
 
-fn filled(form_text: Str, shipment_json: Str) -> List<Page> {
-  form = forms.read(form_text)
-  pages(form, shipments.read(shipment_json, form))
-}
-
 fn with_items(items: Str) -> List<Page> {
   filled(plain_form, `{"ref": "A 1", "items": [` + items + "]}")
-}
-
-fn previews(filled_pages: [Page]) -> Text {
-  filled_pages.map(page => page.preview).join("").trim_end()
 }
 
 test "a shipment with no items still has its first page" {
@@ -379,14 +370,6 @@ const widening_form = """
   @end
   [kg.cf]
   """
-
-// Gives what's printed on each page, with a slash between lines and single spaces between boxes.
-fn printed_lines(form_text: Str, shipment_json: Str) -> List<Text> {
-  filled(form_text, shipment_json).map(page => {
-    lines = page.print.lines().map(line => line.words().list().join(" "))
-    lines.filter(line => not line.is_empty()).join(" / ")
-  })
-}
 
 test "an item with a code that's too wide for the first page starts page 2" {
   shipment = `{"items": [{"goods": "Tea", "kg": 1}, {"goods": "SN-2026-0044171-AB", "kg": 2}, `

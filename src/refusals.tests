@@ -1,8 +1,7 @@
 // Spoils generated shipments, and checks that a refusal sends the clerk to the value at fault.
-import ./fill
-import ./form as forms
+import ./helpers { filled }
 import ./samples { Consignment, Shape }
-import ./shipment as shipments { Refusal }
+import ./shipment { Refusal }
 
 // Names the values that have the word `serial` or the code `spaced`.
 fn places_at_fault(consignment: Consignment) -> List<Text> {
@@ -27,9 +26,8 @@ test "a code that fits no box is refused under the name of a value that has it" 
   text = samples.write_shipment(consignment, shape.kg_places)
     .replace(samples.Word.serial.text, too_wide)
     .replace(samples.Code.spaced.text, too_wide)
-  form = forms.read(samples.draw_form(shape))
   places = places_at_fault(consignment)
-  _ = fill.pages(form, shipments.read(text, form)) catch Refusal(refusal) {
+  _ = filled(samples.draw_form(shape), text) catch Refusal(refusal) {
     expect places.has(refusal.place) and refusal.problem.contains(too_wide)
     return
   }

@@ -1,12 +1,7 @@
 import ./fill { Page }
-import ./form as forms
+import ./helpers { filled }
 import ./samples { Consignment, Shape }
-import ./shipment as shipments { Refusal }
-
-fn filled(form_text: Str, shipment: Str, shift: Shift) -> List<Page> {
-  form = forms.read(form_text)
-  fill.pages(form, shipments.read(shipment, form), shift)
-}
+import ./shipment { Refusal }
 
 // The continuation page's goods are higher than the first's, and further left.
 const uneven_form = """
@@ -81,7 +76,7 @@ fn nudged(print: Str, shift: Shift) -> Text? {
 
 fn check_against_model(form: Str, shipment: Str, shift: Shift) {
   var expected = List<Page>()
-  for page in filled(form, shipment, Shift {}) {
+  for page in filled(form, shipment) {
     print = nudged(page.print, shift) else {
       expect filled(form, shipment, shift) fails Refusal { .. }
       return

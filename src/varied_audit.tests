@@ -2,12 +2,11 @@
 // words, wide characters, named codes, lists of codes, decimal figures and several notes.
 import unicode
 import ./fill { Page }
-import ./form as forms
+import ./helpers { filled }
 import ./named
 import ./samples {
   BoxShape, Code, Column, Consignment, Detail, Item, PageShape, Shape, Word, figure, figure_width,
 }
-import ./shipment as shipments
 import ./wrap
 
 // What's in each column on one row of an item area, in the order of `Column.all`.
@@ -268,9 +267,7 @@ fn check_details(papers: [Paper], notes: [Entry], consignment: Consignment, shap
 
 // Returns the previews, once they've passed.
 fn audit(shape: Shape, consignment: Consignment) -> Text {
-  form = forms.read(samples.draw_form(shape))
-  pages =
-    fill.pages(form, shipments.read(samples.write_shipment(consignment, shape.kg_places), form))
+  pages = filled(samples.draw_form(shape), samples.write_shipment(consignment, shape.kg_places))
   papers = List.filled_by(pages.size, page => read_paper(pages[page], shape, page))
   entries = read_entries(papers)
 
