@@ -1,4 +1,5 @@
-// Forms of many shapes and shipments of awkward values, for tests to generate.
+// Forms of many shapes and shipments of awkward values, for tests to generate, and the drawn forms
+// that several files of tests share.
 import json
 
 pub table Column | box_name: Str {
@@ -208,6 +209,30 @@ pub const block_form = """
   |Goods                 |No    [item]|
   |[goods               ]|[tariff    ]|
   |[                    ]|kg    [kg  ]|
+  @end
+  [kg.cf]
+  """
+
+// Its description column is 14 wide on the first page, and 20 on the continuation page.
+pub const widening_form = """
+  @text consignee optional
+  @text goods
+  @number kg 0
+  @first
+  [consignee   ]
+  [            ]
+  @items
+  |[goods       ]|[kg ]|
+  |              |     |
+  @end
+  [kg.cf]
+  @continuation
+  [kg.bf]
+  @items
+  |[goods             ]|[kg ]|
+  |                    |     |
+  |                    |     |
+  |                    |     |
   @end
   [kg.cf]
   """
