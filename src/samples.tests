@@ -213,6 +213,27 @@ pub const block_form = """
   [kg.cf]
   """
 
+// Its description column is 12 wide on the first page, and 21 on the continuation page.
+pub const plain_form = """
+  @code ref optional
+  @text goods
+  @code hs
+  @first
+  [ref ] [page]/[pages] [items]
+  @items
+  |[item]|[goods     ]|[hs  ]|
+  |      |            |      |
+  |      |            |      |
+  @end
+  @continuation
+  [ref ] [page]
+  @items
+  :[item]:[hs]:[goods              ]:
+  :      :    :                     :
+  :      :    :                     :
+  @end
+  """
+
 // Its description column is 14 wide on the first page, and 20 on the continuation page.
 pub const widening_form = """
   @text consignee optional
