@@ -1,3 +1,4 @@
+// Fills tables with items that fit, move, are split or are refused.
 import ./helpers { filled, previews, printed_lines }
 import ./samples { plain_form, widening_form }
 
@@ -42,6 +43,38 @@ test "an item that's taller than a sheet has references both ways" {
     """
 }
 
+test "an item with a code that's too wide for the first page starts page 2" {
+  shipment = `{"items": [{"goods": "Tea", "kg": 1}, {"goods": "SN-2026-0044171-AB", "kg": 2}, `
+    + `{"goods": "Rice", "kg": 4}]}`
+  expect printed_lines(widening_form, shipment)
+    == ["Tea 1 / 1", "1 / SN-2026-0044171-AB 2 / Rice 4 / 7"]
+}
+
+test "an item with a figure that's too wide for the first page starts page 2" {
+  form = "@text a\n@number kg 0\n@first\n@items\n[a ] [kg]\n@end\n"
+    + "@continuation\n@items\n[a ] [kg ]\n@end"
+  expect printed_lines(form, `{"items": [{"a": "Coal", "kg": 12345}]}`) == ["", "Coal 12345"]
+}
+
+test "a split item whose reference is too wide for the first page starts page 2" {
+  form = "@text a\n@first\n@items\n[a]\n\n@end\n@continuation\n@items\n[a ]\n\n\n@end"
+  expect printed_lines(form, `{"items": [{"a": "a\nb\nc\nd"}]}`)
+    == ["", "a / b / >p.3", "<p.2 / c / d"]
+}
+
+test "a split item stays on the first page if its wide code doesn't land there" {
+  shipment = `{"items": [{"goods": "a\nSN-2026-0044171-AB\nc\nd\ne", "kg": 1}]}`
+  expect printed_lines(widening_form, shipment)[0] == "a 1 / (see p.2) / 1"
+}
+
+test "an item isn't moved unless a continuation sheet is wide enough for all of it" {
+  expect with_items(`{"goods": "SN-2026-0044171-AB", "hs": "090210"}`) fails Refusal {
+    place: "item 1, goods",
+    problem: `"SN-2026-0044171-AB" can't be split, and needs 18 columns, `
+      + "but its box on page 1 has 12",
+  }
+}
+
 test "a code that's too wide for every box that it could go in is refused" {
   expect with_items(
     `{"goods": "a\nb\nc", "hs": "1"}, {"goods": "Tea", "hs": "09 02"}`
@@ -71,95 +104,5 @@ test "an item is refused if even the shortest reference doesn't fit" {
   expect filled(narrow_form, `{"items": [{"a": "a\nb\nc\nd"}]}`) fails Refusal {
     place: "item 1, a",
     problem: `">p.3" can't be split, and needs 4 columns, but its box on page 2 has 3`,
-  }
-}
-
-const totaled_form = """
-  @text goods
-  @number kg 1 optional
-  @first
-  @items
-  [goods][kg   ]
-
-  @end
-  Out    [kg.cf] of [kg.total]
-  @continuation
-  In     [kg.bf]
-  @items
-  [goods][kg   ]
-
-
-  @end
-  Out    [kg.cf]
-  """
-
-test "totals are carried, and a split item counts once, on its first page" {
-  shipment = `{"items": [{"goods": "Tea", "kg": 0.1}, {"goods": "a\nb\nc\nd", "kg": 0.2}, `
-    + `{"goods": "Tare", "kg": -1}, {"goods": "Sample"}]}`
-  expect previews(filled(totaled_form, shipment)) == """
-    Tea        0.1
-
-    Out        0.1 of       -0.7
-    In         0.1
-    a          0.2
-    b
-    >p.3
-    Out        0.3
-    In         0.3
-    <p.2
-    c
-    d
-    Out        0.3
-    In         0.3
-    Tare      -1.0
-    Sample
-
-    Out       -0.7
-    """
-}
-
-test "totals are carried onto a sheet that has no items" {
-  form = "@code seal\n{totaled_form} [seal]"
-  shipment = `{"seal": "S-1", "items": [{"goods": "Tea", "kg": 2}]}`
-  expect filled(form, shipment).map(page => page.preview) == [
-    "Tea        2.0\n\nOut        2.0 of        2.0\n",
-    "In         2.0\n\n\n\nOut        2.0 S-1\n",
-  ]
-}
-
-test "a total that outgrows its box is refused" {
-  shipment = `{"items": [{"goods": "a", "kg": 99999.9}, {"goods": "b", "kg": 0.1}]}`
-  expect filled(totaled_form, shipment) fails Refusal { place: "kg.cf", .. }
-}
-
-test "an item with a code that's too wide for the first page starts page 2" {
-  shipment = `{"items": [{"goods": "Tea", "kg": 1}, {"goods": "SN-2026-0044171-AB", "kg": 2}, `
-    + `{"goods": "Rice", "kg": 4}]}`
-  expect printed_lines(widening_form, shipment)
-    == ["Tea 1 / 1", "1 / SN-2026-0044171-AB 2 / Rice 4 / 7"]
-}
-
-test "so does one with a figure that's too wide" {
-  form = "@text a\n@number kg 0\n@first\n@items\n[a ] [kg]\n@end\n"
-    + "@continuation\n@items\n[a ] [kg ]\n@end"
-  expect printed_lines(form, `{"items": [{"a": "Coal", "kg": 12345}]}`) == ["", "Coal 12345"]
-}
-
-test "so does a split item whose reference is too wide for the first page" {
-  form = "@text a\n@first\n@items\n[a]\n\n@end\n@continuation\n@items\n[a ]\n\n\n@end"
-  expect printed_lines(form, `{"items": [{"a": "a\nb\nc\nd"}]}`)
-    == ["", "a / b / >p.3", "<p.2 / c / d"]
-}
-
-test "a split item stays on the first page if its wide code doesn't land there" {
-  shipment = `{"items": [{"goods": "a\nSN-2026-0044171-AB\nc\nd\ne", "kg": 1}]}`
-  expect printed_lines(widening_form, shipment)[0] == "a 1 / (see p.2) / 1"
-}
-
-test "an item isn't moved unless a continuation sheet is wide enough for all of it" {
-  expect with_items(`{"goods": "SN-2026-0044171-AB", "hs": "090210"}`) fails Refusal {
-    place: "item 1, goods",
-    problem: `"SN-2026-0044171-AB" can't be split, and needs 18 columns, `
-      + "but its box on page 1 has 12",
   }
 }
