@@ -4,6 +4,7 @@ import unicode
 import ./fill { Page }
 import ./form as forms
 import ./notes
+import ./readback { read_columns, read_details, read_figures, read_rows }
 import ./references
 import ./samples { Column, Consignment, Detail, Height, PageShape, draw_box, draw_row, figure }
 import ./shipment as shipments { Refusal }
@@ -64,19 +65,11 @@ fn BlockPage.blank_block(self) -> Block {
   Column.all.map(column => List.filled(@height(column), ""))
 }
 
-fn read_boxes(row: Str) -> List<Str> {
-  parts = row.split('|').list()
-  copy parts[1..parts.size - 1]
-}
-
 fn read_block(rows: [Str], design: BlockPage, block: Size) -> Block {
   var lines = design.blank_block()
   for y, row in rows {
-    boxes = read_boxes(row)
-    for x, column in design.columns(block) {
-      expect unicode.display_width(boxes[x]) == design.shape.width(column)
-      text = if column is :item | :kg | :eur { boxes[x].trim_start() } else { boxes[x].trim_end() }
-      if not text.is_empty() { lines[Int(column)][y - design.top(column, block)] = text }
+    for at, text in read_columns(row, design.columns(block), design.shape) {
+      if not text.is_empty() { lines[at][y - design.top(Column.all[at], block)] = text }
     }
   }
 
@@ -84,9 +77,7 @@ fn read_block(rows: [Str], design: BlockPage, block: Size) -> Block {
 }
 
 fn read_blocks(page: Page, design: BlockPage) -> List<Block> {
-  rows = page.preview.lines()
-  added = rows.map(row => row.replace(samples.margin, "  ").replace("|", " ").trim_end() + "\n")
-  expect page.print == added.join("")
+  rows = read_rows(page)
   List.filled_by(design.blocks, block => {
     top = 1 + samples.max_box_height + block * (1 + block_rows)
     expect rows[top] == caption
@@ -216,23 +207,21 @@ fn check_totals(pages: [Page], items: [samples.Item], item_pages: [Size]) {
   var kg = 0, cents = 0
   for number, page in pages {
     rows = page.preview.lines()
-    expect read_boxes(rows[0])[3..].map(box => "{box.trim()}")
-      == [figure(kg, kg_places), figure(cents, 2)]
+    expect read_figures(rows[0], 5)[3..] == [figure(kg, kg_places), figure(cents, 2)]
     for at, item in items {
       if item_pages[at] != number { continue }
       kg += Int(item.kg else 0)
       cents += item.cents
     }
 
-    expect read_boxes(rows[rows.size - 1])[..2].map(box => "{box.trim()}")
-      == [figure(kg, kg_places), figure(cents, 2)]
+    expect read_figures(rows[rows.size - 1], 4)[..2] == [figure(kg, kg_places), figure(cents, 2)]
   }
 }
 
 fn check_note_reference(page: Page, shape: PageShape, name: Str, note: Int, start: Size) {
   at = Detail.all.find_where(detail => detail.box_name == name) else panic("every detail is drawn")
   box = shape.boxes[at]
-  expect read_boxes(page.preview.lines()[box.height])[at].trim_end()
+  expect read_details(page.preview.lines()[box.height], shape)[at]
     == references.see_note(note, start + 1, box.width)
 }
 

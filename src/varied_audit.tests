@@ -4,8 +4,9 @@ import unicode
 import ./fill { Page }
 import ./helpers { filled }
 import ./named
+import ./readback { read_columns, read_details, read_figures, read_rows }
 import ./samples {
-  BoxShape, Code, Column, Consignment, Detail, Item, PageShape, Shape, Word, figure, figure_width,
+  BoxShape, Code, Column, Consignment, Detail, Item, PageShape, Shape, Word, figure,
 }
 import ./wrap
 
@@ -40,33 +41,10 @@ fn description_column(shape: Shape) -> Column {
   if shape.later.width(texts[1]) > shape.later.width(texts[0]) { texts[1] } else { texts[0] }
 }
 
-// Also checks that what was preprinted is still there, in the same columns.
-fn read_boxes(line: Str, widths: [Size]) -> List<Text> {
-  parts = line.split('|').list()
-  expect parts[0] == samples.margin and parts[parts.size - 1].is_empty()
-  boxes = parts[1..parts.size - 1]
-  expect boxes.map(box => unicode.display_width(box)) == widths.map(width => Int(width))
-  boxes.map(box => "{box}")
-}
-
-// Figures are set to the right, and the rest to the left.
-fn read_figures(line: Str, count: Size) -> List<Text> {
-  read_boxes(line, List.filled(count, figure_width)).map(box => "{box.trim_start()}")
-}
-
-fn read_row(line: Str, page: PageShape) -> Row {
-  columns = page.columns()
-  boxes = read_boxes(line, columns.map(column => page.width(column)))
-  Column.all.map(column => {
-    box = boxes[columns.find(column) else panic("every column is drawn")]
-    if column is :item | :kg | :eur { "{box.trim_start()}" } else { "{box.trim_end()}" }
-  })
-}
-
-fn read_details(lines: [Str], page: PageShape) -> List<List<Text>> {
-  rows = lines.map(line => read_boxes(line, page.boxes.map(box => Size(box.width))))
+fn read_detail_boxes(lines: [Str], page: PageShape) -> List<List<Text>> {
+  rows = lines.map(line => read_details(line, page))
   List.filled_by(page.boxes.size, at => {
-    texts = rows.map(row => "{row[at].trim_end()}")
+    texts = rows.map(row => row[at])
     expect texts[page.boxes[at].height..].all(text => text.is_empty())
     texts.filter(text => not text.is_empty())
   })
@@ -81,12 +59,10 @@ fn take_reference(edit row: Row, column: Column, openings: [Str]) -> Text? {
 }
 
 fn read_paper(page: Page, shape: Shape, number: Size) -> Paper {
-  lines = page.preview.lines()
-  added = lines.map(line => line.replace(samples.margin, "  ").replace("|", " ").trim_end() + "\n")
-  expect page.print == added.join("")
-
+  lines = read_rows(page)
+  drawn = page_shape(shape, number)
   area_top = 1 + samples.max_box_height
-  var rows = lines[area_top..lines.size - 1].map(line => read_row(line, page_shape(shape, number)))
+  var rows = lines[area_top..lines.size - 1].map(line => read_columns(line, drawn.columns(), drawn))
   expect rows.size == if number == 0 { shape.first_rows } else { shape.later_rows }
   column = description_column(shape)
   last = rows.size - 1
@@ -94,7 +70,7 @@ fn read_paper(page: Page, shape: Shape, number: Size) -> Paper {
   onward = take_reference(edit rows[last], column, ["(continued ", "(see p", ">"])
   Paper {
     header: read_figures(lines[0], 5),
-    details: read_details(lines[1..area_top], page_shape(shape, number)),
+    details: read_detail_boxes(lines[1..area_top], drawn),
     rows,
     footer: read_figures(lines[lines.size - 1], 4),
     from,
@@ -310,7 +286,7 @@ const narrow_shape = Shape {
   kg_places: 3,
 }
 
-test "so does a shipment with every kind of word and code, in the narrowest boxes" {
+test "a shipment with every kind of word and code keeps every rule in the narrowest boxes" {
   codes = Code.all[..] + Code.all
   item = Item { goods: Word.all, marks: Word.all.reversed(), tariffs: codes, kg: -5, cents: 1 }
   previews = audit(narrow_shape, Consignment {
