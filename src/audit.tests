@@ -1,7 +1,12 @@
-// Fills generated forms with generated shipments, and checks the rules in NOTES.md by reading the
-// pages back, as a customs officer would.
+// Fills a plain table with words of one length, and reads the pages back, as a customs officer
+// would. It catches two things that varied_audit.tests can't:
+// - An item that's split because it was wrapped badly. Its height is worked out here by arithmetic,
+//   where that audit asks the program's own wrapping.
+// - A fault that takes longer shipments and descriptions, or a table with no [item] column.
 import ./fill { Page }
 import ./helpers { filled }
+import ./readback { read_boxes, read_rows }
+import ./samples { draw_boxes, draw_table }
 
 type Width = Int where 12 <= it <= 26
 type FirstRows = Int where 1 <= it <= 6
@@ -11,22 +16,14 @@ type WordCount = Int where 1 <= it <= 30
 data Shape { first_width: Width, first_rows: FirstRows, later_width: Width, later_rows: LaterRows }
 data Item { words: WordCount, kg: i16 }
 
-// Every row is a description, a code 8 columns wide and a figure 10 wide, with a bar after each.
-fn row(width: Width, goods: Str, code: Str, kg: Str) -> Text {
-  "{box(goods, width)}|{box(code, 8)}|{box(kg, 10)}|\n"
-}
-
-fn box(name: Str, width: Size) -> Text {
-  if name.is_empty() { " ".repeat(width) } else { "[{name.pad_end(width - 2)}]" }
-}
+// Every row has a description, a code and a figure.
+fn box_widths(description: Width) -> List<Size> { [description, 8, 10] }
 
 fn draw_page(width: Width, rows: Size) -> Text {
-  row(width, "sender", "", "kg.bf")
-    + "@items\n"
-    + row(width, "goods", "hs", "kg")
-    + row(width, "", "", "").repeat(rows - 1)
-    + "@end\n"
-    + row(width, "", "", "kg.cf")
+  widths = box_widths(width)
+  draw_boxes(["sender", "", "kg.bf"], widths)
+    + "@items\n{draw_table(["goods", "hs", "kg"], widths, rows)}@end\n"
+    + draw_boxes(["", "", "kg.cf"], widths)
 }
 
 // Each word is 6 characters long, and says whose it is. The sender is owner 0.
@@ -52,13 +49,9 @@ fn fill_generated(shape: Shape, sender_words: WordCount, items: [Item]) -> List<
 // A row of a preview, as it was read back.
 data Row { goods: Text, code: Text, kg: Int? }
 
-// Also checks that the bars are where they were drawn, and that the print has all the rest.
-fn read_rows(page: Page, width: Width) -> List<Row> {
-  lines = page.preview.lines()
-  expect page.print == lines.map(line => line.replace("|", " ").trim_end() + "\n").join("")
-  lines.map(line => {
-    boxes = line.split('|').list()
-    expect boxes.map(text => text.size) == [width, 8, 10, 0]
+fn read_page(page: Page, width: Width) -> List<Row> {
+  read_rows(page).map(row => {
+    boxes = read_boxes(row, box_widths(width))
     Row { goods: boxes[0].trim(), code: boxes[1].trim(), kg: boxes[2].trim().to_int() }
   })
 }
@@ -97,6 +90,7 @@ fn check_descriptions(paper: [List<Row>], items: [Item], shape: Shape) {
     }
   }
 
+  // A word and the space after it take 7 columns.
   sheet_capacity = (shape.later_width + 1) / 7 * shape.later_rows
   for at, item in items {
     expected.append(words_of(at + 1, item.words))
@@ -131,11 +125,15 @@ fn check_sender(paper: [List<Row>], words: [Text]) {
 // Few enough that their numbers, and their pages', have at most three digits.
 type Items = List<Item> where it.size <= 25
 
-test "the printed pages keep every rule" (shape: Shape, sender_words: WordCount, items: Items) {
+test "a plain table of numbered words keeps every rule" (
+  shape: Shape,
+  sender_words: WordCount,
+  items: Items,
+) {
   pages = fill_generated(shape, sender_words, items)
   paper = List.filled_by(
     pages.size,
-    at => read_rows(pages[at], if at == 0 { shape.first_width } else { shape.later_width }),
+    at => read_page(pages[at], if at == 0 { shape.first_width } else { shape.later_width }),
   )
   check_codes_and_totals(paper, items)
   check_descriptions(paper, items, shape)

@@ -115,6 +115,17 @@ pub fn draw_row(boxes: [Text]) -> Text { "{margin}|{boxes.join("|")}|\n" }
 
 pub fn draw_box(name: Str, width: Size) -> Text { "[{name.pad_end(width - 2)}]" }
 
+// A blank name leaves its place empty.
+pub fn draw_boxes(names: [Str], widths: [Size]) -> Text {
+  draw_row(List.filled_by(names.size, at => {
+    if names[at].is_empty() { " ".repeat(widths[at]) } else { draw_box(names[at], widths[at]) }
+  }))
+}
+
+pub fn draw_table(names: [Str], widths: [Size], rows: Size) -> Text {
+  draw_boxes(names, widths) + draw_row(widths.map(width => " ".repeat(width))).repeat(rows - 1)
+}
+
 fn draw_figures(names: [Str]) -> Text { draw_row(names.map(name => draw_box(name, figure_width))) }
 
 fn draw_details(page: PageShape, line: Int) -> Text {
@@ -132,10 +143,9 @@ pub fn draw_page(page: PageShape, item_area: Str) -> Text {
     + draw_figures(["kg.cf", "eur.cf", "kg.total", "eur.total"])
 }
 
-fn draw_table(page: PageShape, rows: Size) -> Text {
-  columns = page.columns()
-  draw_row(columns.map(column => draw_box(column.box_name, page.width(column))))
-    + draw_row(columns.map(column => " ".repeat(page.width(column)))).repeat(rows - 1)
+fn draw_table_page(page: PageShape, rows: Size) -> Text {
+  names = page.columns().map(column => column.box_name)
+  draw_page(page, draw_table(names, page.columns().map(column => page.width(column)), rows))
 }
 
 pub fn join_pages(first: Str, later: Str, kg_places: Places) -> Text {
@@ -147,8 +157,8 @@ pub fn join_pages(first: Str, later: Str, kg_places: Places) -> Text {
 
 pub fn draw_form(shape: Shape) -> Text {
   join_pages(
-    draw_page(shape.first, draw_table(shape.first, shape.first_rows)),
-    draw_page(shape.later, draw_table(shape.later, shape.later_rows)),
+    draw_table_page(shape.first, shape.first_rows),
+    draw_table_page(shape.later, shape.later_rows),
     shape.kg_places,
   )
 }

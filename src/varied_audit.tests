@@ -1,5 +1,6 @@
-// Reads generated paperwork back as audit.tests does, but over forms of many shapes, and with cut
-// words, wide characters, named codes, lists of codes, decimal figures and several notes.
+// Fills tables of many shapes, and checks the rules in NOTES.md by reading the pages back. The
+// shipments have cut words, wide characters, named codes, lists of codes, decimal figures and
+// several notes. A value's height is taken from the program's wrapping, so audit.tests checks that.
 import unicode
 import ./fill { Page }
 import ./helpers { filled }
