@@ -1,6 +1,6 @@
 // Fills tables with items that fit, move, are split or are refused.
 import ./helpers { filled, previews, printed_lines }
-import ./samples { plain_form, widening_form }
+import ./samples { bare_form, plain_form, widening_form }
 
 fn with_items(items: Str) -> List<Page> {
   filled(plain_form, `{"ref": "A 1", "items": [` + items + "]}")
@@ -8,6 +8,10 @@ fn with_items(items: Str) -> List<Page> {
 
 test "a shipment with no items still has its first page" {
   expect with_items("").map(page => page.print) == ["A 1         1       1       0\n\n\n\n"]
+}
+
+test "a field that has no box is never asked for" {
+  expect printed_lines("@code eori\n{bare_form}", `{"items": [{"goods": "Tea"}]}`) == ["Tea"]
 }
 
 test "an item that doesn't fit moves whole to a continuation sheet" {

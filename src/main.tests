@@ -1,6 +1,7 @@
 // Runs the commands through the real main, on a simulated machine. output.tests and
 // shift_options.tests use the same machine.
 import server/scenarios { CommandResult, read_file, run_command, write_file }
+import ./samples { weighed_form }
 
 const small_form = """
   @code ref
@@ -82,6 +83,20 @@ test "a refused shipment writes nothing" with scenarios {
     }
 
     expect read_file("out/preview.txt") is none and read_file("out/print.txt") is none
+  })
+}
+
+test "a figure that would have to be rounded is refused, and nothing is written" with scenarios {
+  with_tool(() => {
+    write_file("form", weighed_form)
+    write_file("bad", `{"items": [{"goods": "Tea", "kg": 1.2345}]}`)
+    expect run_command("fill form bad --out out") == CommandResult {
+      exit_code: 1,
+      stderr: `formfill: item 1, kg: "1.2345" isn't a plain number with at most 3 decimal places`
+        + "\n",
+    }
+
+    expect not io.exists("out")
   })
 }
 

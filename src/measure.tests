@@ -1,5 +1,5 @@
 import ./form as forms
-import ./samples { block_form }
+import ./samples { bare_form, block_form }
 
 test "each block's boxes are listed after the page's others" {
   expect report(forms.read(block_form)).trim_end() == """
@@ -50,5 +50,15 @@ test "a block's boxes are listed by row and then column, however they're marked"
     continuation  item (block 1)    2       6      6       1
     continuation  item (block 2)    3       1      6       1
     continuation  a (block 2)       3       8      4       2
+    """
+}
+
+test "a line that starts with # is a comment among the fields, and a row in a drawing" {
+  text = "# A comment.\n@code ref\n" + bare_form.replace("@first", "@first\n# Form C88\nNo. [ref]")
+  expect report(forms.read(text)).trim_end() == """
+    PAGE          BOX                ROW  COLUMN  WIDTH  HEIGHT
+    first         ref                  2       5      5       1
+    first         goods (each item)    3       1     12       2
+    continuation  goods (each item)    1       1     12       3
     """
 }

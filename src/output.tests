@@ -126,6 +126,18 @@ test "private outputs stay private when they're replaced" with scenarios {
   })
 }
 
+test "a private output that was deleted comes back with a new file's permissions" with scenarios {
+  with_tool(() => {
+    expect run_command("fill form tea -o out").exit_code == 0
+    file_details.chmod("out/preview.txt", 0o600)
+    file_details.chmod("out/print.txt", 0o600)
+    io.remove("out/print.txt")
+
+    expect run_command("fill form rice -o out").exit_code == 0
+    expect mode_of("out/preview.txt") == 0o600 and mode_of("out/print.txt") == 0o644
+  })
+}
+
 // A file that has any of a preview, which begins "No.", or of a print gets no new readers.
 fn check_readers(name: Str, preview_mode: Int, print_mode: Int) {
   text = read_file("out/{name}") else panic("the file was listed")

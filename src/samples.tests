@@ -223,6 +223,39 @@ pub const block_form = """
   [kg.cf]
   """
 
+// Two pages with a description of 12 columns, for a test to add its own fields and boxes to.
+pub const bare_form = """
+  @text goods
+  @first
+  @items
+  [goods     ]
+
+  @end
+  @continuation
+  @items
+  [goods     ]
+
+
+  @end
+  """
+
+pub const weighed_form = """
+  @text goods
+  @number kg 3 optional
+  @first
+  @items
+  [goods     ] [kg   ]
+
+  @end
+  Net [kg.total]
+  @continuation
+  @items
+  [goods     ] [kg   ]
+
+
+  @end
+  """
+
 // Its description column is 12 wide on the first page, and 21 on the continuation page.
 pub const plain_form = """
   @code ref optional

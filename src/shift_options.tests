@@ -1,6 +1,8 @@
 // Gives --left, --right, --up and --down to the real main.
+import io
 import server/scenarios { CommandResult, read_file, run_command, write_file }
 import ./main { rice_preview, rice_print, with_tool }
+import ./samples { bare_form }
 
 const indented_form = """
   @code ref
@@ -122,5 +124,20 @@ test "a shift off the page is refused, and leaves the earlier files as they were
     }
 
     expect read_file("out/preview.txt") == rice_preview and read_file("out/print.txt") == rice_print
+  })
+}
+
+test "a repeated shift whose last use is off the page is refused, and writes nothing"
+    with scenarios {
+  with_tool(() => {
+    write_file("form", bare_form.replace("@first", "@first\nTitle").replace("[goods", "  [goods"))
+    write_file("shipment", `{"items": [{"goods": "Tea"}]}`)
+    expect run_command("fill form shipment --out out --left 1 --left 3") == CommandResult {
+      exit_code: 1,
+      stderr: "formfill: page 1, row 2, column 3: "
+        + "--left 3 would move what's printed here off the page\n",
+    }
+
+    expect not io.exists("out")
   })
 }

@@ -1,8 +1,8 @@
 // Prints awkward text on a form: odd spaces and characters, named codes, accents and Japanese.
 import json
 import unicode
-import ./helpers { filled, printed_lines }
-import ./samples { plain_form, widening_form }
+import ./helpers { filled, previews, printed_lines }
+import ./samples { bare_form, plain_form, widening_form }
 import ./shipment { Refusal }
 
 fn with_codes(text: Str, codes: [Str]) -> Text {
@@ -43,6 +43,38 @@ test "a code loses any space at its ends, and none inside" {
   expect filled(plain_form, one_item("Tea", hs: "{space}090210{space}"))
     == filled(plain_form, one_item("Tea", hs: "090210"))
   expect filled(plain_form, one_item("Tea", hs: "09{space}02"))[0].print.contains("09{space}02")
+}
+
+test "a line with only a no-break space isn't blank" {
+  form = """
+    @text to
+    @text goods
+    @first
+    [to                  ]
+    [                    ]
+    @items
+    [goods               ]
+
+
+
+    @end
+    @continuation
+    @items
+    [goods               ]
+
+
+
+
+    @end
+    """
+  expect printed_lines(form, `{"to": "Acme\n\u00a0\nLeeds", "items": [{"goods": "Tea"}]}`)
+    == ["Acme / (see note 1, page 2) / Tea", "Note 1 (to): / Acme / \u{a0} / Leeds"]
+}
+
+test "curly quotes, ×, ± and ° take one column each" {
+  form = "@code size\n" + bare_form.replace("@first", "@first\n[size  ]|")
+  expect previews(filled(form, `{"size": "“5×9±1°”", "items": [{"goods": "Tea"}]}`))
+    == "“5×9±1°”|\nTea"
 }
 
 // Characters that join their neighbors, or change how wide they are or where a line may break.
@@ -120,6 +152,13 @@ test "a named code that's too wide is moved or refused, as any other is" {
     place: "item 1, goods",
     problem: `"abcdefghijklmnopqrstu" can't be split, and needs 21 columns, `
       + "but its box on page 1 has 14",
+  }
+}
+
+test "a named code doesn't match text whose accent is typed the other way" {
+  expect filled(bare_form, one_item("Filter O\u{308}L 12", ["\u{d6}L 12"])) fails Refusal {
+    place: "item 1, goods",
+    problem: "the code \"\u{d6}L 12\" isn't in the text",
   }
 }
 

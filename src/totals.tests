@@ -1,5 +1,6 @@
 // Fills a table that carries a total from page to page.
 import ./helpers { filled, previews }
+import ./samples { weighed_form }
 import ./shipment { Refusal }
 
 const totaled_form = """
@@ -58,4 +59,8 @@ test "totals are carried onto a sheet that has no items" {
 test "a total that outgrows its box is refused" {
   shipment = `{"items": [{"goods": "a", "kg": 99999.9}, {"goods": "b", "kg": 0.1}]}`
   expect filled(totaled_form, shipment) fails Refusal { place: "kg.cf", .. }
+}
+
+test "a column that's all blank totals as zero" {
+  expect previews(filled(weighed_form, `{"items": [{"goods": "Tea"}]}`)) == "Tea\n\nNet      0.000"
 }
