@@ -3,12 +3,16 @@
 // A text's `ties` keep its named codes whole. They say of each byte whether it has to stay on the
 // same line as the one before it, and a byte past their end doesn't.
 import unicode
+import ./code_spec
 
 // Returns the byte at which the line that begins at `start` ends. A named code, or a word that
 // looks like a code, is never cut, so its line may be wider than `width`.
 pub fn line_end(text: Str, ties: [Bool], start: Size, width: Size) -> Size {
   claim start <= result
-  claim if not splits_code(text, ties, start) { not splits_code(text, ties, result) }
+  claim if not code_spec.splits_code(text, ties, start) {
+    not code_spec.splits_code(text, ties, result)
+  }
+
   claim every at in start..result { text[at] != '\n' or is_tied(ties, at) }
 
   end = find_break(text, ties, start, width)
@@ -21,93 +25,6 @@ pub fn line_end(text: Str, ties: [Bool], start: Size, width: Size) -> Size {
 
   word_end = find_word_end(text, ties, end)
   if looks_like_code(text, word_start, word_end) { word_end } else { end }
-}
-
-// Some code begins before the byte `at`, and ends after it.
-pub spec fn splits_code(text: Str, ties: [Bool], at: Int) -> Bool {
-  any from in 0..at {
-    any to in at + 1..text.size + 1 { is_code(text, ties, from, to) }
-  }
-}
-
-pub spec fn is_code(text: Str, ties: [Bool], from: Int, to: Int) -> Bool {
-  is_named_code(text, ties, from, to) or is_guessed_code(text, from, to)
-}
-
-// These bytes are tied together, and are on one line of the text.
-pub spec fn is_named_code(text: Str, ties: [Bool], from: Int, to: Int) -> Bool {
-  0 <= from < to <= text.size
-    and text[from] != ' '
-    and (every at in from..to { text[at] != '\n' })
-    and every at in from + 1..to { at < ties.size and ties[at] }
-}
-
-// These bytes are all or part of one word, and have a digit or two capitals in a row.
-spec fn is_guessed_code(text: Str, from: Int, to: Int) -> Bool {
-  0 <= from < to <= text.size
-    and takes_a_column(text, from)
-    and (every at in from..to { not parts_words(text, at) })
-    and any at in from..to { has_code_mark(text, at) }
-}
-
-// An accent belongs to the character before it, so a word doesn't begin with one.
-spec fn takes_a_column(text: Str, at: Int) -> Bool {
-  require 0 <= at < text.size
-
-  text.bytes.decode_char(at) is some((char, _)) and unicode.char_width(char) > 0
-}
-
-spec fn parts_words(text: Str, at: Int) -> Bool {
-  require 0 <= at < text.size
-
-  if text[at] is ' ' | '\n' { return true }
-  (char, _) = text.bytes.decode_char(at) else return false
-  char is '、' | '。' | '，' | '：' | '；'
-    or (unicode.char_width(char) == 2 and unicode.category(char) is :other_letter)
-    or char is 'ｦ'..='ｯ' | 'ｱ'..='ﾝ'
-    or (char is 'ﾞ' | 'ﾟ' and follows_japanese(text, at))
-    or (char is 'ー' | 'ｰ' | '々' and (follows_japanese(text, at) or follows_voiced(text, at)))
-}
-
-spec fn follows_japanese(text: Str, at: Int) -> Bool {
-  any from in 0..at {
-    text.bytes.decode_char(from) is some((char, _))
-      and unicode.category(char) is :other_letter
-      and (unicode.script(char) is :han | :hiragana | :katakana or char == '〆')
-      and has_only_accents(text, from + 1, at)
-  }
-}
-
-spec fn follows_voiced(text: Str, at: Int) -> Bool {
-  any from in 0..at {
-    text.bytes.decode_char(from) is some(('ﾞ' | 'ﾟ' | '゛' | '゜', _))
-      and follows_japanese(text, from)
-      and has_only_accents(text, from + 1, at)
-  }
-}
-
-spec fn has_code_mark(text: Str, at: Int) -> Bool {
-  require 0 <= at < text.size
-
-  (char, size) = text.bytes.decode_char(at) else return false
-  unicode.is_digit(char)
-    or (has_capital(text, at) and any next in at + size..text.size {
-      has_capital(text, next) and has_only_accents(text, at + size, next)
-    })
-}
-
-spec fn has_capital(text: Str, at: Int) -> Bool {
-  (char, _) = text.bytes.decode_char(at) else return false
-  unicode.is_upper(char)
-    or (unicode.category(char) is :titlecase_letter and unicode.script(char) is :greek)
-}
-
-spec fn has_only_accents(text: Str, from: Int, to: Int) -> Bool {
-  every at in from..to {
-    if text.bytes.decode_char(at) is some((char, _)) {
-      unicode.category(char) is :nonspacing_mark | :enclosing_mark
-    }
-  }
 }
 
 // If the line is too wide, it ends at its last space, or failing that beside an ideograph, or
@@ -182,24 +99,26 @@ fn find_word_start(text: Str, start: Size, end: Size) -> Size? {
   require start <= end <= text.size
   claim if result is some(found) {
     start <= found < end
-      and takes_a_column(text, found)
-      and every at in found..end { not parts_words(text, at) }
+      and code_spec.takes_a_column(text, found)
+      and every at in found..end { not code_spec.parts_words(text, at) }
   }
 
   claim every from in start..(result else end) {
-    not takes_a_column(text, from) or any at in from..(result else end) { parts_words(text, at) }
+    not code_spec.takes_a_column(text, from)
+      or any at in from..(result else end) { code_spec.parts_words(text, at) }
   }
 
   var word_start: Size? = none
   for at in start..end {
     invariant if word_start is some(found) {
       start <= found < at
-        and takes_a_column(text, found)
-        and every i in found..at { not parts_words(text, i) }
+        and code_spec.takes_a_column(text, found)
+        and every i in found..at { not code_spec.parts_words(text, i) }
     }
 
     invariant every from in start..(word_start else at) {
-      not takes_a_column(text, from) or any i in from..(word_start else at) { parts_words(text, i) }
+      not code_spec.takes_a_column(text, from)
+        or any i in from..(word_start else at) { code_spec.parts_words(text, i) }
     }
 
     (char, _) = text.bytes.decode_char(at) else continue
@@ -216,7 +135,7 @@ fn find_word_start(text: Str, start: Size, end: Size) -> Size? {
 fn find_word_end(text: Str, ties: [Bool], start: Size) -> Size {
   require start <= text.size
   claim start <= result <= text.size
-  claim result == text.size or (parts_words(text, result) and not is_tied(ties, result))
+  claim result == text.size or (code_spec.parts_words(text, result) and not is_tied(ties, result))
 
   for at in start..text.size {
     if is_word_end(text, at) and not is_tied(ties, at) { return at }
@@ -226,7 +145,7 @@ fn find_word_end(text: Str, ties: [Bool], start: Size) -> Size {
 }
 
 fn is_word_end(text: Str, at: Size) -> Bool {
-  claim if at < text.size { result == parts_words(text, at) }
+  claim if at < text.size { result == code_spec.parts_words(text, at) }
 
   (char, _) = text.bytes.decode_char(at) else return false
   char is ' ' | '\n' or is_unspaced(char) or extends_japanese(text, at)
@@ -244,7 +163,7 @@ inline fn extends_japanese(text: Str, at: Size) -> Bool {
 }
 
 fn is_after_japanese(text: Str, at: Size) -> Bool {
-  claim result == follows_japanese(text, at)
+  claim result == code_spec.follows_japanese(text, at)
 
   (_, char) = find_previous_base(text, at) else return false
   unicode.category(char) is :other_letter
@@ -253,7 +172,7 @@ fn is_after_japanese(text: Str, at: Size) -> Bool {
 
 // A letter's voicing mark may be a character of its own, which takes a column or two.
 fn is_after_voiced(text: Str, at: Size) -> Bool {
-  claim result == follows_voiced(text, at)
+  claim result == code_spec.follows_voiced(text, at)
 
   (start, char) = find_previous_base(text, at) else return false
   char is 'ﾞ' | 'ﾟ' | '゛' | '゜' and is_after_japanese(text, start)
@@ -266,9 +185,9 @@ fn find_previous_base(text: Str, end: Size) -> (Size, Char)? {
       and text.bytes.decode_char(start) is some((char, _))
       and char == found
       and not is_accent(found)
-      and has_only_accents(text, start + 1, end)
+      and code_spec.has_only_accents(text, start + 1, end)
   } else {
-    has_only_accents(text, 0, end)
+    code_spec.has_only_accents(text, 0, end)
   }
 
   for at in reverse 0..end {
@@ -280,7 +199,7 @@ fn find_previous_base(text: Str, end: Size) -> (Size, Char)? {
 
 fn looks_like_code(text: Str, start: Size, end: Size) -> Bool {
   require end <= text.size
-  claim result or every at in start..end { not has_code_mark(text, at) }
+  claim result or every at in start..end { not code_spec.has_code_mark(text, at) }
 
   for at in start..end {
     (char, size) = text.bytes.decode_char(at) else continue
@@ -295,7 +214,7 @@ fn looks_like_code(text: Str, start: Size, end: Size) -> Bool {
 // The first character from `start` on that isn't an accent is a capital.
 fn is_capital_next(text: Str, start: Size) -> Bool {
   claim result == any next in start..text.size {
-    has_capital(text, next) and has_only_accents(text, start, next)
+    code_spec.has_capital(text, next) and code_spec.has_only_accents(text, start, next)
   }
 
   for at in start..text.size {

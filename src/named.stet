@@ -1,5 +1,6 @@
 // Finds the codes that a clerk has named in a text, so that no line ends inside one.
 import ./breaks
+import ./code_spec
 
 // Its spaces have been tidied as a text's are.
 pub type Code = Text where not it.is_empty() and it[0] != ' ' and not it.has('\n')
@@ -12,7 +13,7 @@ pub fn find_ties(text: Str, codes: [Code]) -> List<Bool> {
   claim every code in codes {
     every from in 0..text.size {
       if appears_at(text.bytes, code.bytes, from) {
-        breaks.is_named_code(text, result, from, from + code.size)
+        code_spec.is_named_code(text, result, from, from + code.size)
       }
     }
   }

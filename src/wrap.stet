@@ -2,6 +2,7 @@
 import unicode
 import ./breaks
 import ./named
+import ./code_spec
 
 // A value's text. A verbatim one, such as a list of codes or a figure, only breaks at its newlines.
 // `ties` keep its named codes whole. The text's first `heading_size` bytes are a heading and its
@@ -22,7 +23,7 @@ pub spec fn Passage.has_as_codes(self, codes: [named.Code]) -> Bool {
   every code in codes {
     every from in 0..@text.size {
       if appears_at(@text.bytes, code.bytes, from) {
-        breaks.is_named_code(@text, @ties, from, from + code.size)
+        code_spec.is_named_code(@text, @ties, from, from + code.size)
       }
     }
   }
@@ -66,8 +67,8 @@ pub spec fn Passage.ends_with_codes_of(self, body: Passage) -> Bool {
   offset = @text.size - body.text.size
   every from in 0..body.text.size {
     every to in from..body.text.size + 1 {
-      if breaks.is_named_code(body.text, body.ties, from, to) {
-        breaks.is_named_code(@text, @ties, offset + from, offset + to)
+      if code_spec.is_named_code(body.text, body.ties, from, to) {
+        code_spec.is_named_code(@text, @ties, offset + from, offset + to)
       }
     }
   }
@@ -152,13 +153,13 @@ proof fn own_lines_join(passage: Passage, first: [Text], second: [Text], middle:
   prove every at in 0..second.size + 1 { (first + second)[first.size + at..] == second[at..] }
 }
 
-pub spec fn Passage.splits_code(self, at: Int) -> Bool { breaks.splits_code(@text, @ties, at) }
+pub spec fn Passage.splits_code(self, at: Int) -> Bool { code_spec.splits_code(@text, @ties, at) }
 
 // Each code that begins in this stretch of the text is whole, on one of the lines.
 spec fn Passage.has_codes_whole(self, lines: [Text], start: Int, end: Int) -> Bool {
   every from in start..end {
     every to in from..@text.size + 1 {
-      if breaks.is_code(@text, @ties, from, to) {
+      if code_spec.is_code(@text, @ties, from, to) {
         any line in lines { line.bytes.contains(@text.bytes[from..to]) }
       }
     }
@@ -213,7 +214,7 @@ proof fn line_has_its_codes(passage: Passage, line: Text, start: Int, next: Int)
 
   prove every from in start..next {
     every to in from..passage.text.size + 1 {
-      if breaks.is_code(passage.text, passage.ties, from, to) {
+      if code_spec.is_code(passage.text, passage.ties, from, to) {
         to <= start + line.size
           and appears_at(line.bytes, passage.text.bytes[from..to], from - start)
       }
