@@ -1,5 +1,6 @@
 // Says what a code is, for the claims that none is split. None of this runs. It shares nothing with
-// breaks.stet and characters.stet, which it checks, so that one slip can't change both.
+// breaks.stet and characters.stet, which it checks, so that one slip can't change both. A
+// function there with the same name as one here is proved to give the same answer.
 import unicode
 
 // Some code begins before the byte `at`, and ends after it.
@@ -25,7 +26,7 @@ pub spec fn is_named_code(text: Str, ties: [Bool], from: Int, to: Int) -> Bool {
 spec fn is_guessed_code(text: Str, from: Int, to: Int) -> Bool {
   0 <= from < to <= text.size
     and takes_a_column(text, from)
-    and (every at in from..to { not parts_words(text, at) })
+    and (every at in from..to { not is_word_end(text, at) })
     and any at in from..to { has_code_mark(text, at) }
 }
 
@@ -36,7 +37,7 @@ pub spec fn takes_a_column(text: Str, at: Int) -> Bool {
   text.bytes.decode_char(at) is some((char, _)) and unicode.char_width(char) > 0
 }
 
-pub spec fn parts_words(text: Str, at: Int) -> Bool {
+pub spec fn is_word_end(text: Str, at: Int) -> Bool {
   require 0 <= at < text.size
 
   if text[at] is ' ' | '\n' { return true }

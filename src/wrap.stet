@@ -1,8 +1,8 @@
 // Wraps a value into lines, as many at a time as there's room for.
 import unicode
 import ./breaks
-import ./named
 import ./code_spec
+import ./named
 
 // A value's text. A verbatim one, such as a list of codes or a figure, only breaks at its newlines.
 // `ties` keep its named codes whole. The text's first `heading_size` bytes are a heading and its
