@@ -1,9 +1,17 @@
 // The declarations at the top of a form, which say what kind of value each name stands for.
 import unicode
 import ./drawing { Line }
+import ./sheet { Align }
 
 pub type Kind = text | code | number(places: u8)
 pub data Field { name: Text, kind: Kind, is_optional: Bool }
+
+pub fn Field.align(self) -> Align {
+  match @kind {
+    :text | :code => :left
+    :number(_) => :right
+  }
+}
 
 // The program fills boxes with these names by itself.
 const reserved_names: List<Text> = ["item", "items", "page", "pages"]

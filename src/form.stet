@@ -112,41 +112,26 @@ pub spec fn Column.holds_figures(self) -> Bool {
   self is :item_number or (self is :field(field) and field.kind is :number(_))
 }
 
+// Whatever the program fills in by itself is a number, here and in a slot.
 pub fn Column.align(self) -> Align {
-  if self is :field(field) and field.kind is :text | :code { :left } else { :right }
+  if self is :field(field) { field.align() } else { :right }
 }
 
 pub fn Slot.align(self) -> Align {
-  if @content is :field(field) and field.kind is :text | :code { :left } else { :right }
+  if @content is :field(field) { field.align() } else { :right }
 }
 
 pub fn read(text: Str) -> Form {
   lines = drawing.number_lines(text)
-  first_at = find_heading(lines, "@first")
-  later_at = find_heading(lines, "@continuation")
-  if later_at < first_at {
-    fail lines[later_at].error("@continuation has to come after @first")
-  }
-
+  (first_at, later_at) = find_pages(lines)
   declared = fields.read(lines[..first_at])
   is_table = not lines.any(line => line.starts_block())
   first = drawing.read(lines[first_at], lines[first_at + 1..later_at], is_table)
   later = drawing.read(lines[later_at], lines[later_at + 1..], is_table)
-  model = later.blocks[0]
-  if is_table {
-    check_columns(first.blocks[0], model)
-    check_columns(model, first.blocks[0])
+  (columns, description_column) = if is_table {
+    read_table(first, later, lines[later_at], declared)
   } else {
-    check_blocks(first.blocks + later.blocks[1..], model, declared)
-  }
-
-  columns = model.boxes.map(box => read_column(box, declared))
-  description_column = choose_description_column(columns, model) else {
-    if not is_table {
-      fail model.error("needs a box of text or codes, for the description")
-    }
-
-    fail lines[later_at].error("the item area needs a column of text or codes")
+    read_blocks(first, later, declared)
   }
 
   form = Form {
@@ -157,15 +142,20 @@ pub fn read(text: Str) -> Form {
     is_table,
   }
 
-  // A split item may need one line between two references.
-  if not is_table and form.continuation.columns[description_column].lines() < 3 {
-    fail model.boxes[description_column].error(
-      "is the description, which needs at least 3 lines in all on this page"
-    )
-  }
-
+  check_description_lines(form, later)
   check_carried_totals(first, later)
   form
+}
+
+// Returns where the headings of the first page and the continuation page are.
+fn find_pages(lines: [Line]) -> (Size, Size) {
+  first_at = find_heading(lines, "@first")
+  later_at = find_heading(lines, "@continuation")
+  if later_at < first_at {
+    fail lines[later_at].error("@continuation has to come after @first")
+  }
+
+  (first_at, later_at)
 }
 
 fn find_heading(lines: [Line], heading: Str) -> Size {
@@ -173,15 +163,70 @@ fn find_heading(lines: [Line], heading: Str) -> Size {
     else fail FormError { line: max(lines.size, 1), message: "the form has no {heading} page" }
 }
 
-fn check_columns(block: Block, other: Block) {
+// Returns the columns, in the continuation page's order, and which of them is the description.
+fn read_table(
+  first: Drawing,
+  later: Drawing,
+  later_heading: Line,
+  declared: Map<Text, Field>,
+) -> (List<Column>, Size) {
+  proved require fields.are_keyed_by_name(declared)
+
+  later_row = later.blocks[0]
+  check_row(first.blocks[0], later_row)
+  check_row(later_row, first.blocks[0])
+
+  columns = later_row.boxes.map(box => read_column(box, declared))
+  description_column = choose_description_column(columns, later_row)
+    else fail later_heading.error("the item area needs a column of text or codes")
+  (columns, description_column)
+}
+
+// Returns the same as `read_table`. The continuation page's first block defines the columns, and
+// each other block needs the same names.
+fn read_blocks(first: Drawing, later: Drawing, declared: Map<Text, Field>) -> (List<Column>, Size) {
+  proved require fields.are_keyed_by_name(declared)
+
+  defining_block = later.blocks[0]
+  check_block(defining_block, declared)
+  for block in first.blocks + later.blocks[1..] {
+    check_block(block, declared)
+    check_has_names_of(block, defining_block)
+    check_has_names_of(defining_block, block)
+  }
+
+  columns = defining_block.boxes.map(box => read_column(box, declared))
+  description_column = choose_description_column(columns, defining_block)
+    else fail defining_block.error("needs a box of text or codes, for the description")
+  (columns, description_column)
+}
+
+fn check_row(row: Block, other_page: Block) {
+  claim if succeeds { has_no_name_twice(row) }
+
+  check_names(row, "the item area", box => if not has_box(other_page.boxes, box.name) {
+    fail box.error("is missing from the other page's item area")
+  })
+}
+
+fn check_block(block: Block, declared: Map<Text, Field>) {
+  proved require fields.are_keyed_by_name(declared)
   claim if succeeds { has_no_name_twice(block) }
 
-  for at, column in block.boxes {
-    if has_box(block.boxes[..at], column.name) { fail column.error("is in the item area twice") }
+  // A misspelled name is reported here, and not as missing from the other blocks.
+  check_names(block, "its block", box => { _ = read_column(box, declared) })
+  if not has_box(block.boxes, "item") {
+    fail block.error("has no box [item], for the item's number")
+  }
+}
 
-    if not has_box(other.boxes, column.name) {
-      fail column.error("is missing from the other page's item area")
-    }
+// Refuses the first box that either fails `check_box` or repeats a name.
+fn check_names(block: Block, place: Str, check_box: fn(NamedBox) fails FormError) {
+  claim if succeeds { has_no_name_twice(block) }
+
+  for at, box in block.boxes {
+    check_box(box)
+    if has_box(block.boxes[..at], box.name) { fail box.error("is in {place} twice") }
   }
 }
 
@@ -191,39 +236,21 @@ spec fn has_no_name_twice(block: Block) -> Bool {
   }
 }
 
-// Each of the other blocks needs the same names as the model.
-fn check_blocks(others: [Block], model: Block, declared: Map<Text, Field>) {
-  proved require fields.are_keyed_by_name(declared)
-  claim if succeeds { has_no_name_twice(model) }
-
-  check_block(model, declared)
-  for block in others {
-    check_block(block, declared)
-    check_has_names_of(block, model)
-    check_has_names_of(model, block)
-  }
-}
-
-fn check_block(block: Block, declared: Map<Text, Field>) {
-  proved require fields.are_keyed_by_name(declared)
-  claim if succeeds { has_no_name_twice(block) }
-
-  for at, box in block.boxes {
-    // A misspelled name is reported here, and not as missing from the other blocks.
-    _ = read_column(box, declared)
-    if has_box(block.boxes[..at], box.name) { fail box.error("is in its block twice") }
-  }
-
-  if not has_box(block.boxes, "item") {
-    fail block.error("has no box [item], for the item's number")
-  }
-}
-
 fn check_has_names_of(block: Block, other: Block) {
   for box in other.boxes {
     if not has_box(block.boxes, box.name) {
       fail block.error("has no box [{box.name}], though there's one on line {box.line}")
     }
+  }
+}
+
+// A split item may need one line between two references. A table with fewer is accepted, and
+// refuses just the items that need them.
+fn check_description_lines(form: Form, later: Drawing) {
+  if not form.is_table and form.continuation.columns[form.description_column].lines() < 3 {
+    fail later.blocks[0].boxes[form.description_column].error(
+      "is the description, which needs at least 3 lines in all on this page"
+    )
   }
 }
 
