@@ -40,13 +40,13 @@ pub fn pages(form: Form, shipment: Shipment, shift: Shift = Shift {}) -> List<Pa
 
 fn fill_page(layout: Layout, page: Size) -> Sheet {
   proved require page < layout.pages.size
-  spec template_due = layout.form.template(page)
+  spec template = layout.form.template(page)
 
   // All of the ink is in the boxes and columns of this page of the form. In the item area, it's in
   // the blocks of this page's parts, and a figure is only ever at the top of an item's first block.
   claim if succeeds {
-    result.preprinted == template_due.preprinted and every imprint in result.imprints {
-      (any slot in template_due.slots { imprint.box == slot.rect })
+    result.preprinted == template.preprinted and every imprint in result.imprints {
+      (any slot in template.slots { imprint.box == slot.rect })
         or any part in layout.pages[page] { is_ink_of(layout, imprint, part) }
     }
   }
@@ -56,12 +56,12 @@ fn fill_page(layout: Layout, page: Size) -> Sheet {
 
   // A box for a total shows the exact sum of the figures that it stands for.
   claim if succeeds {
-    every slot in template_due.slots { shows_total(layout, result, slot, page) }
+    every slot in template.slots { shows_total(layout, result, slot, page) }
   }
 
   // Each box outside the item area has its value, or a reference to the note that has it.
   claim if succeeds {
-    every slot in template_due.slots { result.shows(slot.rect, 0, slot_lines(layout, slot, page)) }
+    every slot in template.slots { result.shows(slot.rect, slot_lines(layout, slot, page)) }
   }
 
   // Each part's lines are in their columns, from its first block on, and so are its numbers.
@@ -69,8 +69,7 @@ fn fill_page(layout: Layout, page: Size) -> Sheet {
     every part in layout.pages[page] { shows_part(layout, result, part) }
   }
 
-  template = layout.form.template(page)
-  var sheet = Sheet(template.preprinted)
+  var sheet = Sheet(layout.form.template(page).preprinted)
   fill_slots(layout, edit sheet, page)
   fill_item_area(layout, edit sheet, page)
   sheet
@@ -89,7 +88,7 @@ fn fill_slots(layout: Layout, edit sheet: Sheet, page: Size) {
   }
 
   claim if succeeds {
-    every slot in slots { sheet.shows(slot.rect, 0, slot_lines(layout, slot, page)) }
+    every slot in slots { sheet.shows(slot.rect, slot_lines(layout, slot, page)) }
   }
 
   for at, slot in layout.form.template(page).slots {
@@ -99,7 +98,7 @@ fn fill_slots(layout: Layout, edit sheet: Sheet, page: Size) {
 
     invariant every done in 0..at { shows_total(layout, sheet, slots[done], page) }
     invariant every done in 0..at {
-      sheet.shows(slots[done].rect, 0, slot_lines(layout, slots[done], page))
+      sheet.shows(slots[done].rect, slot_lines(layout, slots[done], page))
     }
 
     fill_slot(layout, edit sheet, slot, page) catch error { fail too_wide(slot.name, page, error) }
@@ -203,9 +202,9 @@ fn fill_slot(layout: Layout, edit sheet: Sheet, slot: Slot, page: Size) {
   claim sheet.extends(old sheet)
     and every imprint in sheet.added(old sheet) { imprint.box == slot.rect }
   claim if succeeds { shows_total(layout, sheet, slot, page) }
-  claim if succeeds { sheet.shows(slot.rect, 0, slot_lines(layout, slot, page)) }
+  claim if succeeds { sheet.shows(slot.rect, slot_lines(layout, slot, page)) }
 
-  write_lines(edit sheet, slot.rect, 0, slot_lines(layout, slot, page), slot.align())
+  write_lines(edit sheet, slot.rect, slot_lines(layout, slot, page), slot.align())
 }
 
 fn slot_lines(layout: Layout, slot: Slot, page: Size) -> List<Text> {
@@ -235,7 +234,7 @@ fn slot_lines(layout: Layout, slot: Slot, page: Size) -> List<Text> {
 
   match slot.content {
     :field(field) => field_lines(layout, field, slot.rect)
-    :total(total, column, places) => [amounts.format(layout.figure(total, column, page), places)]
+    :total(total, column, places) => [amounts.format(layout.total(total, column, page), places)]
     :page_number => ["{page + 1}"]
     :page_count => ["{layout.pages.size}"]
     :item_count => ["{layout.shipment.items.size}"]
@@ -243,7 +242,7 @@ fn slot_lines(layout: Layout, slot: Slot, page: Size) -> List<Text> {
 }
 
 fn field_lines(layout: Layout, field: Field, box: Rect) -> List<Text> {
-  passage = layout.detail(field)
+  passage = layout.passage_of(field)
   if not notes.overflows(passage, box) { return passage.excerpt(0, box.width, box.height).lines }
 
   note = layout.noted.find_where(noted => noted.name == field.name)
@@ -282,7 +281,8 @@ fn fill_part(layout: Layout, edit sheet: Sheet, part: Part) {
     invariant every done in 0..at { shows_excerpt(layout, sheet, part, done) }
     invariant every done in 0..at { shows_numbers(layout, sheet, part, done) }
 
-    fill_column(layout, edit sheet, part, at) catch error {
+    stack = layout.form.template(part.page).columns[at]
+    fill_column(layout, edit sheet, part, at, stack) catch error {
       if layouts.noted_name(part.entry, layout.shipment, layout.noted) is some(name) {
         fail too_wide(name, part.page, error, box: "the space for its overflow")
       }
@@ -292,10 +292,10 @@ fn fill_part(layout: Layout, edit sheet: Sheet, part: Part) {
   }
 }
 
-fn fill_column(layout: Layout, edit sheet: Sheet, part: Part, column: Size) {
+fn fill_column(layout: Layout, edit sheet: Sheet, part: Part, column: Size, stack: Stack) {
   proved require is_part_of(layout, part) and column < layout.form.columns.size
-  spec boxes = layout.form.template(part.page).columns[column]
-  proved require boxes.is_free(sheet, part.first_block, 0)
+  proved require stack == layout.form.template(part.page).columns[column]
+  proved require stack.is_free(sheet, part.first_block, 0)
   claim sheet.extends(old sheet)
   claim every imprint in sheet.added(old sheet) { is_ink_in_column(layout, imprint, part, column) }
 
@@ -303,39 +303,37 @@ fn fill_column(layout: Layout, edit sheet: Sheet, part: Part, column: Size) {
     shows_excerpt(layout, sheet, part, column) and shows_numbers(layout, sheet, part, column)
   }
 
-  write_excerpt(layout, edit sheet, part, column)
+  write_excerpt(layout, edit sheet, part, column, stack)
   if not repeats_number(layout, part, column) { return }
 
   // The excerpt has already put the number in the item's first block.
-  stack = layout.form.template(part.page).columns[column]
   first = if part.is_resumed { part.first_block } else { part.first_block + 1 }
   number = layout.shipment.items[part.entry][column].passage().text
   stack.write_in_each(edit sheet, first, part.end_block(), number, :right)
 }
 
 // Writes a column's lines, and any references above and below them.
-fn write_excerpt(layout: Layout, edit sheet: Sheet, part: Part, column: Size) {
+fn write_excerpt(layout: Layout, edit sheet: Sheet, part: Part, column: Size, stack: Stack) {
   proved require is_part_of(layout, part) and column < layout.form.columns.size
-  spec boxes = layout.form.template(part.page).columns[column]
-  proved require boxes.is_free(sheet, part.first_block, 0)
+  proved require stack == layout.form.template(part.page).columns[column]
+  proved require stack.is_free(sheet, part.first_block, 0)
   claim sheet.extends(old sheet)
   claim every imprint in sheet.added(old sheet) {
-    boxes.is_on_lines(imprint, part.first_block, 0, part.blocks * boxes.height)
+    stack.is_on_lines(imprint, part.first_block, 0, part.blocks * stack.height)
   }
 
   claim every imprint in sheet.added(old sheet) {
-    boxes.is_in_blocks(imprint, part.first_block, part.end_block())
+    stack.is_in_blocks(imprint, part.first_block, part.end_block())
   } by {
-    stacks.lines_stay_in_blocks(boxes, imprint, part.first_block, part.blocks)
+    stacks.lines_stay_in_blocks(stack, imprint, part.first_block, part.blocks)
   }
 
   claim if layout.form.columns[column].holds_figures() {
-    every imprint in sheet.added(old sheet) { is_opening_figure(layout, imprint, part, boxes) }
+    every imprint in sheet.added(old sheet) { is_opening_figure(layout, imprint, part, stack) }
   }
 
   claim if succeeds { shows_excerpt(layout, sheet, part, column) }
 
-  stack = layout.form.template(part.page).columns[column]
   page_number = part.page + 1
   has_references = column == layout.form.description_column
   if has_references and part.is_resumed {
@@ -364,16 +362,13 @@ fn repeats_number(layout: Layout, part: Part, column: Size) -> Bool {
     and part.entry < layout.shipment.items.size
 }
 
-fn write_lines(edit sheet: Sheet, box: Rect, first_line: Size, lines: [Text], align: Align) {
-  proved require sheet.is_free(box, first_line)
+fn write_lines(edit sheet: Sheet, box: Rect, lines: [Text], align: Align) {
+  proved require sheet.is_free(box, 0)
   claim sheet.extends(old sheet)
-  claim every imprint in sheet.added(old sheet) {
-    imprint.box == box and first_line <= imprint.line < first_line + lines.size
-  }
+  claim every imprint in sheet.added(old sheet) { imprint.box == box and imprint.line < lines.size }
+  claim if succeeds { sheet.shows(box, lines) }
 
-  claim if succeeds { sheet.shows(box, first_line, lines) }
-
-  for offset, line in lines { sheet.write(box, first_line + offset, line, align) }
+  for line, text in lines { sheet.write(box, line, text, align) }
 }
 
 fn too_wide(place: Str, page: Size, error: TooWide, box: Str = "its box") -> Refusal {

@@ -13,9 +13,10 @@ pub data Entry { passages: List<Passage> }
 pub data Area { blocks: Size, widths: List<Size>, heights: List<Size> }
   where blocks >= 1 and heights.size == widths.size and every height in heights { height >= 1 }
 
-pub data Areas { first: Area, continuation: Area, reference_column: Size, is_table: Bool }
+// References are printed in `description_column`.
+pub data Areas { first: Area, continuation: Area, description_column: Size, is_table: Bool }
   where first.widths.size == continuation.widths.size
-    and reference_column < first.widths.size
+    and description_column < first.widths.size
     and (not is_table or (has_rows(first) and has_rows(continuation)))
 
 fn Area.lines(self, column: Size) -> Size { @blocks * @heights[column] }
@@ -34,7 +35,7 @@ fn Areas.room(self, column: Size, page: Size, block: Size, reference_count: Size
 
 // A reference takes a whole row of a table. In a block, it only takes a line of its own column.
 pub fn Areas.lines_lost(self, column: Size, reference_count: Size) -> Size {
-  if @is_table or column == @reference_column { reference_count } else { 0 }
+  if @is_table or column == @description_column { reference_count } else { 0 }
 }
 
 // As much of an entry as goes on one page, where it takes `blocks` blocks from `first_block`. The
@@ -197,18 +198,18 @@ fn place(entry: Entry, index: Size, areas: Areas, page: Size, block: Size) -> Li
 
 // The part's lines, and any reference below them, are within the first page's columns.
 fn suits_first_page(part: Part, areas: Areas) -> Bool {
-  width = areas.first.widths[areas.reference_column]
+  width = areas.first.widths[areas.description_column]
   are_within(part.excerpts, areas.first.widths)
     and (not part.is_continued or is_within(references.continued_on(2, width), width))
 }
 
 // There's room for one line of the entry, and the reference to the rest.
 fn can_split(areas: Areas, page: Size, block: Size, references_above: Size) -> Bool {
-  areas.room(areas.reference_column, page, block, references_above) >= 2
+  areas.room(areas.description_column, page, block, references_above) >= 2
 }
 
 spec fn is_too_short_to_split(areas: Areas) -> Bool {
-  areas.continuation.blocks * areas.continuation.heights[areas.reference_column] < 3
+  areas.continuation.blocks * areas.continuation.heights[areas.description_column] < 3
 }
 
 // Runs an entry over as many pages as it needs, from the given block.

@@ -2,7 +2,7 @@ fn areas_of(first_rows: Size, later_rows: Size, later_width: Size = 4) -> Areas 
   Areas {
     first: Area { blocks: first_rows, widths: [4], heights: [1] },
     continuation: Area { blocks: later_rows, widths: [later_width], heights: [1] },
-    reference_column: 0,
+    description_column: 0,
     is_table: true,
   }
 }
@@ -108,7 +108,7 @@ fn plan_blocks(
   areas = Areas {
     first: Area { blocks: 1, widths: [4, 4], heights: [first_height, 1] },
     continuation: Area { blocks: 3, widths: [4, 4], heights: [2, 1] },
-    reference_column: 0,
+    description_column: 0,
     is_table: false,
   }
 

@@ -18,9 +18,9 @@ pub type Layout {
   pub readonly note_pages: List<Size>,   // The page on which each note starts.
   pub readonly pages: List<List<Part>>,  // What goes in each page's item area.
   balances: Map<Size, List<Balance>>,    // For each column of numbers, each page's totals.
-  details: Map<Text, Passage>,           // These are made once, since every sheet may have them.
+  passages: Map<Text, Passage>,          // Each detail, made once since every sheet may have it.
 }
-  claim every name, passage in @details {
+  claim every name, passage in @passages {
     @shipment.details.get(name) is some(value) and passage == value.passage()
   }
 
@@ -85,7 +85,7 @@ spec fn has_box_for(field: Field, form: Form, page_count: Int) -> Bool {
 spec fn are_areas_of(areas: Areas, form: Form) -> Bool {
   is_area_of(areas.first, form.first)
     and is_area_of(areas.continuation, form.continuation)
-    and areas.reference_column == form.description_column
+    and areas.description_column == form.description_column
     and areas.is_table == form.is_table
 }
 
@@ -190,7 +190,7 @@ pub fn lay_out(form: Form, shipment: Shipment, take noted: List<Field>) -> Layou
   areas = Areas {
     first: item_area(form.first),
     continuation: item_area(form.continuation),
-    reference_column: form.description_column,
+    description_column: form.description_column,
     is_table: form.is_table,
   }
 
@@ -218,9 +218,9 @@ pub fn lay_out(form: Form, shipment: Shipment, take noted: List<Field>) -> Layou
 
   balances = balance_columns(form, shipment, page_parts, entries.size)
 
-  var details = Map<Text, Passage>()
-  for name, value in shipment.details { details[name] = value.passage() }
-  Layout { form, shipment, areas, noted, note_pages, pages: page_parts, balances, details }
+  var passages = Map<Text, Passage>()
+  for name, value in shipment.details { passages[name] = value.passage() }
+  Layout { form, shipment, areas, noted, note_pages, pages: page_parts, balances, passages }
 }
 
 fn list_entries(form: Form, shipment: Shipment, noted: [Field]) -> List<Entry> {
@@ -370,13 +370,13 @@ fn item_area(template: Template) -> Area {
   }
 }
 
-pub fn Layout.detail(self, field: Field) -> read Passage {
+pub fn Layout.passage_of(self, field: Field) -> read Passage {
   claim result == @shipment.detail(field).passage()
 
-  @details.get(field.name) else panic("a shipment has a value for each field of its form")
+  @passages.get(field.name) else panic("a shipment has a value for each field of its form")
 }
 
-pub fn Layout.figure(self, total: Total, column: Size, page: Size) -> Integer {
+pub fn Layout.total(self, total: Total, column: Size, page: Size) -> Integer {
   proved require column < @form.columns.size
     and is_numbers(@form.columns[column])
     and page < @pages.size

@@ -87,11 +87,11 @@ pub spec fn Sheet.is_free(self, box: Rect, line: Int) -> Bool {
   }
 }
 
-// The lines have been written in the box, one below the other.
-pub spec fn Sheet.shows(self, box: Rect, first_line: Int, lines: [Text]) -> Bool {
-  every offset, text in lines {
+// The lines have been written in the box, from its top line down.
+pub spec fn Sheet.shows(self, box: Rect, lines: [Text]) -> Bool {
+  every line, text in lines {
     any imprint in @imprints {
-      imprint.box == box and imprint.line == first_line + offset and imprint.text == text
+      imprint.box == box and imprint.line == line and imprint.text == text
     }
   }
 }
