@@ -2,6 +2,8 @@
 //
 // An item area is dealt out in blocks, each with a box for every column. A table's blocks are its
 // rows.
+part proofs/flow
+
 import ./cells
 import ./references
 import ./wrap { Excerpt, Passage }
@@ -513,11 +515,4 @@ pub spec fn follows(part: Part, before: Part) -> Bool {
 spec fn starts_after(part: Part, page: Int, block: Int) -> Bool {
   (part.page == page and part.first_block == block)
     or (part.page == page + 1 and part.first_block == 0)
-}
-
-proof fn parts_of_next_entry(parts: [Part], placed: [Part], index: Int, other: Int) {
-  require every part in parts { part.entry < index }
-  require every part in placed { part.entry == index }
-  claim parts_of(parts + placed, other)
-    == if other == index { placed } else { parts_of(parts, other) }
 }

@@ -1,4 +1,6 @@
 // A column's boxes on one page, one in each block. Its lines run on from each box into the next.
+part proofs/stack
+
 import ./sheet { Align, Imprint, Rect, Sheet }
 
 pub type Stack {
@@ -103,9 +105,4 @@ pub spec fn Stack.shows(self, sheet: Sheet, block: Int, first_line: Int, lines: 
         and @is_on_lines(imprint, block, first_line + offset, first_line + offset + 1)
     }
   }
-}
-
-pub proof fn lines_stay_in_blocks(stack: Stack, imprint: Imprint, block: Int, count: Int) {
-  require stack.is_on_lines(imprint, block, 0, count * stack.height)
-  claim stack.is_in_blocks(imprint, block, block + count)
 }
