@@ -85,23 +85,11 @@ pub fn paginate(entries: [Entry], areas: Areas) -> List<Part> {
     }
   }
 
-  // An entry that fits on one sheet is kept together.
+  // An entry is kept together, unless it's too tall for a continuation sheet.
   claim if succeeds {
     every part in result {
       part.entry < entries.size
-        and if fits_one_sheet(entries[part.entry], areas) { is_whole(part, entries[part.entry]) }
-    }
-  }
-
-  // The same, from the side of a part that isn't whole: some column was too long for a sheet.
-  claim if succeeds {
-    every part in result {
-      if part.is_resumed or part.is_continued {
-        part.entry < entries.size and any at, passage in entries[part.entry].passages {
-          passage.excerpt(0, areas.continuation.widths[at], areas.continuation.lines(at)).end
-            < passage.text.size
-        }
-      }
+        and (is_whole(part, entries[part.entry]) or is_too_tall(entries[part.entry], areas))
     }
   }
 
@@ -166,14 +154,7 @@ fn place(entry: Entry, index: Size, areas: Areas, page: Size, block: Size) -> Li
   }
 
   claim if succeeds {
-    every part in result {
-      if part.is_resumed or part.is_continued {
-        any at, passage in entry.passages {
-          passage.excerpt(0, areas.continuation.widths[at], areas.continuation.lines(at)).end
-            < passage.text.size
-        }
-      }
-    }
+    every part in result { is_whole(part, entry) or is_too_tall(entry, areas) }
   }
 
   claim if succeeds and is_wide_enough(areas.continuation, entry) {
@@ -242,8 +223,10 @@ fn pour(
     has_all_of(result, entry) and every part in result { has_its_figures(part, entry) }
   }
 
-  // `place` needs this for an entry that it moves without asking whether it fits one sheet.
-  claim if succeeds { fits(entry, areas, first_page, first_block) returns _ }
+  // An entry that has a continuation sheet to itself is only split if it's too tall for one.
+  claim if succeeds and is_fresh_sheet(first_page, first_block) {
+    every part in result { is_whole(part, entry) or is_too_tall(entry, areas) }
+  }
 
   claim if fails NoRoom { entry: failed } {
     failed == index
@@ -256,7 +239,10 @@ fn pour(
       every start in starts { start == 0 }
     }
 
-    invariant parts.is_empty() or fits(entry, areas, first_page, first_block) returns _
+    invariant if not parts.is_empty() and is_fresh_sheet(first_page, first_block) {
+      is_too_tall(entry, areas)
+    }
+
     invariant every part in parts { has_its_figures(part, entry) }
     invariant starts.size == entry.passages.size
     invariant every at, passage in entry.passages {
@@ -331,10 +317,12 @@ fn next_part(
     }
   }
 
-  claim if not is_resumed and starts == beginning(entry) {
-    (if succeeds {
-      has_its_figures(result, entry) and fits(entry, areas, page, block) returns _
-    }) and if fits(entry, areas, page, block) { succeeds and is_whole(result, entry) }
+  // An entry's first part has its figures, and is all of it if there's room.
+  spec is_first = not is_resumed and starts == beginning(entry)
+  claim if is_first and succeeds { has_its_figures(result, entry) }
+  claim if is_first and fits(entry, areas, page, block) { succeeds and is_whole(result, entry) }
+  claim if is_first and succeeds and is_fresh_sheet(page, block) {
+    is_whole(result, entry) or is_too_tall(entry, areas)
   }
 
   claim if fails NoRoom { entry: failed } {
@@ -381,12 +369,7 @@ fn count_blocks(excerpts: [Excerpt], areas: Areas, page: Size, reference_count: 
 
 fn fits_one_sheet(entry: Entry, areas: Areas) -> Bool {
   proved require has_every_column(entry, areas)
-
-  // Each column, wrapped to its width on a continuation sheet, takes no more lines than that has.
-  claim result == every at, passage in entry.passages {
-    passage.excerpt(0, areas.continuation.widths[at], areas.continuation.lines(at)).end
-      == passage.text.size
-  }
+  claim result == not is_too_tall(entry, areas)
 
   fits(entry, areas, page: 1, block: 0)
 }
@@ -485,6 +468,23 @@ pub spec fn is_inside_area(part: Part, areas: Areas) -> Bool {
         <= part.blocks * area.heights[at]
     }
 }
+
+spec fn is_too_tall(entry: Entry, areas: Areas) -> Bool {
+  require has_every_column(entry, areas)
+
+  any at, passage in entry.passages { overflows_sheet(passage, at, areas) }
+}
+
+// Wrapped to its column on a continuation sheet, the passage takes more lines than that has. Only
+// claims call this, but it can't be a spec function, since `lay_out`'s proof has to look inside it.
+pub fn overflows_sheet(passage: Passage, column: Size, areas: Areas) -> Bool {
+  proved require column < areas.continuation.widths.size
+
+  area = areas.continuation
+  passage.excerpt(0, area.widths[column], area.lines(column)).end < passage.text.size
+}
+
+spec fn is_fresh_sheet(page: Int, block: Int) -> Bool { page > 0 and block == 0 }
 
 spec fn is_whole(part: Part, entry: Entry) -> Bool {
   not part.is_resumed

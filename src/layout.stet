@@ -201,6 +201,15 @@ pub fn lay_out(form: Form, shipment: Shipment, take noted: List<Field>) -> Layou
     }
   }
 
+  // This restates what `paginate` claims of a split entry, in terms of its item's values.
+  prove every part in parts {
+    if part.entry < shipment.items.size and (part.is_resumed or part.is_continued) {
+      any column, value in shipment.items[part.entry] {
+        flow.overflows_sheet(value.passage(), column, areas)
+      }
+    }
+  }
+
   prove every part in parts { has_figures_once(part, form, shipment.items.size) } by {
     figures_open_their_item(part, entries[part.entry], form, shipment.items.size)
   }
