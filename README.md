@@ -1,41 +1,36 @@
 # formfill
 
-Flows a shipment into the boxes of a preprinted form. It adds continuation sheets, carried totals
-and references for whatever overflows.
+formfill is a command that prints customs paperwork onto preprinted forms, whose boxes can't move.
+A clerk draws the form once, as text, and gives it each shipment as JSON. It wraps the values into
+their boxes, adds continuation sheets as they're needed, carries the totals from page to page, and
+says where to find whatever overflows.
+
+## Filling a form
+
+Run these commands in the project's folder. They build the program, and fill
+[an example form](examples/declaration.form) with [an example shipment](examples/shipment.json).
 
     stet build -o tmp/formfill
-    tmp/formfill measure examples/declaration.form
     tmp/formfill fill examples/declaration.form examples/shipment.json --out tmp/pages
 
-`measure` lists each box's position and size. `fill` writes two files, with a form feed between
-pages: `preview.txt` shows [the finished pages](examples/preview.txt), and `print.txt` has only the
-characters to print on the blank forms, in a fixed-pitch font.
+The second prints `Filled the first page and 2 continuation sheets.` It writes two files in
+tmp/pages, each with a form feed between its pages.
 
-It exits with 1 if the form, the shipment or a shift is refused, with 2 for a wrong command or a
-file that can't be read, and with 3 if the output can't be written. If `preview.txt` or
-`print.txt` is a symbolic link, it names the link, changes nothing and exits with 3. The folder
-itself may be a link. A file that's replaced keeps its permissions, and is no more readable
-meanwhile.
+- `preview.txt` shows [the finished pages](examples/preview.txt), for the clerk to check.
+- `print.txt` has only the characters that are added to the blank forms. Send it to the printer, in
+  a fixed-pitch font.
 
-## Shifting the print
+A file that's replaced keeps its permissions, and is no more readable meanwhile. If either file is
+a symbolic link, `fill` names the link, changes nothing and exits with 3. The folder itself may be
+a link.
 
-If a printer starts at the wrong place on the paper, move the print the other way. This suits one
-that prints two columns too far left, and a row too high:
-
-    tmp/formfill fill examples/declaration.form examples/shipment.json --out tmp/pages \
-      --right 2 --down 1
-
-- `--left N`, `--right N`, `--up N` and `--down N` move every page of print.txt by N columns or
-  rows, counted as `measure` counts them. preview.txt still shows the paper as it should come out.
-- `--down` makes each page N rows longer, and `--up` N rows shorter.
-- N is a whole number from 0 to 99. Anything else is a wrong command, and so is `--left` with
-  `--right`, or `--up` with `--down`, even if one is 0.
-- A shift that would move a character off the top or the left of any page is refused, and nothing is
-  written. The message gives that character's page, row and column in the preview.
+The program exits with 1 if the form, the shipment or a shift is refused, with 2 for a wrong command
+or a file that can't be read, and with 3 if the output can't be written.
 
 ## Drawing a form
 
-A form is one UTF-8 file, with its fields and then its two pages.
+A form is one UTF-8 file. It declares its fields, and then draws its first page and its
+continuation page.
 
     # Comments can go among the fields.
     @code ref
@@ -78,11 +73,28 @@ A form is one UTF-8 file, with its fields and then its two pages.
   number), and for a column of numbers such as `kg`, `kg.bf` (brought forward), `kg.cf` (carried
   forward) and `kg.total` (the whole shipment).
 
-## A shipment
+To compare a drawing with the paper, have `measure` list each box's position and size:
+
+    tmp/formfill measure examples/declaration.form
+
+## Writing a shipment
+
+A shipment is a JSON object, with a value for each field outside the item area, and a list of items.
+This one is for the form above:
 
     {"ref": "EX 0041", "sender": "Acme Ltd\nLeeds", "items": [{"goods": "Green tea", "kg": 12.5}]}
 
+It takes one page, whose preview is this:
+
+    No. EX 0041      From Acme Ltd
+    Page      1           Leeds
+    | 1|Green tea              |     12.5|
+    |  |                       |         |
+                Carried forward      12.5
+
 A code goes in quotes, and a list of codes is printed one to a line.
+
+### Codes in text
 
 In text, a word with a digit or two capitals in a row is guessed to be a code, and is never cut. A
 combining accent doesn't part two capitals. The guess misses a code that has a space (`UN 1263`),
@@ -101,6 +113,8 @@ Half-width katakana end a word as full-width ones do, and stay with their voicin
 and `々` end one too, right after a Japanese letter, voiced or not. Elsewhere they stay in their word,
 as in the code `1LE1003ー1AA42`. Brackets and other punctuation, apart from `、。，：；`, don't end a
 word. So `（M8x40）（DIN933）` counts as one code, and needs a space if it's too wide for its box.
+
+## When something doesn't fit
 
 An item that doesn't fit in what's left of a page moves whole to the next. One that's taller than a
 continuation sheet is split, with `(continued on page 3)` and `(item 2, from page 2)`. A box outside
@@ -170,43 +184,132 @@ page if fewer than two lines of description are free. Its references take the pa
 description, and the next page's first. Notes follow the items in the descriptions, with no number.
 Wrapping, named codes, totals and what's too wide are as in a table, and unused blocks stay blank.
 
-## What's checked
+## Shifting the print
+
+If a printer starts at the wrong place on the paper, move the print the other way. This suits one
+that prints two columns too far left, and a row too high:
+
+    tmp/formfill fill examples/declaration.form examples/shipment.json --out tmp/pages \
+      --right 2 --down 1
+
+- `--left N`, `--right N`, `--up N` and `--down N` move every page of print.txt by N columns or
+  rows, counted as `measure` counts them. preview.txt still shows the paper as it should come out.
+- `--down` makes each page N rows longer, and `--up` N rows shorter.
+- N is a whole number from 0 to 99. Anything else is a wrong command, and so is `--left` with
+  `--right`, or `--up` with `--down`, even if one is 0.
+- A shift that would move a character off the top or the left of any page is refused, and nothing is
+  written. The message gives that character's page, row and column in the preview.
+
+## What's proved, and what's only tested
+
+A rule that's proved holds for every form and shipment, in tables and blocks alike, on every run
+that finishes without crashing. One that's only tested has been tried on examples and on generated
+inputs. `stet prove --thorough` checks the proofs, and `stet test --thorough --scripts` runs the
+tests.
 
 The proofs start once the form and the shipment have been read, and end with the characters placed
-on each sheet, before it's written out. They cover tables and blocks alike, on every run that
-finishes without crashing. So these steps are only tested, for every rule below:
+on each sheet, before it's written out. So these steps are only tested, for every rule below:
 
-- Reading the options, finding the boxes where the clerk drew them, taking values and named codes
-  out of the JSON, and tidying their spaces.
-- Counting how many columns a character takes.
-- Giving each page the right drawing, and writing all the sheets to preview.txt and print.txt.
+- The program reads the options, finds the boxes where the clerk drew them, takes values and named
+  codes out of the JSON, and tidies their spaces.
+- It counts how many columns a character takes.
+- It gives each page the right drawing, and writes all the sheets to preview.txt and print.txt.
 
-| Rule | Proved | Only tested |
-|-|-|-|
-| Nothing prints outside its box | Boxes lie on blank paper, and don't overlap. Before any shift, every printed character is in a box, and none is printed over another. | That a box's spare lines stay blank. |
-| Codes stay whole | A code field is never wrapped. No line or page breaks inside a named code, or inside a word that has a digit or two capitals in a row. The capitals may have combining accents. A Chinese, Japanese or Korean character may end a word, but `ー`, `ｰ` and `々` only do after a Japanese letter. A line is printed whole, or refused. | That the rest of a word which holds a named code isn't cut. |
-| A narrow first page doesn't get an item refused | If a continuation sheet is wide enough for an item or a note, none of its lines is put in a first-page box that's too narrow. | That it then starts page 2 and prints there, that it's also moved for a reference that's too wide, and that nothing else is moved. |
-| Figures are exact | A figure is printed with exactly the value that was written. Reading one only fails if it isn't a plain number, or would have to be rounded. | |
-| An item is kept together | It isn't split if each of its values, once wrapped, fits a continuation sheet. Items are placed in order. | That a line takes as many whole words as fit, and so how tall an item is. That an item stays on the first page if it fits there. |
-| Totals carry exactly | `.bf` shows the sum of the figures that are printed on earlier pages, `.cf` adds its own page's, and `.total` is the sum of all the items. | Page numbers, and the counts of pages and items. |
-| A block has one item | No block, or row of a table, holds parts of two items or notes. An item's figures are printed exactly once, at the top of their boxes in its first block or row. On a form with blocks, its number is in every block that it takes. | That no block is skipped, that a note has no number, and which box is the description. |
-| Nothing is lost | All of an item's values are printed in their boxes, in order, across any page breaks. Only spaces and line breaks may change. A value outside the item area has a box on a printed page. That box holds all of it, or ends with a reference to a note that does. | That a value with no box is refused, that one which fits gets no note, and that no line of text is printed twice. The references between a split item's pages, and the wording of every reference. |
-| The print matches the preview | Laying a row of the print over the form's row changes just the places that are printed on. | That the two files then match. |
-| A shift moves every page alike | Every character of every page moves by the same amount, and none is lost. `--down` adds that many rows, and `--up` removes that many, or all of a shorter blank page. A shift of 0 changes nothing. A shift is refused exactly when a character would cross the top or the left edge. | That the preview doesn't change. |
+### Nothing prints outside its box
 
-It's also proved that a shipment which has been read is only refused for one of these reasons:
+It's proved that boxes lie on blank paper, and don't overlap. Before any shift, every printed
+character is in a box, and none is printed over another.
+
+It's only tested that a box's spare lines stay blank.
+
+### Codes stay whole
+
+It's proved that a code field is never wrapped, and that a line is either printed whole or refused.
+No line or page breaks inside a named code, or inside a word that has a digit or two capitals in a
+row. The capitals may have combining accents. A Chinese, Japanese or Korean character may end a
+word, but `ー`, `ｰ` and `々` only do after a Japanese letter.
+
+It's only tested that the rest of a word which holds a named code isn't cut, that ordinary words and
+notes' headings are wrapped to fit, and that a word is only cut if it's wider than its box.
+
+### Nothing is lost
+
+It's proved that all of an item's values are printed in their boxes, in order, across any page
+breaks. Only spaces and line breaks may change. A value outside the item area has a box on a printed
+page. That box holds all of it, or ends with a reference to a note that does. That a value which
+overflows its box was given a note is checked on every run.
+
+It's only tested that a value with no box is refused, that one which fits gets no note, and that no
+line of text is printed twice. The references between a split item's pages are only tested too, and
+so is the wording of every reference.
+
+### An item is kept together
+
+It's proved that items are placed in order, and that one isn't split if each of its values, once
+wrapped, fits a continuation sheet.
+
+It's only tested that a line takes as many whole words as fit, which decides how tall an item is,
+and that an item stays on the first page if it fits there.
+
+### A narrow first page doesn't get an item refused
+
+It's proved that if a continuation sheet is wide enough for an item or a note, none of its lines is
+put in a first-page box that's too narrow.
+
+It's only tested that it then starts page 2 and prints there, that it's also moved for a reference
+that's too wide, and that nothing else is moved.
+
+### A block has one item
+
+It's proved that no block, or row of a table, holds parts of two items or notes. An item's figures
+are printed exactly once, at the top of their boxes in its first block or row. On a form with
+blocks, its number is in every block that it takes.
+
+It's only tested that no block is skipped, that a note has no number, and that the right box is
+chosen as the description.
+
+### Figures and totals are exact
+
+It's proved that a figure is printed with exactly the value that was written. Reading one only fails
+if it isn't a plain number, or would have to be rounded. A `.bf` box shows the sum of the figures
+that are printed on earlier pages, `.cf` adds its own page's, and `.total` is the sum of all the
+items.
+
+Page numbers, and the counts of pages and items, are only tested.
+
+### The print matches the preview
+
+It's proved that laying a row of the print over the form's row changes just the places that are
+printed on.
+
+It's only tested that the two files then match.
+
+### A shift moves every page alike
+
+It's proved that every character of every page moves by the same amount, and that none is lost.
+`--down` adds that many rows, and `--up` removes that many, or all of a shorter blank page. A shift
+of 0 changes nothing. A shift is refused exactly when a character would cross the top or the left
+edge.
+
+It's only tested that the preview doesn't change.
+
+### A shipment isn't refused without a reason
+
+It's proved that a shipment which has been read is only refused for one of these reasons:
 
 - A shift would move a character off the page.
 - A line is wider than its box. It may be a line that the program adds, such as a reference.
 - A continuation sheet has fewer than three lines of description, or three rows in a table.
 
-It's only tested that good forms and shipments are accepted, that ordinary words and notes' headings
-are wrapped to fit, that a word is only cut if it's wider than its box, and that a refusal names the
-right value or place. That a value which overflows its box was given a note is checked on every run.
+It's only tested that good forms and shipments are accepted, and that a refusal names the right
+value or place.
+
+### How the rest is tested
 
 The tests fill generated forms and read the pages back. Those vary the order and width of the
 columns and the size of the boxes, and have cut words, wide characters, named codes, lists of codes,
 decimal figures, several notes and every wording of a reference. With blocks, every box is compared
 with a slow model that fills a line at a time. Shifted pages are compared with one that moves their
-text a step at a time, and notes with items of the same words. Saving is tested with disk faults,
-kills, two runs at once, symbolic links and private files.
+text a step at a time, and notes with items of the same words.
+
+Saving is only tested, with disk faults, kills, two runs at once, symbolic links and private files.
