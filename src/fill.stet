@@ -325,6 +325,7 @@ fn write_excerpt(layout: Layout, edit sheet: Sheet, part: Part, column: Size, st
   claim every imprint in sheet.added(old sheet) {
     stack.is_in_blocks(imprint, part.first_block, part.end_block())
   } by {
+    // This follows from the claim above, since the part's blocks hold just that many lines.
     stacks.lines_stay_in_blocks(stack, imprint, part.first_block, part.blocks)
   }
 
